@@ -1,0 +1,81 @@
+// The river, with its ford, its bridge and the toll.
+import ./stones { GoatId, Stones, stone_count }
+
+// A reach is a stretch of the river where a bridge or a ford can be. The first is furthest
+// upstream.
+pub const reach_count = 5
+pub type Reach = Int where 0 <= it < reach_count
+
+// The ford is this many hooves deep when it has every stone, and deepens as they're taken.
+const shallowest = 3
+const stones_per_hoof = 14
+
+// What's remembered of a bridge that fell.
+pub data Ghost { key year: Int, reach: Reach, crossings: Int, stones: Int }
+
+pub type River {
+  pub readonly stones: Stones,
+  pub readonly toll: Int,
+  pub readonly bridge: Reach,
+  pub readonly ford: Reach,
+  pub readonly ghosts: List<Ghost>,
+}
+  claim @toll >= 1
+  // The piers hold every toll paid since the bridge last fell, 1 + 2 + 3 + …, and nothing else.
+  claim 2 * @stones.piers.size == @toll * (@toll - 1)
+  claim are_apart(@bridge, @ford)
+  // Only a payment or a fall changes the toll, and only a fall moves the bridge or the ford.
+  claim every method except [take_toll, topple] { @toll == old @toll }
+  claim every method except [topple] {
+    @bridge == old @bridge and @ford == old @ford and @ghosts == old @ghosts
+  }
+
+// Trolls won't build within sight of the competition.
+fn are_apart(bridge: Reach, ford: Reach) -> Bool { (bridge - ford).abs() >= 2 }
+
+pub fn River.new() -> River {
+  River { stones: Stones(), toll: 1, bridge: 3, ford: 1, ghosts: [] }
+}
+
+// The ford's depth in hooves, before any rain.
+pub fn River.dry_depth(self) -> Int {
+  shallowest + (stone_count - @stones.bed.size) / stones_per_hoof
+}
+
+pub fn River.give_stone(edit self, goat: GoatId) { @stones.pick_up(goat) }
+pub fn River.take_back(edit self, goat: GoatId) { @stones.spit_out(goat) }
+
+// The trolls give no credit and no change. Returns whether they took the goat's mouthful.
+pub fn River.take_toll(edit self, goat: GoatId) -> Bool {
+  claim result == (old @stones.mouths[goat].size == old @toll)
+  claim if result { @toll == old @toll + 1 } else { identical(self, old self) }
+  claim if result {
+    @stones.piers == old @stones.piers + old @stones.mouths[goat]
+  }
+
+  if @stones.mouths[goat].size != @toll { return false }
+  @stones.wedge(goat)
+  @toll += 1
+  true
+}
+
+// The flood sweeps the piers into a new ford, and the trolls start again somewhere else. `luck`
+// chooses among the places that will do.
+pub fn River.topple(edit self, year: Int, luck: Size) {
+  claim @toll == 1 and @stones.piers.is_empty()
+  claim @stones.bed == old @stones.bed + old @stones.piers
+  claim @ford != old @ford and @bridge != old @bridge
+  claim @ghosts.size == old @ghosts.size + 1
+
+  @ghosts.push(Ghost { year, reach: @bridge, crossings: @toll - 1, stones: @stones.piers.size })
+  choices =
+    layouts.filter(((bridge, ford)) => bridge != @bridge and ford != @ford and ford != @bridge)
+  (@bridge, @ford) = choices[luck % choices.size]
+  @stones.topple()
+  @toll = 1
+}
+
+// Every way to place a bridge and a ford apart.
+const layouts: List<(Reach, Reach)> = [
+  (0, 2), (0, 3), (0, 4), (1, 3), (1, 4), (2, 0), (2, 4), (3, 0), (3, 1), (4, 0), (4, 1), (4, 2),
+]

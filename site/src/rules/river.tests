@@ -1,0 +1,34 @@
+fn pay(edit river: River, goat: GoatId, count: Int) -> Bool {
+  for _ in 0..count { river.give_stone(goat) }
+  river.take_toll(goat)
+}
+
+test "each goat pays one stone more than the last, and the ford deepens" {
+  var river = River()
+  expect river.dry_depth() == 3
+  for count in 1..=7 { expect pay(edit river, count, count) }
+  expect river.toll == 8 and river.stones.piers.size == 28 and river.dry_depth() == 5
+}
+
+test "the trolls refuse too few stones, and too many" {
+  var river = River()
+  expect not pay(edit river, 0, 0) and not pay(edit river, 1, 2)
+  expect river.toll == 1 and river.stones.in_mouths() == 2
+}
+
+test "a fall leaves a ghost, and puts the stones back in the river" {
+  var river = River()
+  for count in 1..=4 { expect pay(edit river, 0, count) }
+  river.topple(1, 0)
+  expect river.ghosts == [Ghost { year: 1, reach: 3, crossings: 4, stones: 10 }]
+  expect river.toll == 1 and river.stones.bed.size == 300
+}
+
+test "there is always somewhere new to put the ford" (lucks: List<u8>) {
+  var river = River()
+  for year, luck in lucks {
+    (bridge, ford) = (river.bridge, river.ford)
+    river.topple(year, luck)
+    expect river.ford != ford and river.ford != bridge
+  }
+}
