@@ -1,0 +1,76 @@
+// The clover on both banks.
+import random { Rng }
+import ./land { Bank, Spot }
+
+pub const most_tufts = 6
+pub const most_sketched = 36
+
+// How close a goat has to be to a patch to eat from it.
+const neck_length = 70.0
+
+pub type Tufts = Int where 0 <= it <= most_tufts
+
+// Wild clover grows back. Sketched clover is gone once it's eaten.
+pub data Patch { bank: Bank, spot: Spot, tufts: Tufts, is_wild: Bool }
+
+pub type Meadow { pub readonly patches: List<Patch> }
+
+// The east bank starts greener, which gives the goats a reason to set out.
+pub fn Meadow.new(edit rng: Rng) -> Meadow {
+  var patches = List<Patch>()
+  for bank in Bank.all {
+    for row in 0..5 {
+      along = 100.0 + 190.0 * F64(row) + 60.0 * rng.float()
+
+      // The river bears east as it comes, so the west bank widens and the east bank narrows.
+      room = 90.0 + 0.4 * (if bank == :west { along } else { land.river_length - along })
+      spot = Spot { out: 170.0 + room * rng.float(), along }
+      patches.push(Patch { bank, spot, tufts: if bank == :east { 5 } else { 1 }, is_wild: true })
+    }
+  }
+
+  Meadow { patches }
+}
+
+pub fn Meadow.clover(self, bank: Bank) -> Int {
+  @patches.sum(patch => if patch.bank == bank { Int(patch.tufts) } else { 0 })
+}
+
+// Adds a full patch. If there are too many, the oldest sketch is rubbed out.
+pub fn Meadow.sketch(edit self, bank: Bank, spot: Spot) {
+  @patches.push(Patch { bank, spot, tufts: most_tufts, is_wild: false })
+  if @patches.count(patch => not patch.is_wild) <= most_sketched { return }
+  if @patches.find_where(patch => not patch.is_wild) is some(oldest) { _ = @patches.remove(oldest) }
+}
+
+// Grows one tuft on a bank, if any of its wild patches has room.
+pub fn Meadow.sprout(edit self, bank: Bank, edit rng: Rng) {
+  room = @patches.map(patch => {
+    if patch.bank == bank and patch.is_wild { F64(most_tufts - patch.tufts) } else { 0.0 }
+  })
+
+  if rng.weighted(room) is some(chosen) { @patches[chosen].tufts += 1 }
+}
+
+// Takes one tuft from within reach of a spot. Returns whether there was one.
+pub fn Meadow.bite(edit self, bank: Bank, spot: Spot) -> Bool {
+  for edit patch in @patches {
+    if patch.bank == bank and patch.tufts > 0 and patch.spot.distance_to(spot) <= neck_length {
+      patch.tufts -= 1
+      return true
+    }
+  }
+
+  false
+}
+
+// Picks a spot beside a patch. Lush patches and near ones are likelier.
+pub fn Meadow.pick_spot(self, bank: Bank, from: Spot, edit rng: Rng) -> Spot {
+  appeal = @patches.map(patch => {
+    lushness = if patch.bank == bank { F64(patch.tufts) + 0.05 } else { 0.0 }
+    lushness / (100.0 + patch.spot.distance_to(from)).powi(2)
+  })
+
+  chosen = rng.weighted(appeal) else return from
+  @patches[chosen].spot + Spot { out: rng.float() - 0.5, along: rng.float() - 0.5 } * 95.0
+}

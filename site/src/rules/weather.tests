@@ -1,0 +1,23 @@
+// With this seed, no cloud comes by itself during these tests.
+fn after(ticks: Int, puffs: Int, season: Season) -> Weather {
+  var rng = random.new(2), weather = Weather()
+  for _ in 0..puffs { weather.smudge(0.2, 0.3) }
+  for _ in 0..ticks { weather.step(season, edit rng) }
+  weather
+}
+
+test "a cloud swells the river, rains itself out, and the river goes down" {
+  expect after(0, 4, :summer).swell() == 0
+  expect after(800, 4, :summer).swell() == 3
+  expect after(800, 4, :summer).puffs_over(:west) == 4
+  expect after(800, 4, :summer).puffs_over(:east) == 0
+  expect after(900, 4, :summer).puffs.is_empty()
+  expect after(1500, 4, :summer).swell() == 0
+}
+
+test "there are limits to the sky and to the swell" {
+  storm = after(300, 500, :summer)
+  expect storm.puffs.size == 48 and storm.swell() == 9
+}
+
+test "snow doesn't swell the river" { expect after(300, 20, :winter).swell() == 0 }
