@@ -1,0 +1,150 @@
+// What one goat does in one tick.
+import random { Rng }
+import ./calendar { Time }
+import ./goat { Goat, most_hunger }
+import ./land { Spot }
+import ./meadow { Meadow }
+import ./river { River }
+import ./sum { Sum, Way, deepest_wade }
+import ./stones { GoatId }
+
+const amble = 1.1
+const trot = 2.7
+
+// The hunger that one tuft of clover takes away.
+const per_tuft = 4
+
+// How long things take, in ticks.
+const per_stone = 5
+const per_bite = 80
+const between_sums = 240
+const feast_length = 420
+const wade_length = 170
+const stroll_length = 190
+
+// A goat never holds more stones than the price in its sum, nor any unless it's off to the bridge.
+pub spec fn has_fair_mouthful(goat: Goat, river: River) -> Bool {
+  held = river.stones.mouths[goat.id].size
+  held == 0 or (goat.task.needs_stones() and held <= goat.sum.price)
+}
+
+spec fn sets_off(before: Goat, after: Goat) -> Bool {
+  before.task is not :crossing(_, _) and after.task is :crossing(_, _)
+}
+
+// `fresh` is the sum that the goat would write if it did one now.
+pub fn act(edit goat: Goat, edit river: River, fresh: Sum, time: Time) {
+  // Stepping on to the bridge costs the price in the goat's sum, and nothing else costs anything.
+  claim if sets_off(old goat, goat) and goat.sum.decision() == :cross(:bridge) {
+    river.stones.piers.size == old river.stones.piers.size + goat.sum.price
+      and goat.sum.price == old river.toll
+      and river.toll == old river.toll + 1
+  } else {
+    river.stones.piers == old river.stones.piers and river.toll == old river.toll
+  }
+
+  // No goat sets off on the strength of a river that has changed since its sum.
+  claim if sets_off(old goat, goat) { goat.sum.water == fresh.water and fresh.water != :flood }
+  claim if sets_off(old goat, goat) and goat.sum.decision() == :cross(:ford) {
+    goat.sum.depth == fresh.depth and fresh.depth <= deepest_wade
+  }
+
+  claim if goat.bank != old goat.bank { old goat.task is :crossing(_, _) }
+  claim goat.id == old goat.id and (goat.sum == old goat.sum or goat.sum == fresh)
+  claim river.ghosts == old river.ghosts
+  claim if has_fair_mouthful(old goat, old river) { has_fair_mouthful(goat, river) }
+  claim every other: GoatId {
+    other == goat.id or river.stones.mouths[other] == old river.stones.mouths[other]
+  }
+
+  goat.ticks_at_task += 1
+  if is_due_a_sum(goat, fresh, time) {
+    river.take_back(goat.id)
+    goat.rethink(fresh)
+    return
+  }
+
+  match goat.task {
+    :grazing => if not time.is_night() { _ = walk(edit goat, goat.goal, amble) }
+    :feasting(_) => _ = walk(edit goat, goat.goal, trot)
+    :fetching => fetch(edit goat, edit river)
+    :approaching(:bridge) => queue(edit goat, edit river)
+    :approaching(:ford) => go_to_ford(edit goat, river, fresh)
+    :approaching(:ice) => go_to_ice(edit goat)
+    :crossing(way, length) => if goat.ticks_at_task >= length { goat.arrive(way) }
+  }
+}
+
+// An idle goat thinks again every so often, by daylight. One on an errand only does so if the river
+// freezes or floods.
+fn is_due_a_sum(goat: Goat, fresh: Sum, time: Time) -> Bool {
+  // Each goat has its own moment, so that they don't all wake and leave together.
+  is_its_turn = not time.is_night() and time.tick % 120 == goat.id * 15
+  match goat.task {
+    :grazing => is_its_turn and goat.ticks_at_task >= between_sums
+    :feasting(_) => is_its_turn and goat.ticks_at_task >= feast_length
+    :fetching | :approaching(_) => goat.sum.water != fresh.water
+    :crossing(_, _) => false
+  }
+}
+
+// Returns whether the goat has got there.
+fn walk(edit goat: Goat, goal: Spot, stride: F64) -> Bool {
+  goat.spot = goat.spot.toward(goal, stride)
+  goat.spot == goal
+}
+
+fn place_at_ford(goat: Goat, river: River) -> Spot {
+  Spot { out: 14.0, along: land.along(river.ford) + 16.0 * (F64(goat.id) - 3.5) }
+}
+
+fn fetch(edit goat: Goat, edit river: River) {
+  proved require goat.task == :fetching
+
+  if not walk(edit goat, place_at_ford(goat, river), trot) { return }
+  if river.stones.mouths[goat.id].size >= goat.sum.price {
+    goat.join_queue()
+  } else if goat.ticks_at_task % per_stone == 0 {
+    river.give_stone(goat.id)
+  }
+}
+
+// A goat's price is also its place in the queue. Its turn comes when the toll has risen to match.
+fn queue(edit goat: Goat, edit river: River) {
+  proved require goat.task == :approaching(:bridge)
+
+  ahead = F64(goat.sum.price - river.toll)
+  place = Spot { out: land.ladder_foot + 85.0 * ahead.pow(0.75), along: land.along(river.bridge) }
+  if not walk(edit goat, place, trot) or goat.sum.price != river.toll { return }
+  if river.take_toll(goat.id) { goat.set_off(:bridge, 190 + river.stones.piers.size) }
+}
+
+// The ford may have changed on the way there, so a goat checks its working at the water's edge.
+fn go_to_ford(edit goat: Goat, river: River, fresh: Sum) {
+  proved require goat.task == :approaching(:ford)
+
+  if not walk(edit goat, place_at_ford(goat, river), trot) { return }
+  if goat.sum.depth == fresh.depth { goat.set_off(:ford, wade_length) } else { goat.rethink(fresh) }
+}
+
+fn go_to_ice(edit goat: Goat) {
+  proved require goat.task == :approaching(:ice)
+
+  edge = Spot { ..goat.spot, out: 14.0 }
+  if walk(edit goat, edge, trot) { goat.set_off(:ice, stroll_length) }
+}
+
+// A goat grows hungrier all the time. If it has no errand it eats, or looks for a place to.
+pub fn graze(edit goat: Goat, edit meadow: Meadow, time: Time, edit rng: Rng) {
+  if time.tick % 60 == 0 { goat.hunger = min(goat.hunger + 1, most_hunger) }
+  if goat.task is not :grazing | :feasting(_) { return }
+
+  has_just_landed = goat.task is :feasting(_) and goat.ticks_at_task == 0
+  is_biting = goat.spot == goat.goal and not time.is_night() and time.tick % per_bite == goat.id
+  if is_biting and goat.hunger < per_tuft { return }
+  if is_biting and meadow.bite(goat.bank, goat.spot) {
+    goat.hunger -= per_tuft
+  } else if is_biting or has_just_landed {
+    goat.goal = meadow.pick_spot(goat.bank, goat.spot, edit rng)
+  }
+}

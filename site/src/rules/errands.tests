@@ -1,0 +1,62 @@
+const noon = Time { tick: 3000 }
+
+const for_bridge = Sum {
+  temperament: :sensible,
+  hunger: 20,
+  greener: 0,
+  price: 1,
+  spare_stones: 300,
+  depth: 3,
+  water: :open,
+}
+
+const for_ford = Sum { ..for_bridge, price: 30 }
+
+fn goat_with(sum: Sum, id: GoatId = 0) -> Goat {
+  Goat(id, :west, Spot { out: 200.0, along: 500.0 }, sum)
+}
+
+// Lets a goat get on with its errand, until that's over or a day has passed.
+fn run_errand(edit goat: Goat, edit river: River, fresh: Sum) {
+  for _ in 0..1200 {
+    if goat.task is :grazing | :feasting(_) { return }
+    act(edit goat, edit river, fresh, noon)
+  }
+}
+
+test "a goat fetches its price, waits for those ahead, pays and crosses" {
+  var river = River()
+  var first = goat_with(for_bridge), second = goat_with(Sum { ..for_bridge, price: 2 }, id: 1)
+  run_errand(edit second, edit river, for_bridge)
+  expect second.task == :approaching(:bridge) and river.stones.mouths[1].size == 2
+  run_errand(edit first, edit river, for_bridge)
+  run_errand(edit second, edit river, for_bridge)
+  expect first.bank == :east and second.bank == :east and second.task == :feasting(:bridge)
+  expect river.toll == 3 and river.stones.piers.size == 3 and river.stones.bed.size == 297
+}
+
+test "wading costs no stones" {
+  var river = River(), goat = goat_with(for_ford)
+  run_errand(edit goat, edit river, for_ford)
+  expect goat.bank == :east and goat.task == :feasting(:ford) and river.stones.bed.size == 300
+}
+
+test "a goat that finds the ford deeper does its sum again" {
+  var river = River(), goat = goat_with(for_ford)
+  run_errand(edit goat, edit river, Sum { ..for_ford, depth: 10 })
+  expect goat.bank == :west and goat.task == :grazing and goat.sum.depth == 10
+}
+
+test "a queueing goat gives its stones back when the river freezes, and strolls over" {
+  var river = River(), goat = goat_with(Sum { ..for_bridge, price: 4 })
+  run_errand(edit goat, edit river, for_bridge)
+  expect river.stones.bed.size == 296
+  run_errand(edit goat, edit river, Sum { ..for_bridge, water: :frozen })
+  expect goat.task == :feasting(:ice) and river.stones.bed.size == 300 and river.toll == 1
+}
+
+test "a goat on its way to the ice turns back at the thaw" {
+  var river = River(), goat = goat_with(Sum { ..for_bridge, water: :frozen })
+  run_errand(edit goat, edit river, Sum { ..for_bridge, water: :flood })
+  expect goat.bank == :west and goat.task == :grazing
+}

@@ -1,0 +1,108 @@
+// A goat, whose task can only ever be the one that its sum calls for.
+import ./land { Bank, Spot }
+import ./stones { GoatId }
+import ./sum { Decision, Sum, Temperament, Way }
+
+pub const most_hunger = 30
+
+pub data Character { name: Text, temperament: Temperament }
+
+pub const characters = [
+  Character { name: "Gruff", temperament: :sensible },
+  Character { name: "Biscuit", temperament: :greedy },
+  Character { name: "Duchess", temperament: :dainty },
+  Character { name: "Farthing", temperament: :stingy },
+  Character { name: "Wobble", temperament: :nervous },
+  Character { name: "Puddle", temperament: :amphibious },
+  Character { name: "Euclid", temperament: :sensible },
+  Character { name: "Pip", temperament: :nervous },
+]
+
+pub type Task =
+  | grazing
+  // Going to the ford for stones, or picking them up.
+  | fetching
+  | approaching(Way)
+  // `length` is how many ticks the crossing takes.
+  | crossing(way: Way, length: Int)
+  // Over, and eating what it came for.
+  | feasting(Way)
+
+// The decision that a task carries out.
+pub fn Task.purpose(self) -> Decision {
+  match self {
+    :grazing => :stay
+    :fetching => :cross(:bridge)
+    :approaching(way) | :crossing(way, _) | :feasting(way) => :cross(way)
+  }
+}
+
+pub fn Task.needs_stones(self) -> Bool { self is :fetching | :approaching(:bridge) }
+
+pub type Goat {
+  pub readonly id: GoatId,
+  pub readonly bank: Bank,
+  pub readonly sum: Sum,
+  // The bank on which it did that sum.
+  pub readonly summed_on: Bank,
+  pub readonly task: Task,
+  pub ticks_at_task: Int,
+  pub hunger: Int,
+  pub spot: Spot,
+  // Where it means to eat next.
+  pub goal: Spot,
+}
+  // Every goat does what its sum says.
+  claim @task.purpose() == @sum.decision()
+  // It has changed banks since that sum only if it has finished the crossing that the sum chose.
+  claim (@bank != @summed_on) == (@task is :feasting(_))
+
+pub fn Goat.new(id: GoatId, bank: Bank, spot: Spot, sum: Sum) -> Goat {
+  task = first_task(sum.decision())
+  Goat {
+    id,
+    bank,
+    sum,
+    summed_on: bank,
+    task,
+    ticks_at_task: 0,
+    hunger: sum.hunger,
+    spot,
+    goal: spot,
+  }
+}
+
+fn first_task(decision: Decision) -> Task {
+  match decision {
+    :stay => :grazing
+    :cross(:bridge) => :fetching
+    :cross(way) => :approaching(way)
+  }
+}
+
+pub fn Goat.name(self) -> Text { characters[@id].name }
+
+// Rubs out the old sum, and starts on what the new one says.
+pub fn Goat.rethink(edit self, sum: Sum) {
+  proved require @task is not :crossing(_, _)
+
+  (@sum, @summed_on, @task, @ticks_at_task) = (sum, @bank, first_task(sum.decision()), 0)
+}
+
+pub fn Goat.join_queue(edit self) {
+  proved require @task == :fetching
+
+  (@task, @ticks_at_task) = (:approaching(:bridge), 0)
+}
+
+pub fn Goat.set_off(edit self, way: Way, length: Int) {
+  proved require @task == :approaching(way)
+
+  (@task, @ticks_at_task) = (:crossing(way, length), 0)
+}
+
+pub fn Goat.arrive(edit self, way: Way) {
+  proved require @task is :crossing(crossed_by, _) and crossed_by == way
+
+  (@bank, @task, @ticks_at_task) = (@bank.other(), :feasting(way), 0)
+}
