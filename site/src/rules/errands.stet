@@ -12,11 +12,13 @@ const amble = 1.1
 const trot = 2.7
 
 // The hunger that one tuft of clover takes away.
-const per_tuft = 4
+const per_tuft = 5
 
 // How long things take, in ticks.
 const per_stone = 5
-const per_bite = 80
+const per_bite = 50
+const per_chew = 130
+const per_pang = 100
 const between_sums = 240
 const feast_length = 420
 const wade_length = 170
@@ -75,11 +77,11 @@ pub fn act(edit goat: Goat, edit river: River, fresh: Sum, time: Time) {
   }
 }
 
-// An idle goat thinks again every so often, by daylight. One on an errand only does so if the river
-// freezes or floods.
+// An idle goat thinks again every so often, by daylight and between mouthfuls. One on an errand
+// only does so if the river freezes or floods.
 fn is_due_a_sum(goat: Goat, fresh: Sum, time: Time) -> Bool {
   // Each goat has its own moment, so that they don't all wake and leave together.
-  is_its_turn = not time.is_night() and time.tick % 120 == goat.id * 15
+  is_its_turn = not time.is_night() and goat.chewing == 0 and time.tick % 120 == goat.id * 15
   match goat.task {
     :grazing => is_its_turn and goat.ticks_at_task >= between_sums
     :feasting(_) => is_its_turn and goat.ticks_at_task >= feast_length
@@ -136,7 +138,8 @@ fn go_to_ice(edit goat: Goat) {
 
 // A goat grows hungrier all the time. If it has no errand it eats, or looks for a place to.
 pub fn graze(edit goat: Goat, edit meadow: Meadow, time: Time, edit rng: Rng) {
-  if time.tick % 60 == 0 { goat.hunger = min(goat.hunger + 1, most_hunger) }
+  if time.tick % per_pang == 0 { goat.hunger = min(goat.hunger + 1, most_hunger) }
+  goat.chewing = max(goat.chewing - 1, 0)
   if goat.task is not :grazing | :feasting(_) { return }
 
   has_just_landed = goat.task is :feasting(_) and goat.ticks_at_task == 0
@@ -144,6 +147,7 @@ pub fn graze(edit goat: Goat, edit meadow: Meadow, time: Time, edit rng: Rng) {
   if is_biting and goat.hunger < per_tuft { return }
   if is_biting and meadow.bite(goat.bank, goat.spot) {
     goat.hunger -= per_tuft
+    goat.chewing = per_chew
   } else if is_biting or has_just_landed {
     goat.goal = meadow.pick_spot(goat.bank, goat.spot, edit rng)
   }

@@ -48,6 +48,8 @@ pub type Goat {
   pub readonly task: Task,
   pub ticks_at_task: Int,
   pub hunger: Int,
+  // The ticks until it has swallowed its last bite.
+  pub chewing: Int,
   pub spot: Spot,
   // Where it means to eat next.
   pub goal: Spot,
@@ -67,6 +69,7 @@ pub fn Goat.new(id: GoatId, bank: Bank, spot: Spot, sum: Sum) -> Goat {
     task,
     ticks_at_task: 0,
     hunger: sum.hunger,
+    chewing: 0,
     spot,
     goal: spot,
   }

@@ -36,6 +36,9 @@ pub fn Meadow.clover(self, bank: Bank) -> Int {
   @patches.sum(patch => if patch.bank == bank { Int(patch.tufts) } else { 0 })
 }
 
+// How much more clover the other bank has.
+pub fn Meadow.greener_than(self, bank: Bank) -> Int { @clover(bank.other()) - @clover(bank) }
+
 // Adds a full patch. If there are too many, the oldest sketch is rubbed out.
 pub fn Meadow.sketch(edit self, bank: Bank, spot: Spot) {
   @patches.push(Patch { bank, spot, tufts: most_tufts, is_wild: false })

@@ -1,0 +1,127 @@
+// The whole valley, which moves on one tick at a time. The same seed gives the same story.
+import random { Rng }
+import ./calendar { Season, Time }
+import ./errands
+import ./goat { Goat, characters }
+import ./land { Bank, Spot }
+import ./meadow { Meadow }
+import ./river { River }
+import ./stones { GoatId, goat_count }
+import ./sum { Sum }
+import ./weather { Weather }
+
+pub type Valley {
+  pub readonly time: Time,
+  pub readonly river: River,
+  pub readonly goats: List<Goat>,
+  pub readonly meadow: Meadow,
+  pub readonly weather: Weather,
+  rng: Rng,
+}
+  claim @goats.size == goat_count
+  claim every id: GoatId {
+    @goats[id].id == id and errands.has_fair_mouthful(@goats[id], @river)
+  }
+  // No visitor can move a stone, change the toll or push a goat about. Only time can.
+  claim every pub method except [step] {
+    identical(@river, old @river) and identical(@goats, old @goats)
+  }
+
+// A valley begins in the last tick of a flood, with every goat at home and every stone in the ford.
+pub fn Valley.new(seed: Int) -> Valley {
+  var rng = random.new(seed), goats = List<Goat>()
+  time = Time { tick: calendar.flood_length - 1 }
+  river = River()
+  meadow = Meadow(edit rng)
+  for id in 0..goat_count {
+    invariant goats.size == id and every earlier in 0..id { goats[earlier].id == earlier }
+
+    spot = meadow.pick_spot(:west, Spot { out: 200.0, along: 130.0 * F64(id) }, edit rng)
+    sum = Sum {
+      temperament: characters[id].temperament,
+      hunger: rng.below(12),
+      greener: meadow.greener_than(:west),
+      price: river.toll,
+      spare_stones: river.stones.bed.size,
+      depth: river.dry_depth(),
+      water: time.water(),
+    }
+
+    goats.push(Goat(id, :west, spot, sum))
+  }
+
+  Valley { time, river, goats, meadow, weather: Weather(), rng }
+}
+
+// The ford's depth, in hooves.
+pub fn Valley.depth(self) -> Int { @river.dry_depth() + @weather.swell() }
+
+// The sum that a goat would write if it did one now.
+fn Valley.sum_for(self, goat: Goat) -> Sum {
+  water = @time.water()
+
+  // A goat whose sum was for other water is about to give up its place in the queue.
+  queue = @goats.filter(other => other.task.needs_stones() and other.sum.water == water)
+  spoken_for = queue.sum(other => other.sum.price - @river.stones.mouths[other.id].size)
+  Sum {
+    temperament: characters[goat.id].temperament,
+    hunger: goat.hunger,
+    greener: @meadow.greener_than(goat.bank),
+    price: @river.toll + queue.size,
+    spare_stones: @river.stones.bed.size - spoken_for,
+    depth: @depth(),
+    water,
+  }
+}
+
+pub fn Valley.step(edit self) {
+  claim @time == (old @time).next()
+
+  // The bridge falls at the crest of each flood and at no other time. Only then does the toll drop.
+  claim if @time.is_flood_crest() {
+    @river.toll == 1
+      and @river.stones.piers.is_empty()
+      and @river.ghosts.size == old @river.ghosts.size + 1
+  } else {
+    @river.toll >= old @river.toll and @river.ghosts == old @river.ghosts
+  }
+
+  @time = @time.next()
+  @weather.step(@time.season(), edit @rng)
+  @grow_clover(:west)
+  @grow_clover(:east)
+  for id in 0..goat_count {
+    invariant @time == (old @time).next()
+    invariant @river.toll >= old @river.toll and @river.ghosts == old @river.ghosts
+
+    @tend(id)
+  }
+
+  if @time.is_flood_crest() { @river.topple(@time.year() - 1, @rng.below(1000)) }
+}
+
+fn Valley.tend(edit self, id: GoatId) {
+  fresh = @sum_for(@goats[id])
+  errands.act(edit @goats[id], edit @river, fresh, @time)
+  errands.graze(edit @goats[id], edit @meadow, @time, edit @rng)
+}
+
+// The tufts that a bank grows in a day without rain.
+table growth(season: Season) -> Int {
+  :spring => 12
+  :summer => 7
+  :autumn => 3
+  :winter => 4
+}
+
+fn Valley.grow_clover(edit self, bank: Bank) {
+  watering = if @time.season() == :winter { 0 } else { 2 * @weather.puffs_over(bank) }
+  if @rng.below(calendar.day_length) < growth(@time.season()) + watering {
+    @meadow.sprout(bank, edit @rng)
+  }
+}
+
+// These are all that a visitor can do to the valley.
+pub fn Valley.smudge_cloud(edit self, across: F64, down: F64) { @weather.smudge(across, down) }
+pub fn Valley.gather_cloud(edit self) { @weather.gather_cloud(edit @rng) }
+pub fn Valley.sketch_clover(edit self, bank: Bank, spot: Spot) { @meadow.sketch(bank, spot) }

@@ -1,0 +1,101 @@
+// These watch whole years from outside, while a visitor meddles at random.
+
+type Meddling = wait | storm(u8) | clover(Bank, u8, u8)
+
+// Runs through two floods, and shows `watch` the valley before and after each tick.
+fn live_through<E>(seed: u16, meddlings: [Meddling], watch: fn(Valley, Valley) fails E) {
+  var valley = Valley(seed)
+  for tick in 0..2 * calendar.year_length {
+    if tick % 500 == 0 and meddlings.get(tick / 500) is some(meddling) {
+      meddle(edit valley, meddling)
+    }
+
+    before = copy valley
+    valley.step()
+    watch(before, valley)
+  }
+}
+
+fn meddle(edit valley: Valley, meddling: Meddling) {
+  match meddling {
+    :wait => return
+    :storm(puffs) => for i in 0..Int(puffs) % 60 { valley.smudge_cloud(F64(i) / 60.0, 0.3) }
+    :clover(bank, out, along) => for i in 0..6 {
+      valley.sketch_clover(bank, Spot {
+        out: 80.0 + 2.0 * F64(out),
+        along: 3.0 * F64(along) + F64(i),
+      })
+    }
+  }
+}
+
+test "each goat on the bridge paid one more than the last, until it fell" (
+  seed: u16,
+  meddlings: List<Meddling>,
+) {
+  var last_paid = 0
+  live_through(seed, meddlings, (before, after) => {
+    if after.river.ghosts.size > before.river.ghosts.size {
+      expect after.river.ghosts.last()?.crossings == last_paid
+      expect not after.goats.any(goat => goat.task is :crossing(:bridge, _))
+      last_paid = 0
+    }
+
+    for id, goat in after.goats {
+      if goat.task is not :crossing(:bridge, _) or goat.ticks_at_task > 0 { continue }
+      last_paid += 1
+      expect before.river.stones.mouths[id].size == last_paid and goat.sum.price == last_paid
+    }
+  })
+}
+
+test "the queue holds each price once, can be paid for, and never sticks" (
+  seed: u16,
+  meddlings: List<Meddling>,
+) {
+  live_through(seed, meddlings, (_, valley) => {
+    queue = valley.goats.filter(goat => goat.task.needs_stones())
+    prices = queue.map(goat => goat.sum.price).sorted()
+    expect prices == List.filled_by(prices.size, i => valley.river.toll + i)
+    expect prices.sum() <= 300 - valley.river.stones.piers.size
+    expect queue.all(goat => goat.ticks_at_task < calendar.day_length)
+  })
+}
+
+test "a new sum has the valley's true figures" (seed: u16, meddlings: List<Meddling>) {
+  live_through(seed, meddlings, (before, after) => {
+    for id, goat in after.goats {
+      if goat.sum == before.goats[id].sum { continue }
+      expect goat.sum.hunger == before.goats[id].hunger
+      expect goat.sum.temperament == characters[id].temperament
+      expect goat.sum.water == after.time.water()
+
+      // Other goats act in the same tick, so these can only be told when they did nothing.
+      if before.river.stones == after.river.stones {
+        expect goat.sum.depth
+          == 3 + (300 - after.river.stones.bed.size) / 14 + after.weather.swell()
+      }
+
+      if before.meadow == after.meadow
+          and before.goats.map(it => it.hunger) == after.goats.map(it => it.hunger) {
+        lead = after.meadow.clover(:east) - after.meadow.clover(:west)
+        expect goat.sum.greener == if goat.bank == :west { lead } else { -lead }
+      }
+    }
+  })
+}
+
+test "left alone, the bridge grows tall, some goats wade, and all stroll over the ice" {
+  var waders = Set<Int>(), strollers = Set<Int>(), highest_toll = 0
+  live_through(each(1, 2, 3), [], (before, after) => {
+    for goat in after.goats {
+      if goat.task == :feasting(:ford) { waders.add(goat.id) }
+      if goat.task == :feasting(:ice) { strollers.add(goat.id) }
+    }
+
+    if after.time.season() == :winter { expect after.river.toll == before.river.toll }
+    highest_toll = max(highest_toll, after.river.toll)
+  })
+
+  expect highest_toll > 15 and waders.size > 0 and strollers.size == 8
+}
