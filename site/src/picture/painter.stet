@@ -1,0 +1,80 @@
+// Puts the picture together on the canvas, back to front.
+import browser
+import ../rules/calendar { Season }
+import ../rules/valley { Valley }
+import ./chalk { Chalk, chalk_for, grain, spare_canvas }
+import ./layout { height, width }
+import ./point { Point, progress }
+import ./scenery
+
+// The parts that seldom change are drawn once and kept.
+data Backdrop { canvas: HTMLCanvasElement, season: Season, made_at: F64 }
+
+pub type Painter {
+  canvas: HTMLCanvasElement,
+  grain: CanvasPattern,
+  backdrop: Backdrop? = none,
+  // The backdrop before this one, which fades away.
+  fading: Backdrop? = none,
+}
+
+pub fn Painter.new(canvas: HTMLCanvasElement) -> Painter { Painter { canvas, grain: grain() } }
+
+const whole_slate = [Point(0.0, 0.0), Point(width, 0.0), Point(width, height), Point(0.0, height)]
+
+pub fn Painter.paint(edit self, valley: Valley) {
+  @fit_to_screen()
+  chalk = slate_chalk(@canvas)
+  @paint_backdrop(chalk, valley)
+  @paint_grain(chalk)
+}
+
+// Chalk that works in the slate's own units, whatever the size of the canvas.
+fn slate_chalk(canvas: HTMLCanvasElement) -> Chalk {
+  chalk = chalk_for(canvas)
+  chalk.pen.set_transform(F64(canvas.width) / width, 0, 0, F64(canvas.height) / height, 0, 0)
+  chalk
+}
+
+fn Painter.fit_to_screen(edit self) {
+  pixels = (F64(@canvas.client_width) * window.device_pixel_ratio).to_int_clamped(700, 2100)
+  if pixels == @canvas.width { return }
+  @canvas.width = pixels
+  @canvas.height = (F64(pixels) * height / width).round().to_int_clamped()
+  @backdrop = none
+}
+
+fn Painter.paint_backdrop(edit self, chalk: Chalk, valley: Valley) {
+  if @backdrop?.season != valley.time.season() {
+    @fading = @backdrop
+    @backdrop = new_backdrop(@canvas, valley)
+  }
+
+  backdrop = @backdrop else return
+  chalk.pen.global_alpha = 1
+  chalk.pen.draw_image(backdrop.canvas, 0, 0, width, height)
+
+  faded = progress(valley.time.seconds(), backdrop.made_at, backdrop.made_at + 2.0)
+  if @fading is some(earlier) and faded < 1.0 {
+    chalk.pen.global_alpha = 1.0 - faded
+    chalk.pen.draw_image(earlier.canvas, 0, 0, width, height)
+  }
+}
+
+fn new_backdrop(like: HTMLCanvasElement, valley: Valley) -> Backdrop {
+  canvas = spare_canvas(like.width, like.height)
+  chalk = slate_chalk(canvas)
+  chalk.shade(whole_slate, :slate, 1.0)
+  scenery.draw(chalk, valley.time.season())
+  scenery.draw_dust(chalk)
+  Backdrop { canvas, season: valley.time.season(), made_at: valley.time.seconds() }
+}
+
+// On a dense screen the grain is doubled, or it would be too fine to see.
+fn Painter.paint_grain(self, chalk: Chalk) {
+  coarseness = if @canvas.width > 1700 { 2 } else { 1 }
+  chalk.pen.set_transform(coarseness, 0, 0, coarseness, 0, 0)
+  chalk.pen.global_alpha = 1
+  chalk.pen.fill_style = @grain
+  chalk.pen.fill_rect(0, 0, @canvas.width, @canvas.height)
+}

@@ -1,0 +1,26 @@
+// The canvas.
+import browser
+import ./picture/painter { Painter }
+import ./visit
+
+fn animate(canvas: HTMLCanvasElement) {
+  var painter = Painter(canvas), last_frame = await Window.next_frame()
+  loop {
+    painter.paint(visit.valley)
+    now = await Window.next_frame()
+
+    // A hidden tab gets no frames, so a long gap counts as a short one.
+    visit.pass_time(min(now - last_frame, 250.0) / 1000.0)
+    last_frame = now
+  }
+}
+
+pub view Slate() {
+  <div class="slate">
+    <canvas
+      role="img"
+      aria-label="The valley, drawn in chalk"
+      on.mount={await animate(element)}
+    ></canvas>
+  </div>
+}

@@ -1,0 +1,43 @@
+// The state of the page: the valley that's being watched, and how fast its days go by.
+import router
+import ./rules/calendar { day_length, ticks_per_second, year_length }
+import ./rules/valley { Valley }
+
+// We arrive on the second morning of the second summer, when there's a bridge and a ghost to see.
+const arrival = year_length + 3 * day_length + 240
+
+pub table Pace | label: Str | speed: F64 {
+  amble        | "Amble"    | 1.0
+  trot         | "Trot"     | 3.0
+  gallop       | "Gallop"   | 10.0
+}
+
+pub var valley = arrive()
+pub var pace = Pace.amble
+pub var is_paused = Window.matches_media("(prefers-reduced-motion: reduce)")
+
+// An address such as ?valley=7 always tells the same story.
+fn arrive() -> Valley {
+  seed = router.query("valley")?.to_int() else Random.below(1_000_000)
+  var found = Valley(seed)
+  while found.time.tick < arrival { found.step() }
+  found
+}
+
+// The part of a tick that has passed but hasn't been run yet.
+var owed_ticks = 0.0
+
+pub fn pass_time(seconds: F64) {
+  if @is_paused { return }
+  @owed_ticks += seconds * F64(ticks_per_second) * @pace.speed
+
+  // Rounding keeps an uneven frame from running no ticks, and the next one two.
+  while @owed_ticks >= 0.5 {
+    @valley.step()
+    @owed_ticks -= 1.0
+  }
+}
+
+pub fn toggle_pause() { @is_paused = not @is_paused }
+
+pub fn set_pace(chosen: Pace) { (@pace, @is_paused) = (chosen, false) }
