@@ -34,6 +34,7 @@ main {
 main > header { grid-column: 1 / -1; display: flex; flex-wrap: wrap; gap: 0 1rem; align-items: center; justify-content: space-between; }
 h1 { margin: 0; font-size: 1.9rem; line-height: 1; }
 .date { margin: 0; font-size: 1.2rem; color: var(--yellow); }
+.chalked { display: inline-block; height: 1.3em; max-width: 100%; vertical-align: middle; fill: none; stroke: currentColor; stroke-width: 1.8; stroke-linecap: round; stroke-linejoin: round; }
 
 .frame { align-self: start; padding: 0.7rem 0.7rem 0; background: var(--wood); border-radius: 0.7rem; box-shadow: 0 0.4rem 1.5rem #0009, inset 0 1px #fff3; }
 .slate { overflow: hidden; border-radius: 0.25rem; box-shadow: 0 0 0 2px #0006; }

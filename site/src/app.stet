@@ -1,3 +1,4 @@
+import ./chalked { Chalked }
 import ./slate { Slate }
 import ./tray { Tray }
 import ./visit
@@ -5,8 +6,8 @@ import ./visit
 view Page() {
   <main class="dark">
     <header>
-      <h1>"The Ever Higher Toll Bridge"</h1>
-      <p class="date">{visit.valley.time.label()}</p>
+      <h1><Chalked text="The Ever Higher Toll Bridge"/></h1>
+      <p class="date"><Chalked text={visit.valley.time.label()}/></p>
     </header>
     <div class="frame">
       <Slate/>
