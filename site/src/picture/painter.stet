@@ -1,11 +1,14 @@
 // Puts the picture together on the canvas, back to front.
 import browser
-import ../rules/calendar { Season }
+import ../rules/calendar { Season, Time }
 import ../rules/valley { Valley }
 import ./chalk { Chalk, chalk_for, grain, spare_canvas }
+import ./clover
 import ./layout { height, width }
 import ./point { Point, progress }
 import ./scenery
+import ./sky
+import ./water
 
 // The parts that seldom change are drawn once and kept.
 data Backdrop { canvas: HTMLCanvasElement, season: Season, made_at: F64 }
@@ -26,7 +29,18 @@ pub fn Painter.paint(edit self, valley: Valley) {
   @fit_to_screen()
   chalk = slate_chalk(@canvas)
   @paint_backdrop(chalk, valley)
+  sky.draw_sun(chalk, valley.time)
+  water.draw(chalk, valley)
+  for patch in valley.meadow.patches { clover.draw(chalk, patch, valley.time.seconds()) }
+  sky.draw_clouds(chalk, valley.weather.puffs, valley.time)
+  paint_night(chalk, valley.time)
   @paint_grain(chalk)
+}
+
+fn paint_night(chalk: Chalk, time: Time) {
+  if sky.darkness(time) == 0.0 { return }
+  chalk.shade(whole_slate, :night, 0.5 * sky.darkness(time))
+  sky.draw_moon_and_stars(chalk, time)
 }
 
 // Chalk that works in the slate's own units, whatever the size of the canvas.

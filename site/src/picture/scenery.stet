@@ -12,6 +12,7 @@ table grass_color(season: Season) -> Color {
 }
 
 pub fn draw(chalk: Chalk, season: Season) {
+  draw_sky(chalk, season)
   for i, (peak, spread) in mountains { draw_mountain(chalk, i, peak, spread, season) }
   draw_hills(chalk, season)
   draw_grass(chalk, season)
@@ -35,6 +36,24 @@ pub fn draw_dust(chalk: Chalk) {
         strength: 0.012,
       )
     }, turn: 0.7 * wobble(i, 14))
+  }
+}
+
+table haze_color(season: Season) -> Color {
+  :spring => :pink
+  :summer => :yellow
+  :autumn => :orange
+  :winter => :violet
+}
+
+// The sky is blue overhead, and takes the season's color toward the mountains.
+fn draw_sky(chalk: Chalk, season: Season) {
+  for i in 0..520 {
+    start = Point((width + 200.0) * noise(i, 15) - 200.0, (horizon - 15.0) * noise(i, 16))
+    end = start + Point(1.0, -0.16) * (120.0 + 160.0 * noise(i, 17))
+    color: Color = if start.y > 290.0 + 130.0 * noise(i, 18) { haze_color(season) } else { :blue }
+    strength = 0.012 + 0.04 * start.y / horizon
+    chalk.line([start, end], color, width: 10.0 + 22.0 * noise(i, 19), strength: strength)
   }
 }
 
@@ -78,11 +97,16 @@ fn draw_mountain(chalk: Chalk, index: Int, peak: Point, spread: F64, season: Sea
   if season != :summer { chalk.shade(hem + [peak], :white, 0.35) }
 }
 
+// Each runs from the head of the river to the edge of the slate.
+const ridges = [
+  "M515 500Q400 500 270 455Q130 405 -9 470",
+  "M540 500Q760 470 920 482Q1180 395 1409 470",
+]
+
 fn draw_hills(chalk: Chalk, season: Season) {
   color = grass_color(season)
-  for ridge in ["M-9 470Q130 405 270 455T505 500", "M550 500Q760 470 920 482Q1180 395 1409 470"] {
-    (start, end) = if ridge.starts_with("M-9") { (-9, 505) } else { (550, 1409) }
-    chalk.solid("{ridge}L{end} 503H{start}Z", :slate)
+  for ridge in ridges {
+    chalk.solid("{ridge}V{horizon}Z", :slate)
     chalk.sketch(ridge, color, strength: 0.75)
     for i in 1..5 {
       chalk.at(Point(0.0, 9.0 * F64(i)), () => {
