@@ -2,16 +2,18 @@
 import browser
 import ../rules/calendar { Season, Time }
 import ../rules/valley { Valley }
+import ./bridge
 import ./chalk { Chalk, chalk_for, grain, spare_canvas }
 import ./clover
 import ./layout { height, width }
 import ./point { Point, progress }
 import ./scenery
 import ./sky
+import ./structure { Structure, courses_for }
 import ./water
 
 // The parts that seldom change are drawn once and kept.
-data Backdrop { canvas: HTMLCanvasElement, season: Season, made_at: F64 }
+data Backdrop { canvas: HTMLCanvasElement, season: Season, ghosts: Int, made_at: F64 }
 
 pub type Painter {
   canvas: HTMLCanvasElement,
@@ -32,9 +34,21 @@ pub fn Painter.paint(edit self, valley: Valley) {
   sky.draw_sun(chalk, valley.time)
   water.draw(chalk, valley)
   for patch in valley.meadow.patches { clover.draw(chalk, patch, valley.time.seconds()) }
+  paint_bridge(chalk, valley)
   sky.draw_clouds(chalk, valley.weather.puffs, valley.time)
   paint_night(chalk, valley.time)
   @paint_grain(chalk)
+}
+
+fn paint_bridge(chalk: Chalk, valley: Valley) {
+  piers = valley.river.stones.piers
+  structure = Structure.of_valley(valley, courses_for(piers.size))
+  for i, stone in piers {
+    bridge.draw_stone(chalk, stone, structure.stone(i), structure.scale())
+  }
+
+  bridge.draw_sign(chalk, structure, valley.river.toll)
+  bridge.draw_woodwork(chalk, structure, :orange, 1.0)
 }
 
 fn paint_night(chalk: Chalk, time: Time) {
@@ -59,7 +73,7 @@ fn Painter.fit_to_screen(edit self) {
 }
 
 fn Painter.paint_backdrop(edit self, chalk: Chalk, valley: Valley) {
-  if @backdrop?.season != valley.time.season() {
+  if @backdrop?.season != valley.time.season() or @backdrop?.ghosts != valley.river.ghosts.size {
     @fading = @backdrop
     @backdrop = new_backdrop(@canvas, valley)
   }
@@ -81,7 +95,13 @@ fn new_backdrop(like: HTMLCanvasElement, valley: Valley) -> Backdrop {
   chalk.shade(whole_slate, :slate, 1.0)
   scenery.draw(chalk, valley.time.season())
   scenery.draw_dust(chalk)
-  Backdrop { canvas, season: valley.time.season(), made_at: valley.time.seconds() }
+  bridge.draw_ghosts(chalk, valley.river.ghosts)
+  Backdrop {
+    canvas,
+    season: valley.time.season(),
+    ghosts: valley.river.ghosts.size,
+    made_at: valley.time.seconds(),
+  }
 }
 
 // On a dense screen the grain is doubled, or it would be too fine to see.

@@ -1,0 +1,102 @@
+// The bridge's woodwork, its stones, and the ghosts of the bridges before it.
+import ../rules/land { Bank }
+import ../rules/river { Ghost }
+import ./chalk { Chalk, Color }
+import ./lettering
+import ./point { Point, noise, wobble }
+import ./structure { Structure }
+
+// Older ghosts than these have been rubbed away altogether.
+const lingering = 5
+
+const stone_shapes: List<Str> = [
+  "M-8 1Q-8 -5 -1 -4.5Q8 -5 8 0Q8 5 0 4.5Q-7 5 -8 1Z",
+  "M-8 3L-7 -3L2 -4.5L8 -2.5L7.5 3.5L-1 4.5Z",
+  "M-8.5 0Q-6 -5 3 -4Q9 -3 8 2Q3 5.5 -5 4Z",
+  "M-7.5 4Q-9 -4 -4 -4.5L6 -4Q9 0 7 4Z",
+]
+
+const stone_colors: List<Color> = [:white, :gray, :white, :ice, :gray, :white, :yellow]
+
+// A stone keeps its own shape and color wherever it goes.
+pub fn draw_stone(chalk: Chalk, stone: Int, at: Point, scale: F64, spin: F64 = 0.0) {
+  (shape, color) =
+    (stone_shapes[stone % stone_shapes.size], stone_colors[stone % stone_colors.size])
+  turn = spin + 0.14 * wobble(stone, 80)
+  chalk.at(at, () => chalk.solid(shape, color, tint: 0.3, width: 1.8), scale: scale, turn: turn)
+}
+
+pub fn draw_woodwork(chalk: Chalk, structure: Structure, color: Color, strength: F64) {
+  if structure.tumble is none {
+    for bank in Bank.all {
+      draw_ladder(chalk, structure.ladder_foot(bank), structure.deck_end(bank), color, strength)
+    }
+  }
+
+  end = structure.half_span()
+  on_deck(chalk, structure, () => {
+    chalk.solid("M{-end} 0H{end}V-10H{-end}Z", color, tint: 0.45, strength: strength)
+    for i in 0..=6 {
+      (x, gap) = (-end + end * F64(i) / 3.0, end / 3.0)
+      rope = if i < 6 { "q{gap / 2.0} 13 {gap} 0" } else { "" }
+      chalk.sketch("M{x} 0L{x + 2.0 * wobble(i, 81)} -37m0 4{rope}", color, strength: strength)
+    }
+  })
+}
+
+fn on_deck(chalk: Chalk, structure: Structure, draw: fn()) {
+  middle = structure.point(0.0, structure.height())
+  chalk.at(middle, draw, scale: structure.scale(), turn: structure.tilt())
+}
+
+fn draw_ladder(chalk: Chalk, foot: Point, top: Point, color: Color, strength: F64) {
+  length = foot.distance_to(top)
+  half_rung = Point(foot.y - top.y, top.x - foot.x) * (6.0 / length)
+  count = (length / 15.0).to_int_clamped(1, 100)
+  rungs = List.filled_by(count, i => {
+    middle = foot.toward(top, (F64(i) + 0.5) / F64(count))
+    (middle - half_rung * 1.3, middle + half_rung * 1.3 + Point(0.0, 2.5 * wobble(i, 82)))
+  })
+
+  rails = [(foot - half_rung, top - half_rung), (foot + half_rung, top + half_rung)]
+  chalk.dashes(rungs + rails, color, width: 1.9, strength: 0.85 * strength)
+}
+
+pub fn draw_sign(chalk: Chalk, structure: Structure, toll: Int) {
+  on_deck(chalk, structure, () => {
+    chalk.sketch("M-40 -10L-42 -72M40 -10L41 -74", :orange)
+    chalk.solid("M-62 -71L-61 -110L63 -113L62 -73Z", :yellow, tint: 0.1)
+    lettering.write_centered(chalk, "Toll {toll}", Point(0.0, -80.0), :yellow, size: 1.45)
+  })
+}
+
+pub fn draw_ghosts(chalk: Chalk, ghosts: [Ghost]) {
+  for i in max(ghosts.size - lingering, 0)..ghosts.size {
+    age = ghosts.size - 1 - i
+    draw_ghost(chalk, ghosts[i], 0.3 * 0.68.powi(age))
+  }
+}
+
+fn draw_ghost(chalk: Chalk, ghost: Ghost, strength: F64) {
+  structure = Structure.of_ghost(ghost)
+  for i in 0..ghost.stones {
+    at = structure.stone(i)
+
+    // The cloth went over it in slanting strokes, and dragged some of the chalk along.
+    spared = 0.55 + 0.55 * ((at.y + 0.5 * at.x) / 17.0).sin()
+    smear = at + Point(30.0, -15.0) * (0.4 + noise(i, 83))
+    chalk.line([at, smear], :white, width: 13.0, strength: 0.09 * strength)
+    shape = stone_shapes[i % stone_shapes.size]
+    chalk.at(
+      at,
+      () => chalk.sketch(shape, :white, width: 1.8, strength: strength * spared),
+      scale: structure.scale(),
+    )
+  }
+
+  draw_woodwork(chalk, structure, :white, 0.6 * strength)
+  epitaph = "year {ghost.year}: {ghost.crossings.with_noun("goat", "goats")}"
+  on_deck(chalk, structure, () => {
+    lettering.write_centered(chalk, epitaph, Point(0.0, -48.0), :white, strength: 1.4 * strength)
+  })
+}
