@@ -123,6 +123,13 @@ pub fn Chalk.at(
   @pen.restore()
 }
 
+// Hides whatever is drawn below `y`, until the end of the `at` that this is called in.
+pub fn Chalk.keep_above(self, y: F64) {
+  @pen.begin_path()
+  @pen.rect(-1000, y - 1000.0, 2000, 1000)
+  @pen.clip()
+}
+
 // A long line as a hand would draw it: gone over twice, and never quite straight.
 pub fn Chalk.freehand(self, corners: [Point], color: Color, width: F64 = 2.5, strength: F64 = 1.0) {
   for pass in 0..2 {

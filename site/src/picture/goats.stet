@@ -1,0 +1,83 @@
+// Draws a goat. Each is drawn facing east, with its feet at the origin.
+import math { pi }
+import ../rules/stones { GoatId }
+import ./chalk { Chalk, Color }
+import ./lettering
+import ./point { Point }
+import ./pose { Pose }
+
+pub const coats: List<Color> = [:white, :yellow, :pink, :gray, :violet, :blue, :orange, :ice]
+
+const body = "M-22 -20Q-26 -37 -12 -37L12 -36Q23 -36 22 -24Q20 -15 10 -16L6 -12L2 -15L-3 -11L-7 -15L-12 -12L-15 -16Q-21 -16 -22 -20ZM-22 -32L-29 -42L-19 -36"
+const head = "M-5 -5L3 -21Q7 -28 14 -24L27 -15Q29 -10 23 -9L13 -11L7 4"
+const ear = "M6 -20Q-3 -25 -9 -18Q-1 -14 6 -20"
+const horns_and_beard = "M8 -25Q5 -37 -7 -35M12 -25Q12 -39 1 -41M21 -9L19 0M17 -10L18 -1"
+
+pub fn draw(chalk: Chalk, id: GoatId, pose: Pose, seconds: F64) {
+  (color, beat) = (coats[id], seconds + F64(id))
+  chalk.at(
+    pose.feet,
+    () => {
+      if pose.sunk > 0.0 {
+        chalk.sketch(
+          "M-44 2Q-36 8 -28 2Q-20 8 -12 2Q-4 8 4 2Q12 8 20 2Q28 8 36 2M40 -4L47 -10M-46 -4L-52 -9",
+          :ice,
+        )
+        chalk.keep_above(2.0)
+      }
+
+      lowered = if pose.gait == :sleeping { 13.0 } else { pose.sunk }
+      chalk.at(Point(0.0, lowered), () => draw_figure(chalk, pose, color, beat))
+    },
+    scale: pose.scale,
+    turn: pose.tilt,
+    facing: pose.facing,
+  )
+
+  if pose.gait == :sleeping {
+    risen = (0.5 * beat).floor_mod(1.0)
+    lettering.write(
+      chalk,
+      "z",
+      pose.middle() + Point(8.0, -28.0) * (0.6 + risen),
+      color,
+      strength: 1.0 - risen,
+    )
+  }
+}
+
+fn draw_figure(chalk: Chalk, pose: Pose, color: Color, beat: F64) {
+  if pose.gait != :sleeping { draw_legs(chalk, pose, color, beat) }
+  chalk.solid(body, color, tint: 0.5)
+  nod = match pose.gait {
+    :eating => 1.4 + 0.1 * (9.0 * beat).sin()
+    :sleeping => 0.75
+    :walking => 0.06 * (13.0 * beat).sin()
+    :sliding => -0.3
+    :standing => 0.04 * (2.0 * beat).sin()
+  }
+
+  chalk.at(Point(15.0, -30.0), () => {
+    chalk.solid(head, color, tint: 0.5)
+    chalk.sketch(horns_and_beard, :white)
+    chalk.solid(ear, color, tint: 0.7, width: 1.8)
+    if pose.gait == :sleeping {
+      chalk.sketch("M12 -19L17 -17", :night, width: 1.6)
+    } else {
+      chalk.dot(Point(14.5, -18.0), 2.1, :night)
+    }
+  }, turn: nod)
+}
+
+fn draw_legs(chalk: Chalk, pose: Pose, color: Color, beat: F64) {
+  for i, hip in [-18.0, -12.0, 11.0, 17.0] {
+    swing = match pose.gait {
+      :walking => 7.0 * (13.0 * beat + pi * F64((i + 1) / 2)).sin()
+      :sliding => 0.9 * hip
+      else => 0.0
+    }
+
+    leg = [Point(hip, -18.0), Point(hip + 0.5 * swing + 0.1 * hip, -9.0), Point(hip + swing, 0.0)]
+    chalk.line(leg, color, width: 3.0)
+  }
+}

@@ -1,0 +1,89 @@
+// Where a goat is on the slate, and how it's holding itself.
+import math { pi }
+import ../rules/calendar { Time }
+import ../rules/goat { Goat }
+import ../rules/sum { deepest_wade }
+import ./layout
+import ./point { Point }
+import ./structure { Structure }
+
+pub type Gait = standing | walking | eating | sleeping | sliding
+
+pub data Pose {
+  feet: Point,
+  scale: F64,
+  gait: Gait,
+  // 1 for a goat that faces east, and -1 for west.
+  facing: F64,
+  tilt: F64 = 0.0,
+  // How much of it is under water, before scaling.
+  sunk: F64 = 0.0,
+}
+
+// Gruff is the biggest, and Pip is a kid.
+const sizes = [1.25, 1.15, 1.1, 1.05, 1.05, 1.05, 1.1, 0.85]
+
+pub fn Pose.middle(self) -> Point { @feet + Point(@tilt.sin(), -@tilt.cos()) * (28.0 * @scale) }
+pub fn Pose.mouth(self) -> Point { @feet + Point(46.0 * @facing, -43.0) * @scale }
+
+// `earlier` is the goat's last pose, which tells whether it's moving and which way.
+pub fn pose_of(goat: Goat, earlier: Pose?, structure: Structure, time: Time) -> Pose {
+  pose = Pose {
+    feet: layout.point_of(goat.bank, goat.spot),
+    scale: sizes[goat.id] * layout.scale_at(goat.spot.along),
+    gait: :walking,
+    facing: -layout.side(goat.bank),
+  }
+
+  :crossing(way, length) = goat.task else return on_land(goat, pose, earlier else pose, time)
+  share = F64(goat.ticks_at_task) / F64(length)
+  feet = pose.feet.toward(layout.point_of(goat.bank.other(), goat.spot), share)
+  match way {
+    :bridge => on_bridge(goat, pose, structure, share)
+    :ice => Pose { ..pose, feet, gait: if 0.35 < share < 0.75 { :sliding } else { :walking } }
+    :ford => {
+      // At the deepest that a goat will wade, only its head shows.
+      sunk = 42.0 * F64(goat.sum.depth) / F64(deepest_wade) * min(1.6 * (share * pi).sin(), 1.0)
+      Pose { ..pose, feet, sunk }
+    }
+  }
+}
+
+fn on_land(goat: Goat, pose: Pose, earlier: Pose, time: Time) -> Pose {
+  moved = pose.feet - earlier.feet
+  facing = if moved.x.abs() > 0.3 { moved.x.sign() } else { earlier.facing }
+  if pose.feet != earlier.feet { return Pose { ..pose, facing } }
+  if goat.task.needs_stones() { return Pose { ..pose, gait: :standing } }
+  gait: Gait = if time.is_night() {
+    :sleeping
+  } else if goat.chewing > 0 {
+    :eating
+  } else {
+    :standing
+  }
+
+  Pose { ..pose, facing, gait }
+}
+
+// Up one ladder, along the deck and down the other, at an even pace.
+fn on_bridge(goat: Goat, pose: Pose, structure: Structure, share: F64) -> Pose {
+  (near, far) = (goat.bank, goat.bank.other())
+  legs = [
+    (structure.ladder_foot(near), structure.deck_end(near)),
+    (structure.deck_end(near), structure.deck_end(far)),
+    (structure.deck_end(far), structure.ladder_foot(far)),
+  ]
+
+  var distance = share * legs.sum(((from, to)) => from.distance_to(to))
+  for (from, to) in legs {
+    length = from.distance_to(to)
+    if distance <= length {
+      tilt = if pose.facing > 0.0 { from.angle_to(to) } else { to.angle_to(from) }
+      return Pose { ..pose, feet: from.toward(to, distance / length), tilt }
+    }
+
+    distance -= length
+  }
+
+  Pose { ..pose, feet: structure.ladder_foot(far) }
+}

@@ -1,0 +1,34 @@
+import ../rules/land { Spot }
+import ../rules/sum { Sum, Way }
+
+const bridge = Structure { along: 500.0, courses: 20.0, year: 1, lean: 0.0 }
+
+fn crossing(way: Way, price: Int, depth: Int, percent: Int) -> Pose {
+  sum = Sum {
+    temperament: :sensible,
+    hunger: 99,
+    greener: 0,
+    price,
+    spare_stones: 99,
+    depth,
+    water: :open,
+  }
+
+  var goat = Goat(0, :west, Spot { out: land.ladder_foot, along: 500.0 }, sum)
+  if goat.task == :fetching { goat.join_queue() }
+  if goat.task != :approaching(way) { panic("the goat chose another way") }
+  goat.set_off(way, 100)
+  goat.ticks_at_task = percent
+  pose_of(goat, none, bridge, Time { tick: 3000 })
+}
+
+test "a goat starts at the foot of the ladder, and is on the deck halfway over" {
+  expect crossing(:bridge, 1, 9, 0).feet == bridge.ladder_foot(:west)
+  halfway = crossing(:bridge, 1, 9, 50)
+  expect halfway.feet.y.is_near(bridge.deck_end(:west).y, 0.01) and halfway.facing == 1.0
+}
+
+test "a wading goat sinks by the depth in its sum" {
+  expect crossing(:ford, 99, 7, 50).sunk == 21.0 and crossing(:ford, 99, 14, 50).sunk == 42.0
+  expect crossing(:ford, 99, 14, 0).sunk == 0.0
+}
