@@ -6,7 +6,7 @@ import ./visit
 fn animate(canvas: HTMLCanvasElement) {
   var painter = Painter(canvas), last_frame = await Window.next_frame()
   loop {
-    painter.paint(visit.valley)
+    painter.paint(visit.valley, visit.stage)
     now = await Window.next_frame()
 
     // A hidden tab gets no frames, so a long gap counts as a short one.

@@ -1,5 +1,6 @@
 // The state of the page: the valley that's being watched, and how fast its days go by.
 import router
+import ./picture/stage { Stage }
 import ./rules/calendar { day_length, ticks_per_second, year_length }
 import ./rules/valley { Valley }
 
@@ -13,6 +14,7 @@ pub table Pace | label: Str | speed: F64 {
 }
 
 pub var valley = arrive()
+pub var stage = Stage(@valley)
 pub var pace = Pace.amble
 pub var is_paused = Window.matches_media("(prefers-reduced-motion: reduce)")
 
@@ -36,6 +38,8 @@ pub fn pass_time(seconds: F64) {
     @valley.step()
     @owed_ticks -= 1.0
   }
+
+  @stage.follow(@valley)
 }
 
 pub fn toggle_pause() { @is_paused = not @is_paused }

@@ -10,10 +10,10 @@ import ./structure { Structure }
 const lingering = 5
 
 const stone_shapes: List<Str> = [
-  "M-8 1Q-8 -5 -1 -4.5Q8 -5 8 0Q8 5 0 4.5Q-7 5 -8 1Z",
-  "M-8 3L-7 -3L2 -4.5L8 -2.5L7.5 3.5L-1 4.5Z",
-  "M-8.5 0Q-6 -5 3 -4Q9 -3 8 2Q3 5.5 -5 4Z",
-  "M-7.5 4Q-9 -4 -4 -4.5L6 -4Q9 0 7 4Z",
+  "M-10 1Q-10 -5 -1 -4.5Q10 -5 10 0Q10 5 0 4.5Q-9 5 -10 1Z",
+  "M-10 3L-8.5 -3L2 -4.5L10 -2.5L9 3.5L-1 4.5Z",
+  "M-10.5 0Q-7 -5 4 -4Q11 -3 10 2Q4 5.5 -6 4Z",
+  "M-9 4Q-11 -4 -5 -4.5L7 -4Q11 0 8.5 4Z",
 ]
 
 const stone_colors: List<Color> = [:white, :gray, :white, :ice, :gray, :white, :yellow]

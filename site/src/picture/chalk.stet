@@ -166,7 +166,7 @@ pub fn grain() -> CanvasPattern {
   tile = spare_canvas(192, 192)
   chalk = chalk_for(tile)
   for i in 0..15_000 {
-    chalk.press_flat(:slate, 0.15 + 0.65 * noise(i, 1))
+    chalk.press_flat(:slate, 0.1 + 0.55 * noise(i, 1))
     chalk.pen.fill_rect(
       (192.0 * noise(i, 2)).floor(),
       (192.0 * noise(i, 3)).floor(),

@@ -3,13 +3,14 @@ import browser
 import ../rules/calendar { Season, Time }
 import ../rules/valley { Valley }
 import ./bridge
+import ./cast
 import ./chalk { Chalk, chalk_for, grain, spare_canvas }
 import ./clover
 import ./layout { height, width }
 import ./point { Point, progress }
 import ./scenery
 import ./sky
-import ./structure { Structure, courses_for }
+import ./stage { Stage }
 import ./water
 
 // The parts that seldom change are drawn once and kept.
@@ -27,28 +28,18 @@ pub fn Painter.new(canvas: HTMLCanvasElement) -> Painter { Painter { canvas, gra
 
 const whole_slate = [Point(0.0, 0.0), Point(width, 0.0), Point(width, height), Point(0.0, height)]
 
-pub fn Painter.paint(edit self, valley: Valley) {
+pub fn Painter.paint(edit self, valley: Valley, stage: Stage) {
   @fit_to_screen()
   chalk = slate_chalk(@canvas)
   @paint_backdrop(chalk, valley)
   sky.draw_sun(chalk, valley.time)
   water.draw(chalk, valley)
   for patch in valley.meadow.patches { clover.draw(chalk, patch, valley.time.seconds()) }
-  paint_bridge(chalk, valley)
+  cast.draw(chalk, valley, stage)
+  water.draw_wave(chalk, valley)
   sky.draw_clouds(chalk, valley.weather.puffs, valley.time)
   paint_night(chalk, valley.time)
   @paint_grain(chalk)
-}
-
-fn paint_bridge(chalk: Chalk, valley: Valley) {
-  piers = valley.river.stones.piers
-  structure = Structure.of_valley(valley, courses_for(piers.size))
-  for i, stone in piers {
-    bridge.draw_stone(chalk, stone, structure.stone(i), structure.scale())
-  }
-
-  bridge.draw_sign(chalk, structure, valley.river.toll)
-  bridge.draw_woodwork(chalk, structure, :orange, 1.0)
 }
 
 fn paint_night(chalk: Chalk, time: Time) {

@@ -52,7 +52,7 @@ fn draw_sky(chalk: Chalk, season: Season) {
     start = Point((width + 200.0) * noise(i, 15) - 200.0, (horizon - 15.0) * noise(i, 16))
     end = start + Point(1.0, -0.16) * (120.0 + 160.0 * noise(i, 17))
     color: Color = if start.y > 290.0 + 130.0 * noise(i, 18) { haze_color(season) } else { :blue }
-    strength = 0.012 + 0.04 * start.y / horizon
+    strength = 0.022 + 0.04 * start.y / horizon
     chalk.line([start, end], color, width: 10.0 + 22.0 * noise(i, 19), strength: strength)
   }
 }

@@ -3,12 +3,13 @@ import math { tau }
 import ../rules/calendar { flood_crest, flood_length }
 import ../rules/land { Bank, Spot }
 import ../rules/river { Ghost }
+import ../rules/stones { stone_count }
 import ../rules/valley { Valley }
 import ./layout
 import ./point { Point, progress, wobble }
 
-const course_height = 9.4
-const stone_width = 17.0
+const course_height = 9.6
+const stone_width = 20.0
 
 pub data Structure {
   along: F64,
@@ -21,16 +22,32 @@ pub data Structure {
   tumble: F64? = none,
 }
 
-// Stones go to each pier in turn, and a pier has courses of three and of two in turn.
-fn course_of(index: Int) -> Int {
-  2 * (index / 10) + (if index % 10 < 6 { 0 } else { 1 })
+// A stone's place in a pier. Its column is counted from the pier's middle.
+data Slot { course: Int, column: F64 }
+
+const slots = plan_pier()
+
+// Trolls start small, and build more grandly as they grow rich. So a pier is widest at the top.
+fn plan_pier() -> List<Slot> {
+  var planned = List<Slot>(), course = 0
+  while planned.size < stone_count / 2 {
+    count = 2 - course % 2 + course / 22
+    for i in 0..count {
+      planned.push(Slot { course, column: F64(i) - F64(count - 1) / 2.0 })
+    }
+
+    course += 1
+  }
+
+  planned
 }
 
-pub fn courses_for(stones: Int) -> F64 {
-  if stones == 0 { 0.0 } else { F64(course_of(stones - 1) + 1) }
+// Stones go to the two piers in turn.
+pub fn courses_for(count: Int) -> F64 {
+  if count == 0 { 0.0 } else { F64(slots[(count - 1) / 2].course + 1) }
 }
 
-expect [0, 1, 6, 7, 10, 11, 300].map(courses_for) == [0.0, 1.0, 1.0, 2.0, 2.0, 3.0, 60.0]
+expect [0, 1, 4, 5, 6, 7, 300].map(courses_for) == [0.0, 1.0, 1.0, 2.0, 2.0, 3.0, 62.0]
 
 // A ghost is caught just as it began to go over.
 pub fn Structure.of_ghost(ghost: Ghost) -> Structure {
@@ -44,7 +61,7 @@ pub fn Structure.of_ghost(ghost: Ghost) -> Structure {
 }
 
 fn last_lean(year: Int) -> F64 {
-  if year % 2 == 0 { -110.0 } else { 110.0 }
+  if year % 2 == 0 { -75.0 } else { 75.0 }
 }
 
 pub fn Structure.of_valley(valley: Valley, courses: F64) -> Structure {
@@ -92,13 +109,13 @@ fn Structure.tilt_at(self, up: F64) -> F64 { @lean * up / 220_000.0 }
 
 pub fn Structure.height(self) -> F64 { @courses * course_height }
 pub fn Structure.tilt(self) -> F64 { @tilt_at(@height()) + (@tumble else 0.0) }
-pub fn Structure.pier_offset(self) -> F64 { @half_span() - 30.0 }
+pub fn Structure.pier_offset(self) -> F64 { @half_span() - 36.0 }
 
 pub fn Structure.stone(self, index: Int) -> Point {
   side = if index % 2 == 0 { -1.0 } else { 1.0 }
-  column = [0.0, -1.0, 1.0, -0.5, 0.5][index / 2 % 5]
-  across = side * @pier_offset() + column * stone_width + 2.5 * wobble(course_of(index), index % 2)
-  @point(across, (F64(course_of(index)) + 0.5) * course_height)
+  slot = slots[index / 2]
+  across = side * @pier_offset() + slot.column * stone_width + 2.5 * wobble(slot.course, index % 2)
+  @point(across, (F64(slot.course) + 0.5) * course_height)
 }
 
 pub fn Structure.ladder_foot(self, bank: Bank) -> Point {

@@ -91,9 +91,11 @@ fn draw_floes(chalk: Chalk, time: Time) {
   }
 }
 
-// The great wave, which is timed to reach the doomed bridge, at `target`, just as the flood crests.
-pub fn draw_wave(chalk: Chalk, time: Time, target: F64) {
-  along = target + 4.5 * F64(time.of_year() - flood_crest)
+// The great wave, which is timed to reach the doomed bridge just as the flood crests.
+pub fn draw_wave(chalk: Chalk, valley: Valley) {
+  time = valley.time
+  fallen = if time.of_year() < flood_crest { none } else { valley.river.ghosts.last()?.reach }
+  along = land.along(fallen else valley.river.bridge) + 4.5 * F64(time.of_year() - flood_crest)
   if not (0.0 < along < river_length + 450.0) { return }
   chalk.at(midstream(along), () => {
     chalk.solid(

@@ -1,0 +1,35 @@
+import ../rules/calendar
+
+fn is_on_slate(point: Point) -> Bool {
+  0.0 < point.x < layout.width and 0.0 < point.y < layout.height
+}
+
+test "every goat, and every stone at rest, stays on the slate through three years" {
+  var valley = Valley(each(1, 2, 3, 4)), stage = Stage(valley)
+  for tick in 0..3 * calendar.year_length {
+    valley.step()
+    if tick % 20 != 0 { continue }
+    stage.follow(valley)
+    expect stage.poses.all(pose => is_on_slate(pose.feet))
+    expect stage.stones.all(shown => shown.flown < 1.0 or is_on_slate(shown.at))
+  }
+}
+
+test "every stone is shown in the place where the valley has it" {
+  var valley = Valley(1), stage = Stage(valley)
+  for tick in 0..calendar.year_length + 1000 {
+    valley.step()
+    if tick % 50 != 0 { continue }
+    stage.follow(valley)
+    for stone in 1..=300 {
+      shown = stage.stone(stone)
+      expect shown.place == valley.river.stones.find(stone)
+      if shown.flown < 1.0 { continue }
+      match shown.place {
+        :river => expect layout.spot_at(shown.at) is none and shown.at.y > layout.horizon
+        :mouth(goat) => expect (shown.at.x - stage.poses[goat].feet.x).abs() < 85.0
+        :pier => expect shown.at.y < layout.y_at(land.along(valley.river.bridge))
+      }
+    }
+  }
+}
