@@ -5,6 +5,7 @@ import ./errands
 import ./goat { Goat, characters }
 import ./land { Bank, Spot }
 import ./meadow { Meadow }
+import ./reckoning { Reckoning, reckon }
 import ./river { River }
 import ./stones { GoatId, goat_count }
 import ./sum { Sum }
@@ -16,6 +17,8 @@ pub type Valley {
   pub readonly goats: List<Goat>,
   pub readonly meadow: Meadow,
   pub readonly weather: Weather,
+  // What the trolls worked out at the last nightfall.
+  pub readonly reckoning: Reckoning?,
   rng: Rng,
 }
   claim @goats.size == goat_count
@@ -50,7 +53,7 @@ pub fn Valley.new(seed: Int) -> Valley {
     goats.push(Goat(id, :west, spot, sum))
   }
 
-  Valley { time, river, goats, meadow, weather: Weather(), rng }
+  Valley { time, river, goats, meadow, weather: Weather(), reckoning: none, rng }
 }
 
 // The ford's depth, in hooves.
@@ -98,6 +101,9 @@ pub fn Valley.step(edit self) {
   }
 
   if @time.is_flood_crest() { @river.topple(@time.year() - 1, @rng.below(1000)) }
+  if @time.of_day() == calendar.nightfall {
+    @reckoning = reckon(@time, @river, @depth(), not @weather.puffs.is_empty(), @reckoning)
+  }
 }
 
 fn Valley.tend(edit self, id: GoatId) {
