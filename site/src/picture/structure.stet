@@ -8,7 +8,7 @@ import ../rules/valley { Valley }
 import ./layout
 import ./point { Point, progress, wobble }
 
-const course_height = 9.6
+const course_height = 9.5
 const stone_width = 20.0
 
 pub data Structure {
@@ -31,7 +31,7 @@ const slots = plan_pier()
 fn plan_pier() -> List<Slot> {
   var planned = List<Slot>(), course = 0
   while planned.size < stone_count / 2 {
-    count = 2 - course % 2 + course / 22
+    count = 2 - course % 2 + max(course - 16, 0) / 13
     for i in 0..count {
       planned.push(Slot { course, column: F64(i) - F64(count - 1) / 2.0 })
     }
