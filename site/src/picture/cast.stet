@@ -10,6 +10,7 @@ import ./layout
 import ./lettering
 import ./point { Point }
 import ./stage { Stage }
+import ./trolls
 
 pub fn draw(chalk: Chalk, valley: Valley, stage: Stage) {
   draw_pile(chalk, stage, valley.river.stones.bed)
@@ -48,6 +49,7 @@ fn draw_bridge(chalk: Chalk, valley: Valley, stage: Stage) {
   draw_pile(chalk, stage, valley.river.stones.piers)
   bridge.draw_sign(chalk, stage.structure, valley.river.toll)
   bridge.draw_woodwork(chalk, stage.structure, :orange, 1.0)
+  trolls.draw_under_bridge(chalk, stage.structure, valley.time)
 }
 
 // The sign stands on the side where the bridge won't hide it.

@@ -7,10 +7,12 @@ import ./cast
 import ./chalk { Chalk, chalk_for, grain, spare_canvas }
 import ./clover
 import ./layout { height, width }
+import ./margins
 import ./point { Point, progress }
 import ./scenery
 import ./sky
 import ./stage { Stage }
+import ./trolls
 import ./water
 
 // The parts that seldom change are drawn once and kept.
@@ -39,6 +41,7 @@ pub fn Painter.paint(edit self, valley: Valley, stage: Stage) {
   water.draw_wave(chalk, valley)
   sky.draw_clouds(chalk, valley.weather.puffs, valley.time)
   paint_night(chalk, valley.time)
+  paint_reckoning(chalk, valley, stage)
   @paint_grain(chalk)
 }
 
@@ -46,6 +49,14 @@ fn paint_night(chalk: Chalk, time: Time) {
   if sky.darkness(time) == 0.0 { return }
   chalk.shade(whole_slate, :night, 0.5 * sky.darkness(time))
   sky.draw_moon_and_stars(chalk, time)
+}
+
+fn paint_reckoning(chalk: Chalk, valley: Valley, stage: Stage) {
+  reckoning = valley.reckoning else return
+  end_of_sums = margins.draw_sums(chalk, reckoning, valley.time)
+  trolls.draw_at_night(chalk, :big, stage.structure, valley.time, end_of_sums)
+  end_of_theory = margins.draw_theory(chalk, reckoning, valley.time)
+  trolls.draw_at_night(chalk, :small, stage.structure, valley.time, end_of_theory)
 }
 
 // Chalk that works in the slate's own units, whatever the size of the canvas.
