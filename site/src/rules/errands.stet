@@ -149,6 +149,6 @@ pub fn graze(edit goat: Goat, edit meadow: Meadow, time: Time, edit rng: Rng) {
     goat.hunger -= per_tuft
     goat.chewing = per_chew
   } else if is_biting or has_just_landed {
-    goat.goal = meadow.pick_spot(goat.bank, goat.spot, edit rng)
+    goat.goal = meadow.pick_spot(goat.id, goat.bank, goat.spot, edit rng)
   }
 }

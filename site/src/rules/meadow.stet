@@ -1,12 +1,14 @@
 // The clover on both banks.
+import math { tau }
 import random { Rng }
 import ./land { Bank, Spot }
+import ./stones { GoatId, goat_count }
 
 pub const most_tufts = 6
 pub const most_sketched = 36
 
 // How close a goat has to be to a patch to eat from it.
-const neck_length = 70.0
+const neck_length = 90.0
 
 pub type Tufts = Int where 0 <= it <= most_tufts
 
@@ -20,11 +22,11 @@ pub fn Meadow.new(edit rng: Rng) -> Meadow {
   var patches = List<Patch>()
   for bank in Bank.all {
     for row in 0..5 {
-      along = 100.0 + 190.0 * F64(row) + 60.0 * rng.float()
+      along = 110.0 + 180.0 * F64(row) + 60.0 * rng.float()
 
       // The river bears east as it comes, so the west bank widens and the east bank narrows.
-      room = 90.0 + 0.4 * (if bank == :west { along } else { land.river_length - along })
-      spot = Spot { out: 170.0 + room * rng.float(), along }
+      room = 20.0 + 0.42 * (if bank == :west { along } else { land.river_length - along })
+      spot = Spot { out: 150.0 + room * rng.float(), along }
       patches.push(Patch { bank, spot, tufts: if bank == :east { 5 } else { 1 }, is_wild: true })
     }
   }
@@ -67,13 +69,15 @@ pub fn Meadow.bite(edit self, bank: Bank, spot: Spot) -> Bool {
   false
 }
 
-// Picks a spot beside a patch. Lush patches and near ones are likelier.
-pub fn Meadow.pick_spot(self, bank: Bank, from: Spot, edit rng: Rng) -> Spot {
+// Picks a patch, and returns this goat's own seat beside it. Lush patches and near ones are
+// likelier.
+pub fn Meadow.pick_spot(self, goat: GoatId, bank: Bank, from: Spot, edit rng: Rng) -> Spot {
   appeal = @patches.map(patch => {
     lushness = if patch.bank == bank { F64(patch.tufts) + 0.05 } else { 0.0 }
     lushness / (100.0 + patch.spot.distance_to(from)).powi(2)
   })
 
   chosen = rng.weighted(appeal) else return from
-  @patches[chosen].spot + Spot { out: rng.float() - 0.5, along: rng.float() - 0.5 } * 95.0
+  angle = tau * F64(goat) / F64(goat_count)
+  @patches[chosen].spot + Spot { out: 55.0 * angle.cos(), along: 80.0 * angle.sin() }
 }

@@ -24,8 +24,8 @@ test "endless sketching rubs out the oldest sketches, and no wild clover" {
   expect meadow.clover(:west) == 5 and meadow.clover(:east) == 25 + 36 * 6
 }
 
-test "a goat can eat from any spot that it picks" (seed: u16) {
+test "a goat can eat from any spot that it picks" (seed: u16, goat: GoatId) {
   var rng = random.new(seed), meadow = Meadow(edit rng)
-  spot = meadow.pick_spot(:east, far_corner, edit rng)
+  spot = meadow.pick_spot(goat, :east, far_corner, edit rng)
   expect spot.out > 0.0 and meadow.bite(:east, spot)
 }

@@ -39,7 +39,7 @@ pub fn Valley.new(seed: Int) -> Valley {
   for id in 0..goat_count {
     invariant goats.size == id and every earlier in 0..id { goats[earlier].id == earlier }
 
-    spot = meadow.pick_spot(:west, Spot { out: 200.0, along: 130.0 * F64(id) }, edit rng)
+    spot = meadow.pick_spot(id, :west, Spot { out: 200.0, along: 130.0 * F64(id) }, edit rng)
     sum = Sum {
       temperament: characters[id].temperament,
       hunger: rng.below(12),
@@ -114,8 +114,8 @@ fn Valley.tend(edit self, id: GoatId) {
 
 // The tufts that a bank grows in a day without rain.
 table growth(season: Season) -> Int {
-  :spring => 12
-  :summer => 7
+  :spring => 10
+  :summer => 6
   :autumn => 3
   :winter => 4
 }
