@@ -47,3 +47,24 @@ button { color: var(--tint, var(--chalk)); }
 .tray button:hover { background: #334245; }
 .tray button[aria-pressed="true"] { color: var(--slate); background: var(--chalk); }
 .pause { min-width: 5.6rem; }
+
+/* The notes take the frame's height, and scroll if they need more. */
+aside { contain: size; overflow-y: auto; padding: 0.8rem 1rem; background: var(--slate); border: 0.3rem solid #654428; border-radius: 0.7rem; box-shadow: 0 0.4rem 1.5rem #0009; font-variant-numeric: lining-nums tabular-nums; }
+aside p { margin: 0.7rem 0 0; line-height: 1.35; }
+aside h2 { margin: 0.9rem 0 0; font-size: 1.3rem; }
+
+.herd { display: grid; grid-template-columns: repeat(4, 1fr); gap: 0.25rem; }
+.herd button { padding-inline: 0; font-size: 0.95rem; background: none; border: 1px solid var(--rule); }
+.herd button:hover { border-color: currentColor; }
+.herd button[aria-pressed="true"] { background: color-mix(in srgb, currentColor 20%, transparent); border-color: currentColor; }
+
+.hints { display: grid; gap: 0.5rem; margin: 0.9rem 0 0; padding: 0; color: var(--dim); line-height: 1.3; list-style: none; }
+.hints .chalked { display: block; font-size: 1.25rem; color: var(--tint, var(--yellow)); }
+
+.lines { display: block; margin: 0.4rem 0 0; padding-bottom: 0.4rem; border-bottom: 1px dashed var(--rule); }
+.lines div { display: flex; gap: 0.75rem; justify-content: space-between; }
+.lines dt { font: inherit; color: var(--dim); }
+.lines dd { margin: 0; text-align: end; }
+.decision strong { font-size: 1.3rem; color: var(--yellow); }
+.doing { font-style: italic; color: var(--dim); }
+.footnote { font-size: 0.85rem; color: var(--dim); }

@@ -1,4 +1,5 @@
 import ./chalked { Chalked }
+import ./notes/herd { Herd }
 import ./slate { Slate }
 import ./tray { Tray }
 import ./visit
@@ -13,5 +14,6 @@ view Page() {
       <Slate/>
       <Tray/>
     </div>
+    <aside aria-label="Notes"><Herd/></aside>
   </main>
 }

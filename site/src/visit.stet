@@ -2,6 +2,7 @@
 import router
 import ./picture/stage { Stage }
 import ./rules/calendar { day_length, ticks_per_second, year_length }
+import ./rules/stones { GoatId }
 import ./rules/valley { Valley }
 
 // We arrive on the second morning of the second summer, when there's a bridge and a ghost to see.
@@ -17,6 +18,9 @@ pub var valley = arrive()
 pub var stage = Stage(@valley)
 pub var pace = Pace.amble
 pub var is_paused = Window.matches_media("(prefers-reduced-motion: reduce)")
+
+// The goat whose working is shown.
+pub var watched: GoatId? = none
 
 // An address such as ?valley=7 always tells the same story.
 fn arrive() -> Valley {
@@ -40,6 +44,10 @@ pub fn pass_time(seconds: F64) {
   }
 
   @stage.follow(@valley)
+}
+
+pub fn toggle_watching(goat: GoatId) {
+  @watched = if @watched == goat { none } else { goat }
 }
 
 pub fn toggle_pause() { @is_paused = not @is_paused }

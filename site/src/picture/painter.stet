@@ -1,8 +1,10 @@
 // Puts the picture together on the canvas, back to front.
 import browser
 import ../rules/calendar { Season, Time }
+import ../rules/stones { GoatId }
 import ../rules/valley { Valley }
 import ./bridge
+import ./callouts
 import ./cast
 import ./chalk { Chalk, chalk_for, grain, spare_canvas }
 import ./clover
@@ -30,7 +32,7 @@ pub fn Painter.new(canvas: HTMLCanvasElement) -> Painter { Painter { canvas, gra
 
 const whole_slate = [Point(0.0, 0.0), Point(width, 0.0), Point(width, height), Point(0.0, height)]
 
-pub fn Painter.paint(edit self, valley: Valley, stage: Stage) {
+pub fn Painter.paint(edit self, valley: Valley, stage: Stage, watched: GoatId?) {
   @fit_to_screen()
   chalk = slate_chalk(@canvas)
   @paint_backdrop(chalk, valley)
@@ -42,6 +44,10 @@ pub fn Painter.paint(edit self, valley: Valley, stage: Stage) {
   sky.draw_clouds(chalk, valley.weather.puffs, valley.time)
   paint_night(chalk, valley.time)
   paint_reckoning(chalk, valley, stage)
+  if watched is some(id) {
+    callouts.draw_thought(chalk, valley.goats[id], stage.poses[id])
+  }
+
   @paint_grain(chalk)
 }
 

@@ -3,7 +3,7 @@
 import math { pi }
 import ../rules/land
 import ../rules/river { Reach }
-import ../rules/stones { Place, Stone, stone_count }
+import ../rules/stones { GoatId, Place, Stone, stone_count }
 import ../rules/valley { Valley }
 import ./layout
 import ./point { Point, noise, wobble }
@@ -36,6 +36,19 @@ pub fn Stage.new(valley: Valley) -> Stage {
 }
 
 pub fn Stage.stone(self, stone: Stone) -> ShownStone { @stones[stone - 1] }
+
+// The goat nearest to a point, if it's near enough to have been meant. They move, so that's
+// generous.
+pub fn Stage.goat_at(self, point: Point) -> GoatId? {
+  var nearest: GoatId? = none, distance = 58.0
+  for id, pose in @poses {
+    if pose.middle().distance_to(point) < distance {
+      (nearest, distance) = (id, pose.middle().distance_to(point))
+    }
+  }
+
+  nearest
+}
 
 // Catches up with the valley.
 pub fn Stage.follow(edit self, valley: Valley) {

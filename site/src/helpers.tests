@@ -1,0 +1,54 @@
+// What the page tests share.
+import test_tabs { BrowserTab, TestColor, css, open_blank_tab, wait }
+import ./picture/point { Point }
+import ./rules/valley { Valley }
+
+// Opens a known valley. Asking for reduced motion has it start paused.
+pub fn open_valley() -> BrowserTab {
+  tab = open_blank_tab()
+  tab.set_reduced_motion(true)
+  tab.set_frame_rate(4)
+  tab.resize(1440, 900)
+  tab.visit("/?valley=2")
+  wait(500ms)
+  tab
+}
+
+// The valley that such a tab opens on, worked out apart from the page.
+pub fn known_valley() -> Valley {
+  var valley = Valley(2)
+  while valley.time.tick < 14_640 { valley.step() }
+  valley
+}
+
+pub fn text_of(tab: BrowserTab, selector: Str) -> Text { tab.texts(css(selector)).join("|") }
+
+pub fn on_screen(tab: BrowserTab, point: Point) -> Point {
+  point * (tab.bounding_box(css("canvas")).width / 1400.0)
+}
+
+pub fn move_to(tab: BrowserTab, point: Point) {
+  pixel = on_screen(tab, point)
+  tab.point_at(css("canvas"), pixel.x, pixel.y)
+}
+
+pub fn touch(tab: BrowserTab, point: Point) {
+  move_to(tab, point)
+  tab.pointer_down()
+  tab.pointer_up()
+}
+
+// The average color of a small square of the slate, which evens out the grain.
+pub fn color_near(tab: BrowserTab, point: Point) -> TestColor {
+  wait(250ms)
+  pixel = on_screen(tab, point)
+  colors = List.filled_by(9, i => {
+    tab.color_at(css("canvas"), pixel.x + F64(i % 3 - 1), pixel.y + F64(i / 3 - 1))
+  })
+
+  TestColor {
+    r: colors.sum(it => it.r) / 9,
+    g: colors.sum(it => it.g) / 9,
+    b: colors.sum(it => it.b) / 9,
+  }
+}

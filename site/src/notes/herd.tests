@@ -1,0 +1,36 @@
+import test_tabs { becomes_true, css }
+import ../helpers { known_valley, open_valley, text_of, touch }
+import ../picture/stage { Stage }
+
+with test_tabs
+
+test "touching a goat shows its working, and touching it again puts that away" {
+  tab = open_valley()
+  farthing = Stage(known_valley()).poses[3].middle()
+  expect tab.has_text(css(".hints"), "Touch any goat")
+  touch(tab, farthing)
+  expect text_of(tab, ".working h2") == "Farthing is stingy"
+  expect text_of(tab, ".working dt") == "Hunger|More clover over there|Wish to cross|Price|Depth"
+  expect text_of(tab, ".working dd") == "8 × 1 = 8|+ 3|= 11|10 stones × 3 = 30|5 hooves × 2 = 10"
+  expect text_of(tab, ".decision") == "11 beats 10, so wade"
+  expect text_of(tab, ".doing") == "Wading, with dignity."
+  touch(tab, farthing)
+  expect tab.count(css(".working")) == 0
+}
+
+test "a goat can be chosen by name, and goes on to do what its sum says" {
+  tab = open_valley()
+  tab.click("Gruff")
+  expect text_of(tab, ".decision") == "7 doesn't beat 12, so stay here"
+  tab.click("Biscuit")
+  expect text_of(tab, ".decision") == "54 beats 11, so pay the toll"
+  expect text_of(tab, ".doing") == "Fetching stones from the ford: 0 of 11."
+  tab.click("Trot")
+  for step in [
+    "Carrying 11 stones to the bridge.",
+    "Paid 11, and isn't looking down.",
+    "Paid 11, and reached the east bank.",
+  ] {
+    expect becomes_true(5s, () => text_of(tab, ".doing") == step)
+  }
+}

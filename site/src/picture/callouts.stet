@@ -1,0 +1,39 @@
+// The marks that pick out whatever the visitor is watching.
+import ../rules/goat { Goat }
+import ../working
+import ./chalk { Chalk }
+import ./goats { coats }
+import ./layout
+import ./lettering
+import ./point { Point }
+import ./pose { Pose }
+
+const bubble = "M-84 -58Q-88 -84 -52 -78Q-26 -94 4 -80Q34 -94 56 -78Q92 -82 87 -50Q102 -26 89 -2Q102 26 88 48Q94 82 54 76Q26 90 0 77Q-30 90 -54 76Q-92 82 -87 48Q-102 24 -89 -4Q-102 -34 -84 -58Z"
+
+// A thought bubble, which floats above a goat and moves aside for one that's high on the bridge.
+pub fn draw_thought(chalk: Chalk, goat: Goat, pose: Pose) {
+  (color, thinker) = (coats[goat.id], pose.middle())
+  aside = 60.0 + max(260.0 - thinker.y, 0.0)
+  center =
+    Point((thinker.x - aside).clamp(110.0, layout.width - 110.0), max(thinker.y - 160.0, 100.0))
+  chalk.ring(thinker, 46.0 * pose.scale, color, strength: 0.6)
+  chalk.ring(thinker.toward(center, 0.38), 6.0, color)
+  chalk.at(center, () => {
+    chalk.solid(bubble, color, tint: 0.04, strength: 0.9)
+    lettering.write_centered(chalk, goat.name(), Point(0.0, -48.0), color, size: 1.3)
+    figures = [("hunger", goat.sum.hunger), ("price", goat.sum.price), ("depth", goat.sum.depth)]
+    for row, (label, figure) in figures {
+      y = -20.0 + 24.0 * F64(row)
+      lettering.write(chalk, label, Point(-60.0, y), :white, size: 1.1)
+      lettering.write_centered(chalk, "{figure}", Point(48.0, y), :white, size: 1.1)
+    }
+
+    lettering.write_centered(
+      chalk,
+      working.verdict(goat.sum.decision()),
+      Point(0.0, 60.0),
+      :yellow,
+      size: 1.25,
+    )
+  })
+}

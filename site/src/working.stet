@@ -1,0 +1,83 @@
+// A goat's working, put into words.
+import ./rules/calendar { Time }
+import ./rules/goat { Goat }
+import ./rules/river { River }
+import ./rules/sum { Decision, Sum, Way }
+
+pub data Line { key label: Text, figures: Text }
+
+pub fn wish_lines(sum: Sum) -> List<Line> {
+  appetite = sum.temperament.appetite
+  [
+    Line { label: "Hunger", figures: "{sum.hunger} × {appetite} = {sum.hunger * appetite}" },
+    if sum.greener < 0 {
+      Line { label: "Less clover over there", figures: "− {-sum.greener}" }
+    } else {
+      Line { label: "More clover over there", figures: "+ {sum.greener}" }
+    },
+    Line { label: "Wish to cross", figures: "= {signed(sum.wish())}" },
+  ]
+}
+
+pub fn cost_lines(sum: Sum) -> List<Line> {
+  [Line { label: "Price", figures: price(sum) }, Line { label: "Depth", figures: depth(sum) }]
+}
+
+fn signed(number: Int) -> Text {
+  if number < 0 { "−{-number}" } else { "{number}" }
+}
+
+fn price(sum: Sum) -> Text {
+  stones = sum.price.with_noun("stone", "stones")
+  if sum.cost(:bridge) is some(cost) { return "{stones} × {sum.temperament.thrift} = {cost}" }
+  if sum.water == :flood {
+    "{stones}, but it's shut"
+  } else {
+    "{stones}, but {sum.spare_stones} to be had"
+  }
+}
+
+fn depth(sum: Sum) -> Text {
+  hooves = "{sum.depth} hooves"
+  if sum.cost(:ford) is some(cost) { return "{hooves} × {sum.temperament.dread} = {cost}" }
+  match sum.water {
+    :open => "{hooves}, over my head"
+    :frozen => "{hooves}, but frozen = 0"
+    :flood => "in flood"
+  }
+}
+
+pub table verdict(decision: Decision) -> Str {
+  :stay           => "stay here"
+  :cross(:bridge) => "pay the toll"
+  :cross(:ford)   => "wade"
+  :cross(:ice)    => "stroll over"
+}
+
+// The comparison that settles it.
+pub fn reason(sum: Sum) -> Text {
+  cheapest = Way.all.filter_map(way => sum.cost(way)).min() else return "There's no way over, so"
+  relation = if sum.wish() > cheapest { "beats" } else { "doesn't beat" }
+  "{signed(sum.wish())} {relation} {cheapest}, so"
+}
+
+pub fn doing(goat: Goat, river: River, time: Time) -> Text {
+  held = river.stones.mouths[goat.id].size
+  match goat.task {
+    :grazing => if time.is_night() {
+      "Asleep on the {goat.bank.name} bank."
+    } else {
+      "Grazing on the {goat.bank.name} bank."
+    }
+    :fetching => "Fetching stones from the ford: {held} of {goat.sum.price}."
+    :approaching(:bridge) => "Carrying {held.with_noun("stone", "stones")} to the bridge."
+    :approaching(:ford) => "Heading for the ford."
+    :approaching(:ice) => "Heading for the ice."
+    :crossing(:bridge, _) => "Paid {goat.sum.price}, and isn't looking down."
+    :crossing(:ford, _) => "Wading, with dignity."
+    :crossing(:ice, _) => "Strolling over for nothing."
+    :feasting(:bridge) => "Paid {goat.sum.price}, and reached the {goat.bank.name} bank."
+    :feasting(:ford) => "Waded to the {goat.bank.name} bank."
+    :feasting(:ice) => "Strolled to the {goat.bank.name} bank."
+  }
+}

@@ -1,0 +1,37 @@
+const peckish = Sum {
+  temperament: :greedy,
+  hunger: 9,
+  greener: -4,
+  price: 7,
+  spare_stones: 100,
+  depth: 5,
+  water: :open,
+}
+
+fn read_out(shown: Sum) -> List<Text> {
+  (wish_lines(shown) + cost_lines(shown)).map(line => "{line.label} {line.figures}")
+    + ["{reason(shown)} {verdict(shown.decision())}"]
+}
+
+test "the working shows each figure, its weight and the decision" {
+  expect read_out(peckish) == [
+    "Hunger 9 × 2 = 18", "Less clover over there − 4", "Wish to cross = 14",
+    "Price 7 stones × 1 = 7", "Depth 5 hooves × 3 = 15", "14 beats 7, so pay the toll",
+  ]
+  expect read_out(Sum { ..peckish, temperament: :stingy, greener: 1 }) == [
+    "Hunger 9 × 1 = 9", "More clover over there + 1", "Wish to cross = 10",
+    "Price 7 stones × 3 = 21", "Depth 5 hooves × 2 = 10", "10 doesn't beat 10, so stay here",
+  ]
+}
+
+test "the working says why a way is closed" {
+  expect read_out(Sum { ..peckish, spare_stones: 6, depth: 15 })[3..] == [
+    "Price 7 stones, but 6 to be had",
+    "Depth 15 hooves, over my head",
+    "There's no way over, so stay here",
+  ]
+  expect read_out(Sum { ..peckish, water: :flood })[3..5]
+    == ["Price 7 stones, but it's shut", "Depth in flood"]
+  expect read_out(Sum { ..peckish, water: :frozen })[4..]
+    == ["Depth 5 hooves, but frozen = 0", "14 beats 0, so stroll over"]
+}
