@@ -68,3 +68,15 @@ aside h2 { margin: 0.9rem 0 0; font-size: 1.3rem; }
 .decision strong { font-size: 1.3rem; color: var(--yellow); }
 .doing { font-style: italic; color: var(--dim); }
 .footnote { font-size: 0.85rem; color: var(--dim); }
+
+.figures { display: grid; grid-template-columns: 3rem 1fr auto; gap: 0.6rem; margin: 0; }
+.figures dt { font-size: 0.9rem; font-weight: normal; color: var(--dim); }
+.figures dd { margin: 0; font-size: 1.55rem; line-height: 1.1; color: var(--tint); }
+.toll, .in-piers { --tint: var(--yellow); }
+.ford, .rain, .in-river { --tint: var(--blue); }
+.clover { --tint: var(--green); }
+.in-mouths { --tint: var(--pink); }
+.census-bar { display: flex; height: 0.6rem; margin-top: 0.5rem; }
+.census-bar span { background: repeating-linear-gradient(115deg, var(--tint) 0 2px, #0000 3px 4px, var(--tint) 5px); }
+aside .census { margin: 0.3rem 0 0.6rem; font-size: 0.86rem; color: var(--dim); }
+.census span { color: var(--tint); }

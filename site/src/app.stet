@@ -1,4 +1,5 @@
 import ./chalked { Chalked }
+import ./notes/figures { Figures }
 import ./notes/herd { Herd }
 import ./slate { Slate }
 import ./tray { Tray }
@@ -14,6 +15,6 @@ view Page() {
       <Slate/>
       <Tray/>
     </div>
-    <aside aria-label="Notes"><Herd/></aside>
+    <aside aria-label="Notes"><Figures/><Herd/></aside>
   </main>
 }
