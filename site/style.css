@@ -38,7 +38,9 @@ h1 { margin: 0; font-size: 1.9rem; line-height: 1; }
 
 .frame { align-self: start; padding: 0.7rem 0.7rem 0; background: var(--wood); border-radius: 0.7rem; box-shadow: 0 0.4rem 1.5rem #0009, inset 0 1px #fff3; }
 .slate { overflow: hidden; border-radius: 0.25rem; box-shadow: 0 0 0 2px #0006; }
-canvas { display: block; width: 100%; aspect-ratio: 14 / 9; background: var(--slate); }
+canvas { display: block; width: 100%; aspect-ratio: 14 / 9; background: var(--slate); touch-action: none; user-select: none; }
+.can-draw { cursor: crosshair; }
+.can-touch { cursor: pointer; }
 
 .tray, .tray .group { display: flex; flex-wrap: wrap; gap: 0.35rem; }
 .tray { justify-content: space-between; padding: 0.6rem 0; }

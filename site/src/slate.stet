@@ -1,8 +1,7 @@
 // The canvas.
 import browser
-import ./picture/layout
+import ./hand
 import ./picture/painter { Painter }
-import ./picture/point { Point }
 import ./visit
 
 fn animate(canvas: HTMLCanvasElement) {
@@ -17,16 +16,17 @@ fn animate(canvas: HTMLCanvasElement) {
   }
 }
 
-fn point_of(event: PointerEvent) -> Point { Point(event.x, event.y) * (layout.width / event.width) }
-
 pub view Slate() {
   <div class="slate">
     <canvas
       role="img"
       aria-label="The valley, drawn in chalk"
-      on.pointerdown={
-        if visit.stage.goat_at(point_of(event)) is some(id) { visit.toggle_watching(id) }
-      }
+      class.can-draw={hand.hovered is some(:blank(_))}
+      class.can-touch={hand.hovered is some(:goat(_))}
+      on.pointerdown={hand.press(event)}
+      on.pointermove={hand.move(event)}
+      on.pointerup={hand.lift(event)}
+      on.pointercancel={hand.cancel(event)}
       on.mount={await animate(element)}
     ></canvas>
   </div>

@@ -1,5 +1,6 @@
 // The controls along the bottom of the slate.
 import icons { Icon }
+import ./rules/land { Bank }
 import ./visit { Pace }
 
 pub view Tray() {
@@ -18,6 +19,16 @@ pub view Tray() {
           on.click={visit.set_pace(pace)}
         >
           {pace.label}
+        </button>
+      }
+    </div>
+    <div class="group" role="group" aria-label="Meddle">
+      <button class="rain" on.click={visit.gather_cloud()}>
+        <Icon name={icons.cloud_rain}/>"Rain cloud"
+      </button>
+      for bank in Bank.all {
+        <button class="clover" on.click={visit.scatter_clover(bank)}>
+          <Icon name={icons.clover}/>"Clover {bank.name}"
         </button>
       }
     </div>

@@ -2,6 +2,7 @@
 import router
 import ./picture/stage { Stage }
 import ./rules/calendar { day_length, ticks_per_second, year_length }
+import ./rules/land { Bank, Spot }
 import ./rules/stones { GoatId }
 import ./rules/valley { Valley }
 
@@ -53,3 +54,14 @@ pub fn toggle_watching(goat: GoatId) {
 pub fn toggle_pause() { @is_paused = not @is_paused }
 
 pub fn set_pace(chosen: Pace) { (@pace, @is_paused) = (chosen, false) }
+
+pub fn smudge_cloud(across: F64, down: F64) { @valley.smudge_cloud(across, down) }
+pub fn gather_cloud() { @valley.gather_cloud() }
+pub fn sketch_clover(bank: Bank, spot: Spot) { @valley.sketch_clover(bank, spot) }
+
+pub fn scatter_clover(bank: Bank) {
+  sketch_clover(bank, Spot {
+    out: F64(100 + Random.below(150)),
+    along: F64(120 + Random.below(760)),
+  })
+}

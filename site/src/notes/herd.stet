@@ -31,6 +31,10 @@ view Welcome() {
   </p>
   <ul class="hints">
     <li><Chalked text="Touch any goat"/>" to see its working."</li>
+    <li class="rain"><Chalked text="Smudge the sky"/>" for rain, which deepens the ford."</li>
+    <li class="clover">
+      <Chalked text="Sketch on a bank"/>" for clover, which tempts the goats on the other side."
+    </li>
   </ul>
 }
 

@@ -1,7 +1,7 @@
 // The sun, the moon, and whatever is falling.
 import math { pi, tau }
 import ../rules/calendar { Time, day_length, nightfall }
-import ../rules/weather { Puff }
+import ../rules/weather { Puff, puff_life }
 import ./chalk { Chalk }
 import ./layout { horizon, width }
 import ./point { Point, noise, progress, wobble }
@@ -62,7 +62,12 @@ pub fn draw_clouds(chalk: Chalk, puffs: [Puff], time: Time) {
 }
 
 fn center_of(puff: Puff) -> Point { Point(puff.across * width, puff.down * horizon) }
-fn strength_of(puff: Puff) -> F64 { progress(F64(puff.rain), 0.0, 180.0) }
+
+// A wild cloud gathers slowly, while a smudge shows at once. Both fade as they rain themselves out.
+fn strength_of(puff: Puff) -> F64 {
+  gathered = if puff.is_wild { progress(F64(puff_life - puff.rain), 0.0, 90.0) } else { 1.0 }
+  gathered * progress(F64(puff.rain), 0.0, 180.0)
+}
 
 // A puff never changes height, so that serves to give it a shape of its own.
 fn salt_of(puff: Puff) -> Int { (puff.down * 9973.0).to_int_clamped() }

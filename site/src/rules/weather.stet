@@ -14,8 +14,8 @@ const runoff_per_hoof = 420.0
 const drainage = 1.0 / 300.0
 
 // A cloud is a few puffs. `across` and `down` are fractions of the sky, and `rain` is the number of
-// ticks until it has rained itself out.
-pub data Puff { across: F64, down: F64, rain: Int = puff_life }
+// ticks until it has rained itself out. A wild one came by itself.
+pub data Puff { across: F64, down: F64, is_wild: Bool, rain: Int = puff_life }
 
 pub type Weather { pub readonly puffs: List<Puff>, runoff: F64 }
 
@@ -38,19 +38,24 @@ pub fn Weather.puffs_over(self, bank: Bank) -> Int {
 }
 
 // Adds one puff. If the sky is full, the oldest is rubbed out.
-pub fn Weather.smudge(edit self, across: F64, down: F64) {
+pub fn Weather.smudge(edit self, across: F64, down: F64, is_wild: Bool = false) {
   if @puffs.size >= most_puffs { _ = @puffs.remove(0) }
-  @puffs.push(Puff { across, down })
+  @puffs.push(Puff { across, down, is_wild })
 }
 
 // Adds a whole cloud, anywhere in the sky.
-pub fn Weather.gather_cloud(edit self, edit rng: Rng) {
+pub fn Weather.gather_cloud(edit self, edit rng: Rng, is_wild: Bool = false) {
   (across, down) = (0.06 + 0.7 * rng.float(), 0.25 + 0.3 * rng.float())
-  for i in 0..4 { @smudge(across + 0.036 * F64(i), down + 0.09 * rng.float()) }
+  for i in 0..4 {
+    @smudge(across + 0.036 * F64(i), down + 0.09 * rng.float(), is_wild: is_wild)
+  }
 }
 
 pub fn Weather.step(edit self, season: Season, edit rng: Rng) {
-  if rng.chance(clouds_per_day(season) / F64(calendar.day_length)) { @gather_cloud(edit rng) }
+  if rng.chance(clouds_per_day(season) / F64(calendar.day_length)) {
+    @gather_cloud(edit rng, is_wild: true)
+  }
+
   for edit puff in @puffs {
     puff.across += 0.00008
     puff.rain -= 1

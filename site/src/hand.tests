@@ -1,0 +1,80 @@
+import test_tabs { BrowserTab, becomes_true, css, wait }
+import ./helpers { color_near, move_to, on_screen, open_valley, text_of, touch }
+
+with test_tabs
+
+const west_meadow = Point(40.0, 885.0)
+const east_meadow = Point(1370.0, 885.0)
+
+fn stroke(tab: BrowserTab, from: Point, to: Point) {
+  move_to(tab, from)
+  tab.pointer_down()
+  move_to(tab, to)
+  tab.pointer_up()
+}
+
+fn clover(tab: BrowserTab) -> Text { text_of(tab, ".clover dd") }
+
+test "a touch sketches one patch, a stroke sketches a row, and a lifted pointer nothing" {
+  tab = open_valley()
+  touch(tab, east_meadow)
+  expect clover(tab) == "6 : 14"
+  stroke(tab, west_meadow, west_meadow + Point(180.0, 0.0))
+  expect clover(tab) == "30 : 14"
+  move_to(tab, west_meadow)
+  expect clover(tab) == "30 : 14"
+}
+
+test "clover doesn't grow in the river, nor from a stroke that began in the sky" {
+  tab = open_valley()
+  touch(tab, Point(880.0, 892.0))
+  stroke(tab, Point(100.0, 400.0), west_meadow)
+  expect clover(tab) == "6 : 8"
+}
+
+test "two fingers each leave a mark, and one that's interrupted leaves none" {
+  tab = open_valley()
+  (west, east) = (on_screen(tab, west_meadow), on_screen(tab, east_meadow))
+  tab.finger_down(css("canvas"), west.x, west.y)
+  tab.cancel_touch()
+  expect clover(tab) == "6 : 8"
+  tab.finger_down(css("canvas"), west.x, west.y)
+  tab.finger_down(css("canvas"), east.x, east.y, finger: 2)
+  tab.finger_up()
+  tab.finger_up(finger: 2)
+  expect clover(tab) == "12 : 14"
+}
+
+test "a smudged cloud shows at once, even in a pause, and its rain deepens the ford" {
+  tab = open_valley()
+  clear = color_near(tab, Point(800.0, 200.0))
+  stroke(tab, Point(500.0, 200.0), Point(1390.0, 200.0))
+  expect color_near(tab, Point(800.0, 200.0)).r > clear.r + 15
+  expect text_of(tab, ".ford dd") == "6 deep"
+  tab.click("Play")
+  wait(8s)
+
+  // By now 66 stones are out of the ford, which makes it 3 + 4 deep. The rain adds the full 9.
+  expect text_of(tab, ".census .in-river") == "river 234" and text_of(tab, ".ford dd") == "16 deep"
+}
+
+test "clover on the far bank changes a goat's mind" {
+  tab = open_valley()
+  tab.click("Wobble")
+  expect text_of(tab, ".decision strong") == "stay here"
+  for _ in 0..5 { tab.click("Clover east") }
+  tab.click("Clover west")
+  expect clover(tab) == "12 : 38"
+  tab.click("Play")
+  expect becomes_true(8s, () => text_of(tab, ".decision strong") == "pay the toll")
+}
+
+test "the Rain cloud button makes it rain" {
+  tab = open_valley()
+  tab.click("Rain cloud")
+  tab.click("Play")
+  wait(8s)
+
+  // The ford is 7 deep when dry. A cloud that comes by itself adds 2, and ours adds 2 more.
+  expect text_of(tab, ".census .in-river") == "river 234" and text_of(tab, ".ford dd") == "11 deep"
+}

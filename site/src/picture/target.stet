@@ -1,0 +1,30 @@
+// What a touch at a point of the slate would land on.
+import ../rules/land { Bank, Spot }
+import ../rules/stones { GoatId }
+import ./layout { height, width }
+import ./point { Point }
+import ./stage { Stage }
+
+pub type Medium = cloud | clover
+pub type Target = goat(GoatId) | blank(Medium)
+
+const foot_of_sky = 465.0
+
+pub fn target_at(stage: Stage, point: Point) -> Target? {
+  if stage.goat_at(point) is some(goat) { return :goat(goat) }
+  :blank(try medium_at(point))
+}
+
+// What can be drawn at a point. Nothing can in the river, or off the slate.
+pub fn medium_at(point: Point) -> Medium? {
+  if not (0.0 <= point.x <= width and 0.0 <= point.y <= height) { return none }
+  if point.y < foot_of_sky { return :cloud }
+  if plot_near(point) is none { none } else { :clover }
+}
+
+// Clover is nudged in from the water and from the slate's edges, so that goats have room round it.
+pub fn plot_near(point: Point) -> (Bank, Spot)? {
+  inside = Point(point.x.clamp(120.0, width - 120.0), point.y.clamp(540.0, height - 40.0))
+  (bank, spot) = try layout.spot_at(inside)
+  (bank, Spot { ..spot, out: max(spot.out, 70.0) })
+}
