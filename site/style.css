@@ -82,3 +82,11 @@ aside h2 { margin: 0.9rem 0 0; font-size: 1.3rem; }
 .census-bar span { background: repeating-linear-gradient(115deg, var(--tint) 0 2px, #0000 3px 4px, var(--tint) 5px); }
 aside .census { margin: 0.3rem 0 0.6rem; font-size: 0.86rem; color: var(--dim); }
 .census span { color: var(--tint); }
+
+aside [role="tablist"] { margin: 0 0 0.7rem; }
+aside [role="tab"] { flex: 1; font-size: 1.05rem; }
+aside [role="tabpanel"] { margin: 0; padding: 0; }
+.sums { margin: 0.3rem 0 0; padding: 0; color: var(--yellow); list-style: none; }
+.sums li { margin: 0; }
+.theory, .found { font-style: italic; color: var(--pink); }
+.finder { margin-top: 0.7rem; }

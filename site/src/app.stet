@@ -1,6 +1,5 @@
 import ./chalked { Chalked }
-import ./notes/figures { Figures }
-import ./notes/herd { Herd }
+import ./notes/notes { Notes }
 import ./slate { Slate }
 import ./tray { Tray }
 import ./visit
@@ -15,6 +14,6 @@ view Page() {
       <Slate/>
       <Tray/>
     </div>
-    <aside aria-label="Notes"><Figures/><Herd/></aside>
+    <Notes/>
   </main>
 }

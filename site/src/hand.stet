@@ -24,6 +24,7 @@ pub fn press(event: PointerEvent) {
   touched = target_at(visit.stage, point_of(event)) else return
   match touched {
     :goat(goat) => visit.toggle_watching(goat)
+    :stone(stone) => visit.toggle_following(stone)
     :blank(medium) => @strokes[event.id] = Stroke { medium, last: point_of(event) }
   }
 }

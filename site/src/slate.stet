@@ -7,7 +7,7 @@ import ./visit
 fn animate(canvas: HTMLCanvasElement) {
   var painter = Painter(canvas), last_frame = await Window.next_frame()
   loop {
-    painter.paint(visit.valley, visit.stage, visit.watched)
+    painter.paint(visit.valley, visit.stage, visit.watched, visit.followed)
     now = await Window.next_frame()
 
     // A hidden tab gets no frames, so a long gap counts as a short one.
@@ -22,7 +22,7 @@ pub view Slate() {
       role="img"
       aria-label="The valley, drawn in chalk"
       class.can-draw={hand.hovered is some(:blank(_))}
-      class.can-touch={hand.hovered is some(:goat(_))}
+      class.can-touch={hand.hovered is some(:goat(_) | :stone(_))}
       on.pointerdown={hand.press(event)}
       on.pointermove={hand.move(event)}
       on.pointerup={hand.lift(event)}

@@ -3,7 +3,7 @@ import router
 import ./picture/stage { Stage }
 import ./rules/calendar { day_length, ticks_per_second, year_length }
 import ./rules/land { Bank, Spot }
-import ./rules/stones { GoatId }
+import ./rules/stones { GoatId, Stone }
 import ./rules/valley { Valley }
 
 // We arrive on the second morning of the second summer, when there's a bridge and a ghost to see.
@@ -15,6 +15,13 @@ pub table Pace | label: Str | speed: F64 {
   gallop       | "Gallop"   | 10.0
 }
 
+// The pages of the notes.
+pub table Topic | label: Str {
+  goats         | "Goats"
+  trolls        | "Trolls"
+  stones        | "Stones"
+}
+
 pub var valley = arrive()
 pub var stage = Stage(@valley)
 pub var pace = Pace.amble
@@ -22,6 +29,12 @@ pub var is_paused = Window.matches_media("(prefers-reduced-motion: reduce)")
 
 // The goat whose working is shown.
 pub var watched: GoatId? = none
+
+// The stone to follow, as it was typed.
+pub var stone_number = ""
+pub live followed: Stone? = Stone.of(@stone_number.trim().to_int() else 0)
+
+pub var topic = Topic.goats
 
 // An address such as ?valley=7 always tells the same story.
 fn arrive() -> Valley {
@@ -47,8 +60,17 @@ pub fn pass_time(seconds: F64) {
   @stage.follow(@valley)
 }
 
+pub fn turn_to(chosen: Topic) { @topic = chosen }
+pub fn ask_for_stone(number: Str) { @stone_number = number }
+
 pub fn toggle_watching(goat: GoatId) {
-  @watched = if @watched == goat { none } else { goat }
+  @watched = if @watched == goat and @topic == :goats { none } else { goat }
+  @topic = :goats
+}
+
+pub fn toggle_following(stone: Stone) {
+  @stone_number = if @followed == stone and @topic == :stones { "" } else { "{stone}" }
+  @topic = :stones
 }
 
 pub fn toggle_pause() { @is_paused = not @is_paused }

@@ -1,5 +1,6 @@
 // The marks that pick out whatever the visitor is watching.
 import ../rules/goat { Goat }
+import ../rules/stones { Stone }
 import ../working
 import ./chalk { Chalk }
 import ./goats { coats }
@@ -35,5 +36,14 @@ pub fn draw_thought(chalk: Chalk, goat: Goat, pose: Pose) {
       :yellow,
       size: 1.25,
     )
+  })
+}
+
+pub fn draw_tag(chalk: Chalk, stone: Stone, at: Point) {
+  chalk.at(at, () => {
+    chalk.solid("M-9 0A9 6 0 1 0 9 0A9 6 0 1 0 -9 0", :pink, tint: 1.0)
+    chalk.ring(Point(0.0, 0.0), 17.0, :pink)
+    chalk.solid("M14 -10L42 -30L52 -48H146V-14H52L42 -30", :pink, tint: 0.08)
+    lettering.write_centered(chalk, "No. {stone}", Point(98.0, -22.0), :pink, size: 1.1)
   })
 }

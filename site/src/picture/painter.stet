@@ -1,7 +1,7 @@
 // Puts the picture together on the canvas, back to front.
 import browser
 import ../rules/calendar { Season, Time }
-import ../rules/stones { GoatId }
+import ../rules/stones { GoatId, Stone }
 import ../rules/valley { Valley }
 import ./bridge
 import ./callouts
@@ -32,7 +32,7 @@ pub fn Painter.new(canvas: HTMLCanvasElement) -> Painter { Painter { canvas, gra
 
 const whole_slate = [Point(0.0, 0.0), Point(width, 0.0), Point(width, height), Point(0.0, height)]
 
-pub fn Painter.paint(edit self, valley: Valley, stage: Stage, watched: GoatId?) {
+pub fn Painter.paint(edit self, valley: Valley, stage: Stage, watched: GoatId?, followed: Stone?) {
   @fit_to_screen()
   chalk = slate_chalk(@canvas)
   @paint_backdrop(chalk, valley)
@@ -44,6 +44,7 @@ pub fn Painter.paint(edit self, valley: Valley, stage: Stage, watched: GoatId?) 
   sky.draw_clouds(chalk, valley.weather.puffs, valley.time)
   paint_night(chalk, valley.time)
   paint_reckoning(chalk, valley, stage)
+  if followed is some(stone) { callouts.draw_tag(chalk, stone, stage.stone(stone).at) }
   if watched is some(id) {
     callouts.draw_thought(chalk, valley.goats[id], stage.poses[id])
   }

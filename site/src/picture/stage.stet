@@ -37,17 +37,22 @@ pub fn Stage.new(valley: Valley) -> Stage {
 
 pub fn Stage.stone(self, stone: Stone) -> ShownStone { @stones[stone - 1] }
 
-// The goat nearest to a point, if it's near enough to have been meant. They move, so that's
-// generous.
-pub fn Stage.goat_at(self, point: Point) -> GoatId? {
-  var nearest: GoatId? = none, distance = 58.0
-  for id, pose in @poses {
-    if pose.middle().distance_to(point) < distance {
-      (nearest, distance) = (id, pose.middle().distance_to(point))
-    }
+// The goat nearest to a point, if it's within `reach`.
+pub fn Stage.goat_at(self, point: Point, reach: F64) -> GoatId? {
+  GoatId.of(try nearest(@poses.map(pose => pose.middle()), point, reach))
+}
+
+pub fn Stage.stone_at(self, point: Point, reach: F64) -> Stone? {
+  Stone.of(1 + try nearest(@stones.map(shown => shown.at), point, reach))
+}
+
+fn nearest(points: [Point], to: Point, reach: F64) -> Int? {
+  var found: Int? = none, distance = reach
+  for index, point in points {
+    if point.distance_to(to) < distance { (found, distance) = (index, point.distance_to(to)) }
   }
 
-  nearest
+  found
 }
 
 // Catches up with the valley.

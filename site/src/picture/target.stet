@@ -1,17 +1,21 @@
 // What a touch at a point of the slate would land on.
 import ../rules/land { Bank, Spot }
-import ../rules/stones { GoatId }
+import ../rules/stones { GoatId, Stone }
 import ./layout { height, width }
 import ./point { Point }
 import ./stage { Stage }
 
 pub type Medium = cloud | clover
-pub type Target = goat(GoatId) | blank(Medium)
+pub type Target = goat(GoatId) | stone(Stone) | blank(Medium)
 
 const foot_of_sky = 465.0
 
 pub fn target_at(stage: Stage, point: Point) -> Target? {
-  if stage.goat_at(point) is some(goat) { return :goat(goat) }
+  if stage.goat_at(point, 32.0) is some(goat) { return :goat(goat) }
+  if stage.stone_at(point, 12.0) is some(stone) { return :stone(stone) }
+
+  // Goats move, so a near miss counts too.
+  if stage.goat_at(point, 60.0) is some(goat) { return :goat(goat) }
   :blank(try medium_at(point))
 }
 

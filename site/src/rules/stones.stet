@@ -3,7 +3,7 @@
 pub const stone_count = 300
 pub const goat_count = 8
 
-pub type Stone = Int where 1 <= it <= stone_count, "The stones are numbered from 1 to 300."
+pub type Stone = Int where 1 <= it <= stone_count
 pub type GoatId = Int where 0 <= it < goat_count
 pub type Place = river | mouth(GoatId) | pier
 

@@ -1,0 +1,59 @@
+import test_tabs { becomes_true, css, wait }
+import ../helpers { color_near, known_valley, open_valley, text_of, touch }
+import ../picture/stage { Stage }
+
+with test_tabs
+
+test "the trolls' page has last night's sums, and gains a row when a bridge falls" {
+  tab = open_valley()
+  tab.click("Trolls")
+
+  // Two goats a day for 100 days makes 208 in all, who pay 208 × 209 / 2.
+  expect text_of(tab, ".sums li")
+    == "1 + 2 + … + 8 = 36 stones|2 goats today.|So in 100 days: 21,736|And in the end: ∞"
+  expect text_of(tab, "tbody :is(th, td)") == "1|19|190"
+  tab.click("Gallop")
+  wait(12s)
+  paid = (text_of(tab, ".toll dd").to_int() else 0) - 1
+  wait(1s)
+  expect text_of(tab, "tbody :is(th, td)") == "2|{paid}|{paid * (paid + 1) / 2}|1|19|190"
+}
+
+test "a stone can be followed from a mouth to a pier, and back to the river" {
+  tab = open_valley()
+  tab.click("Stones")
+  tab.type("Stone number", "150")
+  expect text_of(tab, ".found") == "Stone 150 is in Duchess's mouth."
+  tab.click("Gallop")
+  wait(1s)
+  expect text_of(tab, ".found") == "Stone 150 is in a pier, holding up the bridge."
+  expect becomes_true(
+    12s,
+    () => text_of(tab, ".found") == "Stone 150 is in the river, at the ford.",
+  )
+}
+
+test "a number that no stone has gets an explanation" {
+  tab = open_valley()
+  tab.click("Stones")
+  for mistake in ["0", "301", "goat"] {
+    tab.type("Stone number", mistake)
+    expect tab.has_text(css(".found"), "numbered from 1 to 300")
+  }
+
+  tab.type("Stone number", "")
+  expect text_of(tab, ".found") == ""
+}
+
+test "touching a stone colors it in and names it, and touching a goat turns back to the goats" {
+  tab = open_valley()
+  stage = Stage(known_valley())
+  plain = color_near(tab, stage.stone(130).at)
+  touch(tab, stage.stone(130).at)
+  expect text_of(tab, ".found") == "Stone 130 is in a pier, holding up the bridge."
+  expect color_near(tab, stage.stone(130).at).r > plain.r + 50
+  touch(tab, stage.stone(130).at)
+  expect text_of(tab, ".found") == ""
+  touch(tab, stage.poses[6].middle())
+  expect text_of(tab, ".working h2") == "Euclid is sensible"
+}
