@@ -90,3 +90,4 @@ aside [role="tabpanel"] { margin: 0; padding: 0; }
 .sums li { margin: 0; }
 .theory, .found { font-style: italic; color: var(--pink); }
 .finder { margin-top: 0.7rem; }
+.losses { --background: var(--slate); --card: var(--slate); --border: var(--rule); max-height: 14rem; margin-top: 0.3rem; }

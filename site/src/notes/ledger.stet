@@ -13,9 +13,9 @@ pub view Ledger() {
   })
 
   live columns = [
-    data_table.column("year", "Year"),
-    data_table.column("goats", "Goats", numeric: true),
-    data_table.column("stones", "Stones", numeric: true),
+    data_table.column("year", "Year", width: 84),
+    data_table.column("goats", "Goats", width: 90, numeric: true),
+    data_table.column("stones", "Stones", width: 94, numeric: true),
   ]
   live table = data_table.table(
     @losses,
@@ -33,5 +33,5 @@ pub view Ledger() {
     <p class="theory">{reckoning.theory()}</p>
   }
   <h2><Chalked text="Temporary setbacks"/></h2>
-  <data_table.Table table={@table} label="Fallen bridges" cards={false} style.max-height="13rem"/>
+  <data_table.Table table={@table} label="Fallen bridges" class="losses" cards={false}/>
 }

@@ -55,7 +55,7 @@ fn draw_bridge(chalk: Chalk, valley: Valley, stage: Stage) {
 // The sign stands on the side where the bridge won't hide it.
 fn draw_ford_sign(chalk: Chalk, valley: Valley) {
   bank: land.Bank = if valley.river.ford < valley.river.bridge { :west } else { :east }
-  spot = land.Spot { out: 85.0, along: land.along(valley.river.ford) - 85.0 }
+  spot = land.Spot { out: 160.0, along: land.along(valley.river.ford) - 60.0 }
   (words, color): (Text, Color) = match valley.time.water() {
     :frozen => ("frozen", :ice)
     :flood => ("flooded", :pink)

@@ -39,9 +39,9 @@ pub fn Painter.paint(edit self, valley: Valley, stage: Stage, watched: GoatId?, 
   sky.draw_sun(chalk, valley.time)
   water.draw(chalk, valley)
   for patch in valley.meadow.patches { clover.draw(chalk, patch, valley.time.seconds()) }
+  sky.draw_clouds(chalk, valley.weather.puffs, valley.time)
   cast.draw(chalk, valley, stage)
   water.draw_wave(chalk, valley)
-  sky.draw_clouds(chalk, valley.weather.puffs, valley.time)
   paint_night(chalk, valley.time)
   paint_reckoning(chalk, valley, stage)
   if followed is some(stone) { callouts.draw_tag(chalk, stone, stage.stone(stone).at) }
@@ -54,7 +54,7 @@ pub fn Painter.paint(edit self, valley: Valley, stage: Stage, watched: GoatId?, 
 
 fn paint_night(chalk: Chalk, time: Time) {
   if sky.darkness(time) == 0.0 { return }
-  chalk.shade(whole_slate, :night, 0.5 * sky.darkness(time))
+  chalk.shade(whole_slate, :night, 0.42 * sky.darkness(time))
   sky.draw_moon_and_stars(chalk, time)
 }
 

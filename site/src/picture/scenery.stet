@@ -8,7 +8,7 @@ table grass_color(season: Season) -> Color {
   :spring => :green
   :summer => :moss
   :autumn => :orange
-  :winter => :white
+  :winter => :ice
 }
 
 pub fn draw(chalk: Chalk, season: Season) {
@@ -88,9 +88,11 @@ fn draw_mountain(chalk: Chalk, index: Int, peak: Point, spread: F64, season: Sea
 
   chalk.dashes(shadow, :violet, strength: 0.28)
 
-  snow_line = if season == :winter { 0.5 } else { 0.2 }
+  snow_line = if season == :winter { 0.9 } else { 0.45 }
   hem = List.filled_by(7, i => {
-    across = peak.toward(left, snow_line * 0.9).toward(peak.toward(right, snow_line), F64(i) / 6.0)
+    across = peak
+      .toward(outline[1], 0.8 * snow_line)
+      .toward(peak.toward(outline[3], snow_line), F64(i) / 6.0)
     across + Point(0.0, F64(i % 2) * 12.0)
   })
 
@@ -120,11 +122,11 @@ fn draw_grass(chalk: Chalk, season: Season) {
   color = grass_color(season)
 
   // The side of the chalk lays down the ground, and its tip adds the blades.
-  for i in 0..420 {
+  for i in 0..900 {
     start = Point(width * noise(i, 30) - 60.0, horizon + 12.0 + (height - horizon) * noise(i, 31))
     end = start + Point(1.0, -0.09) * (70.0 + 110.0 * noise(i, 32))
-    strength = if season == :winter { 0.08 } else { 0.05 }
-    chalk.line([start, end], color, width: 8.0 + 14.0 * noise(i, 33), strength: strength)
+    strength = if season == :winter { 0.06 } else { 0.055 }
+    chalk.line([start, end], color, width: 3.0 + 9.0 * noise(i, 33), strength: strength)
   }
 
   for i in 0..if season == :winter { 50 } else { 190 } {

@@ -42,7 +42,7 @@ pub fn draw(chalk: Chalk, valley: Valley) {
   surface = west + east.reversed()
   chalk.shade(surface, :slate, 0.7)
   chalk.shade(surface, :blue, 0.25 + 0.2 * spate(time) + 0.015 * F64(valley.weather.swell()))
-  chalk.shade(surface, :ice, 0.4 * iciness(time))
+  chalk.shade(surface, :ice, 0.26 * iciness(time))
   chalk.freehand(west, :blue)
   chalk.freehand(east, :blue)
   if iciness(time) < 1.0 { draw_ripples(chalk, time) }
