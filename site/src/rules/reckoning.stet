@@ -58,9 +58,9 @@ pub fn Reckoning.sums(self) -> List<Text> {
   [
     "{tolls} = {@takings.with_noun("stone", "stones")}",
     if @today == 0 {
-      "No goats today. Call it 1."
+      "No new goats. Call it 1."
     } else {
-      "{@today.with_noun("goat", "goats")} today."
+      "{@today.with_noun("new goat", "new goats")} in a day."
     },
     "So in {forecast_days} days: {@forecast().with_commas()}",
     "And in the end: ∞",
