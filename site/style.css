@@ -11,7 +11,7 @@
   --blue: #86c8ee;
   --green: #9ade8b;
   --pink: #f6a6bd;
-  --violet: #c5aef5;
+  --orange: #f2a865;
   --wood: repeating-linear-gradient(1deg, #0000 0 5px, #00000014 6px 7px, #0000 8px 13px), linear-gradient(#7d5836, #654428);
   --font-sans: "Iowan Old Style", "Palatino Linotype", Palatino, Georgia, "Liberation Serif", serif;
   --font-size: 1.0625rem;
@@ -31,9 +31,15 @@ main {
   background: none;
 }
 
-main > header { grid-column: 1 / -1; display: flex; flex-wrap: wrap; gap: 0 1rem; align-items: center; justify-content: space-between; }
-h1 { margin: 0; font-size: 1.9rem; line-height: 1; }
+h1 { align-self: end; margin: 0; font-size: 1.9rem; line-height: 1; }
 .date { margin: 0; font-size: 1.2rem; color: var(--yellow); }
+.year { position: relative; display: flex; height: 0.35rem; margin-top: 0.1rem; }
+.year span { background: var(--tint); }
+.season-spring { --tint: var(--green); }
+.season-summer { --tint: var(--yellow); }
+.season-autumn { --tint: var(--orange); }
+.season-winter { --tint: var(--blue); }
+.today { --tint: var(--chalk); position: absolute; top: 50%; width: 0.85rem; height: 0.85rem; border: 2px solid #151b1c; border-radius: 50%; translate: -50% -50%; }
 .chalked { display: inline-block; height: 1.3em; max-width: 100%; vertical-align: middle; fill: none; stroke: currentColor; stroke-width: 1.8; stroke-linecap: round; stroke-linejoin: round; }
 
 .frame { align-self: start; padding: 0.7rem 0.7rem 0; background: var(--wood); border-radius: 0.7rem; box-shadow: 0 0.4rem 1.5rem #0009, inset 0 1px #fff3; }

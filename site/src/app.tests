@@ -34,3 +34,16 @@ test "the river is drawn blue in summer, and pale with ice in winter" {
   expect text_of(tab, ".date") == "Year 2, winter, day 1 of 2"
   expect color_near(tab, Point(880.0, 892.0)).r > summer.r + 30
 }
+
+test "the keys work the tray, except while a stone's number is being typed" {
+  tab = open_valley()
+  tab.press("e")
+  expect text_of(tab, ".clover dd") == "6 : 14"
+  tab.press("3")
+  wait(18s)
+  tab.press("p")
+  expect text_of(tab, ".date") == "Year 3, summer, day 2 of 3"
+  tab.click("Stones")
+  tab.type("Stone number", "123")
+  expect tab.is_visible("Play")
+}

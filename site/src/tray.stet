@@ -1,36 +1,72 @@
-// The controls along the bottom of the slate.
+// The controls along the bottom of the slate, and their keys.
 import icons { Icon }
+import widgets/shortcuts
 import ./rules/land { Bank }
 import ./visit { Pace }
+
+type Control = pause | hurry(Pace) | rain | clover(Bank)
+
+const commands: List<shortcuts.Command<Control>> = [
+  shortcuts.Command { id: :pause, label: "Stop or start time", keys: "p" },
+  shortcuts.Command { id: :hurry(:amble), label: "A year in three minutes", keys: "1" },
+  shortcuts.Command { id: :hurry(:trot), label: "A year in a minute", keys: "2" },
+  shortcuts.Command { id: :hurry(:gallop), label: "A year in 18 seconds", keys: "3" },
+  shortcuts.Command { id: :rain, label: "Deepen the ford", keys: "r" },
+  shortcuts.Command { id: :clover(:west), label: "Tempt goats to the left bank", keys: "w" },
+  shortcuts.Command { id: :clover(:east), label: "Tempt goats to the right bank", keys: "e" },
+]
+
+var listener = shortcuts.Listener()
+
+pub fn press_key(event: KeyEvent) {
+  if @listener.press(event, commands) is some(control) { operate(control) }
+}
+
+fn operate(control: Control) {
+  match control {
+    :pause => visit.toggle_pause()
+    :hurry(pace) => visit.set_pace(pace)
+    :rain => visit.gather_cloud()
+    :clover(bank) => visit.scatter_clover(bank)
+  }
+}
 
 pub view Tray() {
   <div class="tray">
     <div class="group" role="group" aria-label="Hurry the days">
-      <button class="pause" on.click={visit.toggle_pause()}>
+      <Button control={:pause} class="pause">
         if visit.is_paused {
           <Icon name={icons.play}/>"Play"
         } else {
           <Icon name={icons.pause}/>"Pause"
         }
-      </button>
+      </Button>
       for pace in Pace.all {
-        <button
-          aria-pressed={pace == visit.pace and not visit.is_paused}
-          on.click={visit.set_pace(pace)}
-        >
+        <Button control={:hurry(pace)} aria-pressed={pace == visit.pace and not visit.is_paused}>
           {pace.label}
-        </button>
+        </Button>
       }
     </div>
     <div class="group" role="group" aria-label="Meddle">
-      <button class="rain" on.click={visit.gather_cloud()}>
-        <Icon name={icons.cloud_rain}/>"Rain cloud"
-      </button>
+      <Button control={:rain} class="rain"><Icon name={icons.cloud_rain}/>"Rain cloud"</Button>
       for bank in Bank.all {
-        <button class="clover" on.click={visit.scatter_clover(bank)}>
+        <Button control={:clover(bank)} class="clover">
           <Icon name={icons.clover}/>"Clover {bank.name}"
-        </button>
+        </Button>
       }
     </div>
   </div>
+}
+
+view Button(control: Control, children: view(), ...button) {
+  live command = commands.first_where(listed => listed.id == control)
+
+  <button
+    data-tip={@command?.label}
+    data-tip-keys={@command?.keys.upper_ascii()}
+    on.click={operate(control)}
+    ...
+  >
+    children()
+  </button>
 }
