@@ -97,3 +97,23 @@ aside [role="tabpanel"] { margin: 0; padding: 0; }
 .theory, .found { font-style: italic; color: var(--pink); }
 .finder { margin-top: 0.7rem; }
 .losses { --background: var(--slate); --card: var(--slate); --border: var(--rule); max-height: 14rem; margin-top: 0.3rem; }
+
+@media (max-width: 60rem) {
+  main { grid-template-columns: minmax(0, 1fr); align-content: start; padding: 0.6rem; }
+  aside { contain: none; min-height: 34rem; }
+}
+
+/* On a phone the slate scrolls sideways, so that the goats stay big enough to touch. */
+@media (max-width: 40rem) {
+  h1 { font-size: 1.6rem; }
+  .frame { padding: 0.4rem 0.4rem 0; }
+  .slate { overflow-x: auto; }
+  canvas { width: 42rem; max-width: none; }
+  .tray .group, .tray button { flex-grow: 1; }
+  .tray button { gap: 0.25rem; padding-inline: 0.35rem; font-size: 0.9rem; }
+}
+
+/* Where the slate can fill the screen, a swipe has to scroll. A tap still draws. */
+@media (max-width: 40rem), (max-height: 32rem) {
+  canvas { touch-action: manipulation; }
+}

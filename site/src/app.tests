@@ -1,4 +1,4 @@
-import test_tabs { wait }
+import test_tabs { css, wait }
 import ./helpers { color_near, open_valley, text_of }
 import ./picture/point { Point }
 
@@ -46,4 +46,20 @@ test "the keys work the tray, except while a stone's number is being typed" {
   tab.click("Stones")
   tab.type("Stone number", "123")
   expect tab.is_visible("Play")
+}
+
+test "on a phone the page fits, and the slate starts scrolled to the bridge" {
+  tab = open_valley()
+  tab.resize(390, 800)
+  tab.reload()
+  wait(1s)
+  expect not tab.overflows_horizontally(css("html"))
+  canvas = tab.bounding_box(css("canvas"))
+  expect (canvas.x + canvas.width / 2.0).is_near(195.0, 2.0)
+}
+
+test "nothing that a visitor does at random breaks the page" {
+  tab = open_valley()
+  tab.run_random_steps(40)
+  expect text_of(tab, ".census").ends_with("= 300 stones")
 }

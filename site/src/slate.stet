@@ -16,8 +16,13 @@ fn animate(canvas: HTMLCanvasElement) {
   }
 }
 
+// On a phone the slate is wider than the screen.
+fn scroll_to_middle(frame: HTMLElement) {
+  frame.scroll_left = (frame.scroll_width - frame.client_width) / 2
+}
+
 pub view Slate() {
-  <div class="slate">
+  <div class="slate" on.mount={scroll_to_middle(element)}>
     <canvas
       role="img"
       aria-label="The valley, drawn in chalk"
