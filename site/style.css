@@ -96,7 +96,8 @@ aside [role="tabpanel"] { margin: 0; padding: 0; }
 .sums li { margin: 0; }
 .theory, .found { font-style: italic; color: var(--pink); }
 .finder { margin-top: 0.7rem; }
-.losses { --background: var(--slate); --card: var(--slate); --border: var(--rule); max-height: 14rem; margin-top: 0.3rem; }
+.losses { max-height: 14rem; margin-top: 0.3rem; }
+.losses, .losses :is(table, thead, tr, th, td) { background: var(--slate); border-color: var(--rule); }
 
 @media (max-width: 60rem) {
   main { grid-template-columns: minmax(0, 1fr); align-content: start; padding: 0.6rem; }

@@ -60,8 +60,10 @@ pub fn Stage.follow(edit self, valley: Valley) {
   ticks = F64(valley.time.tick - @tick)
   if ticks == 0.0 { return }
 
-  shortfall = courses_for(valley.river.stones.piers.size) - @structure.courses
-  @structure = Structure.of_valley(valley, @structure.courses + shortfall * min(ticks / 30.0, 1.0))
+  // The deck is lifted as the stones arrive under it.
+  arrived = @stones.count(shown => shown.place == :pier and shown.flown > 0.75)
+  shortfall = courses_for(arrived) - @structure.courses
+  @structure = Structure.of_valley(valley, @structure.courses + shortfall * min(ticks / 12.0, 1.0))
   @poses = valley.goats.map(goat => pose_of(goat, @poses[goat.id], @structure, valley.time))
   for berth in berths(valley, @structure, @poses) {
     edit shown = @stones[berth.stone - 1]
@@ -81,8 +83,8 @@ fn ShownStone.fly(edit self, berth: Berth, ticks: F64) {
 
   // Each stone takes its own time and its own curve, so that a falling pier scatters.
   distance = @took_off.distance_to(berth.at)
-  @flown =
-    min(@flown + ticks / ((14.0 + distance / 4.5) * (0.7 + 0.7 * noise(berth.stone, 90))), 1.0)
+  flight_time = (14.0 + distance / 3.2) * (0.7 + 0.7 * noise(berth.stone, 90))
+  @flown = min(@flown + ticks / flight_time, 1.0)
   swerve = Point(0.22 * distance * wobble(berth.stone, 91) * (@flown * pi).sin(), 0.0)
   @at = @took_off.leap(berth.at, @flown, 20.0 + 0.3 * distance * noise(berth.stone, 92)) + swerve
 }

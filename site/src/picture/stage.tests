@@ -33,3 +33,14 @@ test "every stone is shown in the place where the valley has it" {
     }
   }
 }
+
+test "by midwinter the deck has settled on top of all that was paid" {
+  var valley = Valley(2), stage = Stage(valley)
+  while valley.time.tick < 9600 {
+    valley.step()
+    stage.follow(valley)
+  }
+
+  // Each pier has 95 stones: 44 in the first 29 courses, 32 in the next 13, and 19 in six more.
+  expect valley.river.stones.piers.size == 190 and stage.structure.courses.is_near(48.0, 0.01)
+}

@@ -83,8 +83,8 @@ pub fn Structure.of_valley(valley: Valley, courses: F64) -> Structure {
 
 // The deck drops into the river, and is then carried to where the trolls will start again.
 fn adrift(fallen: Structure, landing: F64, ticks: F64) -> Structure {
-  dropped = progress(ticks, 0.0, 100.0)
-  carried = progress(ticks, 100.0, F64(flood_length - flood_crest) - 30.0)
+  dropped = progress(ticks, 0.0, 140.0)
+  carried = progress(ticks, 140.0, F64(flood_length - flood_crest) - 30.0)
   Structure {
     ..fallen,
     along: fallen.along + (landing - fallen.along) * carried,

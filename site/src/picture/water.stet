@@ -95,7 +95,7 @@ fn draw_floes(chalk: Chalk, time: Time) {
 pub fn draw_wave(chalk: Chalk, valley: Valley) {
   time = valley.time
   fallen = if time.of_year() < flood_crest { none } else { valley.river.ghosts.last()?.reach }
-  along = land.along(fallen else valley.river.bridge) + 4.5 * F64(time.of_year() - flood_crest)
+  along = land.along(fallen else valley.river.bridge) + 3.6 * F64(time.of_year() - flood_crest)
   if not (0.0 < along < river_length + 450.0) { return }
   chalk.at(midstream(along), () => {
     chalk.solid(
@@ -115,5 +115,5 @@ pub fn draw_wave(chalk: Chalk, valley: Valley) {
       spray = start.leap(start + Point(70.0, 50.0), flown, 60.0 * noise(i, 75))
       chalk.dot(spray, 2.0 + 3.0 * noise(i, 76), :white, strength: 1.0 - flown)
     }
-  }, scale: half_width(along) / 105.0)
+  }, scale: half_width(along) / 122.0)
 }
