@@ -1,8 +1,10 @@
 // Puts the picture together on the canvas, back to front.
 import browser
 import ../rules/calendar { Season, Time }
+import ../rules/meadow { Meadow }
 import ../rules/stones { GoatId, Stone }
 import ../rules/valley { Valley }
+import ../rules/weather { Weather }
 import ./bridge
 import ./callouts
 import ./cast
@@ -20,12 +22,23 @@ import ./water
 // The parts that seldom change are drawn once and kept.
 data Backdrop { canvas: HTMLCanvasElement, season: Season, ghosts: Int, made_at: F64 }
 
+// All that can make one frame differ from the last. Everything else changes only with the time.
+data Frame {
+  time: Time,
+  meadow: Meadow,
+  weather: Weather,
+  watched: GoatId?,
+  followed: Stone?,
+  pixels: Int,
+}
+
 pub type Painter {
   canvas: HTMLCanvasElement,
   grain: CanvasPattern,
   backdrop: Backdrop? = none,
   // The backdrop before this one, which fades away.
   fading: Backdrop? = none,
+  painted: Frame? = none,
 }
 
 pub fn Painter.new(canvas: HTMLCanvasElement) -> Painter { Painter { canvas, grain: grain() } }
@@ -34,6 +47,18 @@ const whole_slate = [Point(0.0, 0.0), Point(width, 0.0), Point(width, height), P
 
 pub fn Painter.paint(edit self, valley: Valley, stage: Stage, watched: GoatId?, followed: Stone?) {
   @fit_to_screen()
+  frame = Frame {
+    time: valley.time,
+    meadow: valley.meadow,
+    weather: valley.weather,
+    watched,
+    followed,
+    pixels: @canvas.width,
+  }
+
+  if frame == @painted { return }
+  @painted = frame
+
   chalk = slate_chalk(@canvas)
   @paint_backdrop(chalk, valley)
   sky.draw_sun(chalk, valley.time)
