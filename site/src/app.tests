@@ -1,6 +1,7 @@
 import test_tabs { css, wait }
-import ./helpers { color_near, open_valley, text_of }
+import ./helpers { color_near, known_valley, on_screen, open_valley, text_of }
 import ./picture/point { Point }
+import ./picture/stage { Stage }
 
 with test_tabs
 
@@ -48,7 +49,7 @@ test "the keys work the tray, except while a stone's number is being typed" {
   expect tab.is_visible("Play")
 }
 
-test "on a phone the page fits, and the slate starts scrolled to the bridge" {
+test "on a phone the page fits, and the slate scrolls to its middle and then to a chosen goat" {
   tab = open_valley()
   tab.resize(390, 800)
   tab.reload()
@@ -56,6 +57,10 @@ test "on a phone the page fits, and the slate starts scrolled to the bridge" {
   expect not tab.overflows_horizontally(css("html"))
   canvas = tab.bounding_box(css("canvas"))
   expect (canvas.x + canvas.width / 2.0).is_near(195.0, 2.0)
+  gruff = on_screen(tab, Stage(known_valley()).poses[0].feet)
+  expect canvas.x + gruff.x < 60.0
+  tab.click("Gruff")
+  expect (tab.bounding_box(css("canvas")).x + gruff.x).is_near(195.0, 2.0)
 }
 
 test "nothing that a visitor does at random breaks the page" {

@@ -1,6 +1,7 @@
 // The canvas.
 import browser
 import ./hand
+import ./picture/layout
 import ./picture/painter { Painter }
 import ./visit
 
@@ -16,13 +17,28 @@ fn animate(canvas: HTMLCanvasElement) {
   }
 }
 
-// On a phone the slate is wider than the screen.
-fn scroll_to_middle(frame: HTMLElement) {
-  frame.scroll_left = (frame.scroll_width - frame.client_width) / 2
+// On a phone the slate is wider than the screen, so this scrolls to a point that's out of sight.
+fn bring_into_view(x: F64) {
+  frame = document.element("div.slate")
+  (pixel, shown) = (x / layout.width * F64(frame.scroll_width), F64(frame.client_width))
+  if not (0.15 * shown < pixel - frame.scroll_left < 0.85 * shown) {
+    frame.scroll_left = pixel - shown / 2.0
+  }
+}
+
+task show_the_middle {
+  await next_draw()
+  bring_into_view(layout.width / 2.0)
+}
+
+task show_the_goat {
+  restart on visit.watched
+
+  if visit.watched is some(goat) { bring_into_view(visit.stage.poses[goat].feet.x) }
 }
 
 pub view Slate() {
-  <div class="slate" on.mount={scroll_to_middle(element)}>
+  <div class="slate">
     <canvas
       role="img"
       aria-label="The valley, drawn in chalk"
