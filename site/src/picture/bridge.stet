@@ -23,7 +23,7 @@ pub fn draw_stone(chalk: Chalk, stone: Int, at: Point, scale: F64, spin: F64 = 0
   (shape, color) =
     (stone_shapes[stone % stone_shapes.size], stone_colors[stone % stone_colors.size])
   turn = spin + 0.14 * wobble(stone, 80)
-  chalk.at(at, () => chalk.solid(shape, color, tint: 0.3, width: 1.8), scale: scale, turn: turn)
+  chalk.at(at, () => chalk.solid(shape, color, tint: 0.45, width: 1.8), scale: scale, turn: turn)
 }
 
 pub fn draw_woodwork(chalk: Chalk, structure: Structure, color: Color, strength: F64) {

@@ -48,7 +48,7 @@ pub fn draw(chalk: Chalk, id: GoatId, pose: Pose, seconds: F64) {
 
 fn draw_figure(chalk: Chalk, pose: Pose, color: Color, beat: F64) {
   if pose.gait != :sleeping { draw_legs(chalk, pose, color, beat) }
-  chalk.solid(body, color, tint: 0.5)
+  chalk.solid(body, color, tint: 0.65)
   nod = match pose.gait {
     :eating => 1.4 + 0.1 * (9.0 * beat).sin()
     :sleeping => 0.75
@@ -58,9 +58,9 @@ fn draw_figure(chalk: Chalk, pose: Pose, color: Color, beat: F64) {
   }
 
   chalk.at(Point(15.0, -30.0), () => {
-    chalk.solid(head, color, tint: 0.5)
+    chalk.solid(head, color, tint: 0.65)
     chalk.sketch(horns_and_beard, :white)
-    chalk.solid(ear, color, tint: 0.7, width: 1.8)
+    chalk.solid(ear, color, tint: 0.3, width: 1.8)
     if pose.gait == :sleeping {
       chalk.sketch("M12 -19L17 -17", :night, width: 1.6)
     } else {

@@ -1,0 +1,113 @@
+// These read the picture back from the canvas's own pixels.
+import test_tabs { BrowserTab, css, wait }
+import ./helpers { color_near, known_valley, on_screen, open_valley, touch }
+import ./picture/lettering
+import ./picture/point { Point }
+import ./picture/stage { Stage }
+import ./picture/structure { Structure }
+import ./rules/land { Spot }
+
+with test_tabs
+
+// The end and the middle of each of a digit's lines and curves.
+fn points_on(path: Str) -> List<Point> {
+  var points = List<Point>()
+  for piece in path
+      .replace("M", "|M")
+      .replace("L", "|")
+      .replace("Q", "|")
+      .replace("C", "|")
+      .split('|') {
+    numbers = piece.replace("M", "").split(' ').list().filter_map(word => word.to_float())
+    controls = List.filled_by(numbers.size / 2, i => Point(numbers[2 * i], numbers[2 * i + 1]))
+    end = controls.last() else continue
+    if not piece.starts_with("M") { points.push(halfway([points[points.size - 1]] + controls)) }
+    points.push(end)
+  }
+
+  points
+}
+
+fn halfway(controls: [Point]) -> Point {
+  if controls.size == 1 { return controls[0] }
+  halfway(List.filled_by(controls.size - 1, i => controls[i].toward(controls[i + 1], 0.5)))
+}
+
+// Whether there's chalk wherever the digits of `text` would put it, if it were centered on
+// `middle`.
+fn has_digits(tab: BrowserTab, text: Str, middle: Point, size: F64) -> Bool {
+  wait(250ms)
+  start = middle - Point(lettering.width_of(text) * size / 2.0, 0.0)
+  for i, letter in lettering.lay_out(text) {
+    if not text[i].is_digit() { continue }
+    for point in points_on(letter.path) {
+      at = on_screen(tab, start + (letter.at + point) * size)
+      is_chalked = [-1.0, 0.0, 1.0].any(dx => {
+        [-0.5, 0.5].any(dy => tab.color_at(css("canvas"), at.x + dx, at.y + dy).g > 125)
+      })
+
+      if not is_chalked { return false }
+    }
+  }
+
+  true
+}
+
+test "the signs give the toll and the depth" {
+  tab = open_valley()
+  tab.resize(2000, 1200)
+  bridge = Stage(known_valley()).structure
+  sign = bridge.point(0.0, bridge.height()) + Point(bridge.tilt(), -1.0) * (80.0 * bridge.scale())
+  expect [8, 9, 10].filter(toll => has_digits(tab, "Toll {toll}", sign, 1.45 * bridge.scale()))
+    == [9]
+
+  scale = layout.scale_at(460.0)
+  gauge = layout.point_of(:west, Spot { out: 160.0, along: 460.0 }) - Point(0.0, 58.0 * scale)
+  expect [3, 6, 7].filter(depth => has_digits(tab, "{depth} deep", gauge, 1.25 * scale)) == [6]
+}
+
+test "a goat's thought bubble gives its hunger, price and depth" {
+  tab = open_valley()
+  tab.resize(2000, 1200)
+  first_row = Stage(known_valley()).poses[1].middle() + Point(-12.0, -180.0)
+  expect not has_digits(tab, "26", first_row, 1.1)
+  tab.click("Biscuit")
+  for row, figure in ["26", "11", "5"] {
+    expect has_digits(tab, figure, first_row + Point(0.0, 24.0 * F64(row)), 1.1)
+  }
+}
+
+test "at night the trolls chalk up their forecast" {
+  tab = open_valley()
+  tab.click("Gallop")
+  wait(1500ms)
+  tab.click("Pause")
+
+  // Eleven goats so far, and three a day, makes 311, who pay 311 × 312 / 2.
+  line = "So in 100 days: 48,516"
+  expect has_digits(tab, line, Point(36.0 + 0.7 * lettering.width_of(line), 142.0), 1.4)
+}
+
+test "goats are drawn in their own colors, and clover where it's sketched" {
+  tab = open_valley()
+  euclid = color_near(tab, Stage(known_valley()).poses[6].middle())
+  expect euclid.r > 100 and euclid.r > euclid.b + 25
+  bare = color_near(tab, Point(150.0, 686.0))
+  touch(tab, Point(150.0, 700.0))
+  expect color_near(tab, Point(150.0, 686.0)).g > bare.g + 50
+}
+
+fn brightness(tab: BrowserTab, points: [Point]) -> Int {
+  points.sum(at => color_near(tab, at).r) / points.size
+}
+
+test "the piers are bright, and last year's bridge is faint" {
+  tab = open_valley()
+  valley = known_valley()
+  (bridge, ghost) = (Stage(valley).structure, Structure.of_ghost(valley.river.ghosts[0]))
+  ghost_stones = List.filled_by(8, i => ghost.stone(189 - 4 * i))
+  solid = brightness(tab, List.filled_by(8, i => bridge.stone(35 - 4 * i)))
+  faint = brightness(tab, ghost_stones)
+  empty = brightness(tab, ghost_stones.map(at => at - Point(0.0, 200.0)))
+  expect solid > faint + 20 and faint > empty + 10
+}
