@@ -64,6 +64,12 @@ test "the signs give the toll and the depth" {
   scale = layout.scale_at(460.0)
   gauge = layout.point_of(:west, Spot { out: 160.0, along: 460.0 }) - Point(0.0, 58.0 * scale)
   expect [3, 6, 7].filter(depth => has_digits(tab, "{depth} deep", gauge, 1.25 * scale)) == [6]
+
+  // Soon more stones have gone, which makes it 7 deep, and a passing cloud has added 2.
+  tab.click("Trot")
+  wait(2500ms)
+  tab.click("Pause")
+  expect [6, 7, 9].filter(depth => has_digits(tab, "{depth} deep", gauge, 1.25 * scale)) == [9]
 }
 
 test "a goat's thought bubble gives its hunger, price and depth" {
@@ -110,4 +116,13 @@ test "the piers are bright, and last year's bridge is faint" {
   faint = brightness(tab, ghost_stones)
   empty = brightness(tab, ghost_stones.map(at => at - Point(0.0, 200.0)))
   expect solid > faint + 20 and faint > empty + 10
+}
+
+test "the stones in the ford and in a mouth are drawn" {
+  tab = open_valley()
+  valley = known_valley()
+  stage = Stage(valley)
+  for pile in [valley.river.stones.bed[247..], valley.river.stones.mouths[2][..]] {
+    expect brightness(tab, pile.map(stone => stage.stone(stone).at)) > 90
+  }
 }

@@ -99,3 +99,12 @@ test "left alone, the bridge grows tall, some goats wade, and all stroll over th
 
   expect highest_toll > 15 and waders.size > 0 and strollers.size == 8
 }
+
+test "rain waters the bank that it falls on" {
+  var valley = Valley(1)
+  for _ in 0..48 { valley.smudge_cloud(0.1, 0.3) }
+  for _ in 0..200 { valley.step() }
+
+  // The west bank starts with 5 tufts, and a dry bank grows about 2 in that time.
+  expect valley.meadow.clover(:west) > 10
+}
