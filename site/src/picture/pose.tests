@@ -1,4 +1,6 @@
+import ../rules/errands
 import ../rules/land { Spot }
+import ../rules/river { River }
 import ../rules/sum { Sum, Way }
 
 const bridge = Structure { along: 500.0, courses: 20.0, year: 1, lean: 0.0 }
@@ -31,4 +33,23 @@ test "a goat starts at the foot of the ladder, and is on the deck halfway over" 
 test "a wading goat sinks by the depth in its sum" {
   expect crossing(:ford, 99, 7, 50).sunk == 21.0 and crossing(:ford, 99, 14, 50).sunk == 42.0
   expect crossing(:ford, 99, 14, 0).sunk == 0.0
+}
+
+test "the last goat in the longest queue is still on the slate" (bank: land.Bank, luck: u8) {
+  var river = River()
+  river.topple(1, luck)
+  sum = Sum {
+    temperament: :dainty,
+    hunger: 30,
+    greener: 0,
+    price: 8,
+    spare_stones: 272,
+    depth: 3,
+    water: :open,
+  }
+
+  var goat = Goat(0, bank, Spot { out: 200.0, along: 500.0 }, sum)
+  for _ in 0..1000 { errands.act(edit goat, edit river, sum, Time { tick: 3000 }) }
+  expect goat.task == :approaching(:bridge)
+  expect 20.0 < pose_of(goat, none, bridge, Time { tick: 3000 }).feet.x < 1380.0
 }

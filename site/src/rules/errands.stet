@@ -115,8 +115,13 @@ fn fetch(edit goat: Goat, edit river: River) {
 fn queue(edit goat: Goat, edit river: River) {
   proved require goat.task == :approaching(:bridge)
 
+  // A long queue bends upstream, or its tail would be out of the valley.
   ahead = F64(goat.sum.price - river.toll)
-  place = Spot { out: land.ladder_foot + 85.0 * ahead.pow(0.75), along: land.along(river.bridge) }
+  place = Spot {
+    out: land.ladder_foot + 85.0 * min(ahead, 4.0).pow(0.75),
+    along: land.along(river.bridge) - 55.0 * max(ahead - 4.0, 0.0),
+  }
+
   if not walk(edit goat, place, trot) or goat.sum.price != river.toll { return }
   if river.take_toll(goat.id) { goat.set_off(:bridge, 190 + river.stones.piers.size) }
 }
