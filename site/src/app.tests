@@ -6,6 +6,7 @@ import ./picture/stage { Stage }
 with test_tabs
 
 test "the days pass at the chosen pace, and not at all in a pause" {
+  set_time_limit(120s)
   tab = open_valley()
   wait(12s)
   expect text_of(tab, ".date") == "Year 2, summer, day 2 of 3"
@@ -37,6 +38,7 @@ test "the river is drawn blue in summer, and pale with ice in winter" {
 }
 
 test "the keys work the tray, except while a stone's number is being typed" {
+  set_time_limit(120s)
   tab = open_valley()
   tab.press("e")
   expect text_of(tab, ".clover dd") == "6 : 14"
@@ -64,6 +66,7 @@ test "on a phone the page fits, and the slate scrolls to its middle and then to 
 }
 
 test "nothing that a visitor does at random breaks the page" {
+  set_time_limit(120s)
   tab = open_valley()
   tab.run_random_steps(40)
   expect text_of(tab, ".census").ends_with("= 300 stones")

@@ -13,37 +13,35 @@ const head = "M-5 -5L3 -21Q7 -28 14 -24L27 -15Q29 -10 23 -9L13 -11L7 4"
 const ear = "M6 -20Q-3 -25 -9 -18Q-1 -14 6 -20"
 const horns_and_beard = "M8 -25Q5 -37 -7 -35M12 -25Q12 -39 1 -41M21 -9L19 0M17 -10L18 -1"
 
+const splash =
+  "M-44 2Q-36 8 -28 2Q-20 8 -12 2Q-4 8 4 2Q12 8 20 2Q28 8 36 2M40 -4L47 -10M-46 -4L-52 -9"
+
 pub fn draw(chalk: Chalk, id: GoatId, pose: Pose, seconds: F64) {
+  // Each goat keeps its own time, so that they don't march in step.
   (color, beat) = (coats[id], seconds + F64(id))
   chalk.at(
     pose.feet,
-    () => {
-      if pose.sunk > 0.0 {
-        chalk.sketch(
-          "M-44 2Q-36 8 -28 2Q-20 8 -12 2Q-4 8 4 2Q12 8 20 2Q28 8 36 2M40 -4L47 -10M-46 -4L-52 -9",
-          :ice,
-        )
-        chalk.keep_above(2.0)
-      }
-
-      lowered = if pose.gait == :sleeping { 13.0 } else { pose.sunk }
-      chalk.at(Point(0.0, lowered), () => draw_figure(chalk, pose, color, beat))
-    },
+    () => draw_lowered(chalk, pose, color, beat),
     scale: pose.scale,
     turn: pose.tilt,
     facing: pose.facing,
   )
-
   if pose.gait == :sleeping {
     risen = (0.5 * beat).floor_mod(1.0)
-    lettering.write(
-      chalk,
-      "z",
-      pose.middle() + Point(8.0, -28.0) * (0.6 + risen),
-      color,
-      strength: 1.0 - risen,
-    )
+    snore = pose.middle() + Point(8.0, -28.0) * (0.6 + risen)
+    lettering.write(chalk, "z", snore, color, strength: 1.0 - risen)
   }
+}
+
+// A goat is lowered into the water to wade, and on to the grass to sleep.
+fn draw_lowered(chalk: Chalk, pose: Pose, color: Color, beat: F64) {
+  if pose.sunk > 0.0 {
+    chalk.sketch(splash, :ice)
+    chalk.keep_above(2.0)
+  }
+
+  lowered = if pose.gait == :sleeping { 13.0 } else { pose.sunk }
+  chalk.at(Point(0.0, lowered), () => draw_figure(chalk, pose, color, beat))
 }
 
 fn draw_figure(chalk: Chalk, pose: Pose, color: Color, beat: F64) {

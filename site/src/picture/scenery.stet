@@ -39,7 +39,7 @@ pub fn draw_dust(chalk: Chalk) {
   }
 }
 
-table haze_color(season: Season) -> Color {
+table season_color(season: Season) -> Color {
   :spring => :pink
   :summer => :yellow
   :autumn => :orange
@@ -51,7 +51,7 @@ fn draw_sky(chalk: Chalk, season: Season) {
   for i in 0..520 {
     start = Point((width + 200.0) * noise(i, 15) - 200.0, (horizon - 15.0) * noise(i, 16))
     end = start + Point(1.0, -0.16) * (120.0 + 160.0 * noise(i, 17))
-    color: Color = if start.y > 290.0 + 130.0 * noise(i, 18) { haze_color(season) } else { :blue }
+    color: Color = if start.y > 290.0 + 130.0 * noise(i, 18) { season_color(season) } else { :blue }
     strength = 0.022 + 0.04 * start.y / horizon
     chalk.line([start, end], color, width: 10.0 + 22.0 * noise(i, 19), strength: strength)
   }
@@ -131,22 +131,15 @@ fn draw_grass(chalk: Chalk, season: Season) {
 
   for i in 0..if season == :winter { 50 } else { 190 } {
     root = Point(width * noise(i, 34), horizon + (height - horizon) * noise(i, 35))
-    chalk.at(
-      root,
-      () => {
-        chalk.sketch("M-3 0L-7 -8M0 0L1 -12M3 0L8 -7", color, width: 1.8, strength: 0.5)
-        if i % 4 == 0 and season is :spring | :summer {
-          chalk.dot(
-            Point(1.0, -14.0),
-            2.8,
-            if season == :spring { :pink } else { :yellow },
-            strength: 0.85,
-          )
-        }
-      },
-      scale: layout.scale_at(layout.along_at(root.y)),
-      turn: 0.25 * wobble(i, 36),
-    )
+    (scale, turn) = (layout.scale_at(layout.along_at(root.y)), 0.25 * wobble(i, 36))
+    chalk.at(root, () => draw_blades(chalk, season, i % 4 == 0), scale: scale, turn: turn)
+  }
+}
+
+fn draw_blades(chalk: Chalk, season: Season, can_flower: Bool) {
+  chalk.sketch("M-3 0L-7 -8M0 0L1 -12M3 0L8 -7", grass_color(season), width: 1.8, strength: 0.5)
+  if can_flower and season is :spring | :summer {
+    chalk.dot(Point(1.0, -14.0), 2.8, season_color(season), strength: 0.85)
   }
 }
 
