@@ -14,8 +14,8 @@ pub view Ledger() {
 
   live columns = [
     data_table.column("year", "Year", width: 84),
-    data_table.column("goats", "Goats", width: 90, numeric: true),
-    data_table.column("stones", "Stones", width: 94, numeric: true),
+    data_table.column("goats", "Tolls", width: 90, numeric: true),
+    data_table.column("stones", "Takings", width: 94, numeric: true),
   ]
   live table = data_table.table(
     @losses,

@@ -12,25 +12,23 @@ pub fn darkness(time: Time) -> F64 {
   progress(now, dusk - 60.0, dusk + 20.0) - progress(now, dawn - 50.0, dawn)
 }
 
-fn overhead(share: F64, rise: F64) -> Point {
-  Point(-60.0 + (width + 120.0) * share, 290.0 - rise * (share * pi).sin())
-}
+const sun_spiral = "M2 0A4 4 0 0 1 -6 0A9 9 0 0 1 12 0A14 14 0 0 1 -16 0A19 19 0 0 1 22 0A24 24 0 0 1 -27 0A27 27 0 1 1 0 27"
 
+// The sun and the moon keep to the middle, since the trolls have the margins.
 pub fn draw_sun(chalk: Chalk, time: Time) {
   if time.is_night() { return }
-  rise = if time.season() == :winter { 90.0 } else { 215.0 }
-  chalk.at(overhead(F64(time.of_day()) / F64(nightfall), rise), () => {
-    chalk.dot(Point(0.0, 0.0), 27.0, :yellow, strength: 0.45)
-    chalk.sketch(
-      "M2 0A4 4 0 0 1 -6 0A9 9 0 0 1 12 0A14 14 0 0 1 -16 0A19 19 0 0 1 22 0A24 24 0 0 1 -27 0A27 27 0 1 1 0 27",
-      :yellow,
-    )
-    rays = List.filled_by(14, i => {
-      direction = Point((tau * F64(i) / 14.0).cos(), (tau * F64(i) / 14.0).sin())
-      (direction * 36.0, direction * (46.0 + 10.0 * F64(i % 2)))
-    })
+  share = F64(time.of_day()) / F64(nightfall)
+  rise = if time.season() == :winter { 130.0 } else { 255.0 }
+  glow = min(3.0 * (share * pi).sin(), 1.0)
+  rays = List.filled_by(14, i => {
+    direction = Point((tau * F64(i) / 14.0).cos(), (tau * F64(i) / 14.0).sin())
+    (direction * 36.0, direction * (46.0 + 10.0 * F64(i % 2)))
+  })
 
-    chalk.dashes(rays, :yellow, width: 3.0)
+  chalk.at(Point(370.0, 330.0).leap(Point(1050.0, 330.0), share, rise), () => {
+    chalk.dot(Point(0.0, 0.0), 27.0, :yellow, strength: 0.45 * glow)
+    chalk.sketch(sun_spiral, :yellow, strength: glow)
+    chalk.dashes(rays, :yellow, width: 3.0, strength: glow)
   }, turn: 0.25 * time.seconds())
 }
 
@@ -42,7 +40,6 @@ pub fn draw_moon_and_stars(chalk: Chalk, time: Time) {
     chalk.dot(star, 0.8 + 1.2 * noise(i, 62), :ice, strength: dark * twinkle)
   }
 
-  // The moon keeps to the middle, since the trolls have the margins.
   share = progress(F64(time.of_day()), F64(nightfall) - 60.0, F64(day_length))
   chalk.at(Point(580.0, 90.0).leap(Point(860.0, 90.0), share, 35.0), () => {
     chalk.solid("M8 -28A29 29 0 1 0 26 14A24 24 0 0 1 8 -28Z", :ice, tint: 0.55, strength: dark)
