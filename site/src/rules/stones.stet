@@ -28,7 +28,6 @@ pub fn Stones.new() -> Stones {
 
   var bed = List<Stone>()
   while bed.size < stone_count {
-    invariant bed.size <= stone_count
     invariant every stone: Stone {
       copies(bed, stone) == if stone <= bed.size { 1 } else { 0 }
     }

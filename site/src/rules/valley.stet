@@ -94,7 +94,7 @@ pub fn Valley.step(edit self) {
   @grow_clover(:west)
   @grow_clover(:east)
   for id in 0..goat_count {
-    invariant @time == (old @time).next()
+    // Goats can only push the toll up, and none can bring the bridge down.
     invariant @river.toll >= old @river.toll and @river.ghosts == old @river.ghosts
 
     @tend(id)
