@@ -64,8 +64,16 @@ pub fn River.take_toll(edit self, goat: GoatId) -> Bool {
 pub fn River.topple(edit self, year: Int, luck: Size) {
   claim @toll == 1 and @stones.piers.is_empty()
   claim @stones.bed == old @stones.bed + old @stones.piers
-  claim @ford != old @ford and @bridge != old @bridge
-  claim @ghosts.size == old @ghosts.size + 1
+  claim @ford != old @ford and @bridge != old @bridge and @ford != old @bridge
+
+  // It leaves a true likeness, and the earlier ghosts stay as they were.
+  claim @ghosts
+    == old @ghosts + [
+      Ghost { year, reach: old @bridge, crossings: old @toll - 1, stones: old @stones.piers.size },
+    ]
+
+  // Wherever the bridge and the ford were, there's somewhere new to put them.
+  claim never panics
 
   @ghosts.push(Ghost { year, reach: @bridge, crossings: @toll - 1, stones: @stones.piers.size })
   choices =
