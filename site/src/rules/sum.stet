@@ -60,6 +60,16 @@ pub fn Sum.decision(self) -> Decision {
   claim if @water == :frozen and @price > 0 { result != :cross(:bridge) }
   claim if result == :cross(:bridge) { @price <= @spare_stones }
 
+  // These spell the weights out, so that a slip in `wish` or `cost` can't agree with them.
+  spec wish = @hunger * @temperament.appetite + @greener
+  spec paying = @price * @temperament.thrift
+  spec wading = @depth * @temperament.dread
+  spec would_pay = @water == :open and @price <= @spare_stones and paying < wish
+  spec would_wade = @water == :open and @depth <= 14 and wading < wish
+  claim (result == :cross(:ford)) == (would_wade and not (would_pay and paying < wading))
+  claim if @water == :open { (result == :stay) == not (would_pay or would_wade) }
+  claim if @water == :frozen and @price > 0 { (result == :cross(:ice)) == (wish > 0) }
+
   var best = Decision.stay, to_beat = @wish()
 
   // The bridge comes last, so that it loses a tie.
