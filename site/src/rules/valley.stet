@@ -63,9 +63,9 @@ pub fn Valley.depth(self) -> Int { @river.dry_depth() + @weather.swell() }
 fn Valley.sum_for(self, goat: Goat) -> Sum {
   water = @time.water()
 
-  // A goat whose sum was for other water is about to give up its place in the queue.
+  // A goat whose sum was for other water is about to give up its place, and any stones it holds.
   queue = @goats.filter(other => other.task.needs_stones() and other.sum.water == water)
-  spoken_for = queue.sum(other => other.sum.price - @river.stones.mouths[other.id].size)
+  spoken_for = queue.sum(other => other.sum.price) - @river.stones.in_mouths()
   Sum {
     temperament: characters[goat.id].temperament,
     hunger: goat.hunger,

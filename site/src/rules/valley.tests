@@ -108,3 +108,50 @@ test "rain waters the bank that it falls on" {
   // The west bank starts with 5 tufts, and a dry bank grows about 2 in that time.
   expect valley.meadow.clover(:west) > 10
 }
+
+test "a goat is told that there are too few stones only when its price is over 24" (
+  seed: u16,
+  meddlings: List<Meddling>,
+) {
+  live_through(seed, meddlings, (_, valley) => {
+    for goat in valley.goats {
+      expect (goat.sum.spare_stones < goat.sum.price) == (goat.sum.price > 24)
+
+      // Every lower price has been paid, or is about to be.
+      expect goat.sum.spare_stones == 300 - goat.sum.price * (goat.sum.price - 1) / 2
+    }
+  })
+}
+
+// A valley at `tick`, whose bridge has taken `tolls`. The first few goats are fetching the next
+// tolls, and `held` is how many stones each has so far.
+fn valley_with_queue(tick: Size, tolls: Int, held: [Int]) -> Valley {
+  start = Valley(1)
+  var river = River(), goats = List<Goat>()
+  for toll in 1..=tolls {
+    for _ in 0..toll { river.give_stone(0) }
+    _ = river.take_toll(0)
+  }
+
+  for id, goat in start.goats {
+    for _ in 0..(held.get(id) else 0) { river.give_stone(id) }
+    eager = Sum { ..goat.sum, greener: 100, price: tolls + 1 + id, depth: 20, water: :open }
+    goats.push(Goat(id, :west, goat.spot, if id < held.size { eager } else { goat.sum }))
+  }
+
+  Valley { ..start, time: Time { tick }, river, goats }
+}
+
+test "the stones that the queue already holds aren't counted against the next goat twice" {
+  // The piers have 231 stones and the queue will pay 22 and 23, which leaves just enough.
+  valley = valley_with_queue(7000, 21, [22, 5])
+  sum = valley.sum_for(valley.goats[2])
+  expect sum.price == 24 and sum.spare_stones == 24
+}
+
+test "at the freeze, the stones that the queue drops are there to be had" {
+  var valley = valley_with_queue(8399, 22, [20, 21])
+  valley.step()
+  expect valley.river.stones.bed.size == 47
+  for goat in valley.goats[..2] { expect goat.sum.price == 23 and goat.sum.spare_stones == 47 }
+}
