@@ -57,22 +57,31 @@ pub fn Valley.new(seed: Int) -> Valley {
 }
 
 // The ford's depth, in hooves.
-pub fn Valley.depth(self) -> Int { @river.dry_depth() + @weather.swell() }
+pub fn Valley.depth(self) -> Int { depth_of(@river, @weather) }
+
+fn depth_of(river: River, weather: Weather) -> Int { river.dry_depth() + weather.swell() }
 
 // The sum that a goat would write if it did one now.
-fn Valley.sum_for(self, goat: Goat) -> Sum {
-  water = @time.water()
+fn sum_for(
+  goat: Goat,
+  goats: [Goat],
+  river: River,
+  meadow: Meadow,
+  weather: Weather,
+  time: Time,
+) -> Sum {
+  water = time.water()
 
   // A goat whose sum was for other water is about to give up its place, and any stones it holds.
-  queue = @goats.filter(other => other.task.needs_stones() and other.sum.water == water)
-  spoken_for = queue.sum(other => other.sum.price) - @river.stones.in_mouths()
+  ahead = goats.filter(other => other.task.needs_stones() and other.sum.water == water)
+  spoken_for = ahead.sum(other => other.sum.price) - river.stones.in_mouths()
   Sum {
     temperament: characters[goat.id].temperament,
     hunger: goat.hunger,
-    greener: @meadow.greener_than(goat.bank),
-    price: @river.toll + queue.size,
-    spare_stones: @river.stones.bed.size - spoken_for,
-    depth: @depth(),
+    greener: meadow.greener_than(goat.bank),
+    price: river.toll + ahead.size,
+    spare_stones: river.stones.bed.size - spoken_for,
+    depth: depth_of(river, weather),
     water,
   }
 }
@@ -89,15 +98,21 @@ pub fn Valley.step(edit self) {
     @river.toll >= old @river.toll and @river.ghosts == old @river.ghosts
   }
 
+  // The valley is whole again only once every goat has caught up with the time. Until then, the
+  // helpers get just the parts that they need.
   @time = @time.next()
   @weather.step(@time.season(), edit @rng)
-  @grow_clover(:west)
-  @grow_clover(:east)
+  grow_clover(edit @meadow, :west, @weather, @time.season(), edit @rng)
+  grow_clover(edit @meadow, :east, @weather, @time.season(), edit @rng)
   for id in 0..goat_count {
     // Goats can only push the toll up, and none can bring the bridge down.
     invariant @river.toll >= old @river.toll and @river.ghosts == old @river.ghosts
+    invariant @goats.size == goat_count
+    invariant every other: GoatId {
+      @goats[other].id == other and errands.has_fair_mouthful(@goats[other], @river)
+    }
 
-    @tend(id)
+    tend(id, edit @goats, edit @river, edit @meadow, @weather, @time, edit @rng)
   }
 
   if @time.is_flood_crest() { @river.topple(@time.year() - 1, @rng.below(1000)) }
@@ -106,10 +121,18 @@ pub fn Valley.step(edit self) {
   }
 }
 
-fn Valley.tend(edit self, id: GoatId) {
-  fresh = @sum_for(@goats[id])
-  errands.act(edit @goats[id], edit @river, fresh, @time)
-  errands.graze(edit @goats[id], edit @meadow, @time, edit @rng)
+fn tend(
+  id: GoatId,
+  edit goats: List<Goat>,
+  edit river: River,
+  edit meadow: Meadow,
+  weather: Weather,
+  time: Time,
+  edit rng: Rng,
+) {
+  fresh = sum_for(goats[id], goats, river, meadow, weather, time)
+  errands.act(edit goats[id], edit river, fresh, time)
+  errands.graze(edit goats[id], edit meadow, time, edit rng)
 }
 
 // The tufts that a bank grows in a day without rain.
@@ -120,11 +143,9 @@ table growth(season: Season) -> Int {
   :winter => 4
 }
 
-fn Valley.grow_clover(edit self, bank: Bank) {
-  watering = if @time.season() == :winter { 0 } else { 2 * @weather.puffs_over(bank) }
-  if @rng.below(calendar.day_length) < growth(@time.season()) + watering {
-    @meadow.sprout(bank, edit @rng)
-  }
+fn grow_clover(edit meadow: Meadow, bank: Bank, weather: Weather, season: Season, edit rng: Rng) {
+  watering = if season == :winter { 0 } else { 2 * weather.puffs_over(bank) }
+  if rng.below(calendar.day_length) < growth(season) + watering { meadow.sprout(bank, edit rng) }
 }
 
 // These are all that a visitor can do to the valley.

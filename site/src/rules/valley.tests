@@ -145,7 +145,14 @@ fn valley_with_queue(tick: Size, tolls: Int, held: [Int]) -> Valley {
 test "the stones that the queue already holds aren't counted against the next goat twice" {
   // The piers have 231 stones and the queue will pay 22 and 23, which leaves just enough.
   valley = valley_with_queue(7000, 21, [22, 5])
-  sum = valley.sum_for(valley.goats[2])
+  sum = sum_for(
+    valley.goats[2],
+    valley.goats,
+    valley.river,
+    valley.meadow,
+    valley.weather,
+    valley.time,
+  )
   expect sum.price == 24 and sum.spare_stones == 24
 }
 
