@@ -7,6 +7,7 @@ import ./meadow { Meadow }
 import ./river { River }
 import ./sum { Sum, Way, deepest_wade }
 import ./stones { GoatId }
+import ./turn
 
 const amble = 1.1
 const trot = 2.7
@@ -51,6 +52,7 @@ pub fn act(edit goat: Goat, edit river: River, fresh: Sum, time: Time) {
     goat.sum.depth == fresh.depth and fresh.depth <= deepest_wade
   }
 
+  claim turn.keeps_to_its_sum(old goat, goat)
   claim if goat.bank != old goat.bank { old goat.task is :crossing(_, _) }
   claim goat.id == old goat.id and (goat.sum == old goat.sum or goat.sum == fresh)
   claim river.ghosts == old river.ghosts

@@ -46,7 +46,7 @@ pub type Goat {
   // The bank on which it did that sum.
   pub readonly summed_on: Bank,
   pub readonly task: Task,
-  pub ticks_at_task: Int,
+  pub ticks_at_task: Size,
   pub hunger: Int,
   // The ticks until it has swallowed its last bite.
   pub chewing: Int,

@@ -26,9 +26,11 @@ pub type River {
   claim are_apart(@bridge, @ford)
   // Only a payment or a fall changes the toll, and only a fall moves the bridge or the ford.
   claim every method except [take_toll, topple] { @toll == old @toll }
-  claim every method except [topple] {
-    @bridge == old @bridge and @ford == old @ford and @ghosts == old @ghosts
-  }
+  claim every method except [topple] { still_stands(old self, self) }
+
+pub spec fn still_stands(before: River, after: River) -> Bool {
+  after.bridge == before.bridge and after.ford == before.ford and after.ghosts == before.ghosts
+}
 
 // Trolls won't build within sight of the competition.
 fn are_apart(bridge: Reach, ford: Reach) -> Bool { (bridge - ford).abs() >= 2 }

@@ -6,9 +6,10 @@ import ./goat { Goat, characters }
 import ./land { Bank, Spot }
 import ./meadow { Meadow }
 import ./reckoning { Reckoning, reckon }
-import ./river { River }
+import ./river { River, still_stands }
 import ./stones { GoatId, goat_count }
 import ./sum { Sum }
+import ./turn
 import ./weather { Weather }
 
 pub type Valley {
@@ -94,9 +95,19 @@ pub fn Valley.step(edit self) {
     @river.toll == 1
       and @river.stones.piers.is_empty()
       and @river.ghosts.size == old @river.ghosts.size + 1
+      and @river.bridge != old @river.bridge
+      and @river.ford != old @river.ford
   } else {
-    @river.toll >= old @river.toll and @river.ghosts == old @river.ghosts
+    @river.toll >= old @river.toll and still_stands(old @river, @river)
   }
+
+  // Otherwise the toll rises by one, and the piers by its price, for each goat that steps on.
+  claim if not @time.is_flood_crest() { turn.has_taken_tolls(old self, self, goat_count) }
+
+  // Every goat does exactly what its sum says.
+  claim every id: GoatId { turn.keeps_to_its_sum(old @goats[id], @goats[id]) }
+  claim every id: GoatId { turn.pays_its_price(old self, self, id) }
+  claim every id: GoatId { turn.looks_before_it_leaps(old self, self, id) }
 
   // The valley is whole again only once every goat has caught up with the time. Until then, the
   // helpers get just the parts that they need.
@@ -106,13 +117,37 @@ pub fn Valley.step(edit self) {
   grow_clover(edit @meadow, :east, @weather, @time.season(), edit @rng)
   for id in 0..goat_count {
     // Goats can only push the toll up, and none can bring the bridge down.
-    invariant @river.toll >= old @river.toll and @river.ghosts == old @river.ghosts
+    invariant @river.toll >= old @river.toll and still_stands(old @river, @river)
     invariant @goats.size == goat_count
     invariant every other: GoatId {
       @goats[other].id == other and errands.has_fair_mouthful(@goats[other], @river)
     }
 
+    invariant every later in id..goat_count {
+      identical(@goats[later], old @goats[later])
+        and @river.stones.mouths[later] == old @river.stones.mouths[later]
+    }
+
+    invariant turn.has_taken_tolls(old self, self, id)
+    invariant every done in 0..id { turn.keeps_to_its_sum(old @goats[done], @goats[done]) }
+    invariant every done in 0..id { turn.pays_its_price(old self, self, done) }
+    invariant every done in 0..id { turn.looks_before_it_leaps(old self, self, done) }
+    invariant turn.held_met(old self, self, id) == @river.stones.mouths.sum(mouth => mouth.size)
+
+    spec was = self
     tend(id, edit @goats, edit @river, edit @meadow, @weather, @time, edit @rng)
+    prove every done in 0..=id {
+      identical(@goats[..done], was.goats[..done])
+        and @river.stones.mouths[..done] == was.river.stones.mouths[..done]
+    }
+
+    prove every done in 0..=id {
+      turn.depth_met(old self, self, done) == turn.depth_met(old self, was, done)
+    }
+
+    prove turn.depth_met(old self, was, id) == depth_of(was.river, @weather)
+    prove turn.looks_before_it_leaps(old self, self, id)
+    prove turn.pays_its_price(old self, self, id)
   }
 
   if @time.is_flood_crest() { @river.topple(@time.year() - 1, @rng.below(1000)) }

@@ -1,0 +1,86 @@
+// The words in which claims say what a goat did in one tick. None of this runs.
+import ./goat { Goat }
+import ./stones { GoatId, goat_count }
+import ./valley { Valley }
+
+// A task's count of ticks is 0 only on the tick when it begins, as `keeps_to_its_sum` says.
+pub spec fn has_new_sum(goat: Goat) -> Bool {
+  goat.ticks_at_task == 0
+    and goat.task is :grazing | :fetching | :approaching(:ford) | :approaching(:ice)
+}
+
+pub spec fn has_just_set_off(goat: Goat) -> Bool {
+  goat.ticks_at_task == 0 and goat.task is :crossing(_, _)
+}
+
+pub spec fn has_just_paid(goat: Goat) -> Bool {
+  goat.ticks_at_task == 0 and goat.task is :crossing(:bridge, _)
+}
+
+pub spec fn payment(goat: Goat) -> Int {
+  if has_just_paid(goat) { goat.sum.price } else { 0 }
+}
+
+// A goat carries on, starts the next part of its errand, or does a new sum. It skips no part, never
+// turns back in midstream, and changes banks only as a crossing ends.
+pub spec fn keeps_to_its_sum(before: Goat, after: Goat) -> Bool {
+  has_landed = before.task is :crossing(_, _) and after.task is :feasting(_)
+  if (after.bank != before.bank) != has_landed { return false }
+  if has_new_sum(after) { return before.task is not :crossing(_, _) }
+  if after.sum != before.sum { return false }
+  if after.task == before.task { return after.ticks_at_task == before.ticks_at_task + 1 }
+  after.ticks_at_task == 0 and match before.task {
+    :fetching => after.task == :approaching(:bridge)
+    :approaching(way) => after.task is :crossing(taken, _) and taken == way
+    :crossing(way, _) => after.task == :feasting(way)
+    :grazing | :feasting(_) => false
+  }
+}
+
+// The goats take their turns in order of id. So what one of them met can be told from the valley
+// before the tick and after it, and the rest of this file does that.
+type Turns = Int where 0 <= it <= goat_count
+
+spec fn toll_met(before: Valley, after: Valley, turns: Turns) -> Int {
+  before.river.toll + after.goats[..turns].count(has_just_paid)
+}
+
+spec fn piers_met(before: Valley, after: Valley, turns: Turns) -> Int {
+  before.river.stones.piers.size + after.goats[..turns].sum(payment)
+}
+
+pub spec fn has_taken_tolls(before: Valley, after: Valley, turns: Turns) -> Bool {
+  after.river.toll == toll_met(before, after, turns)
+    and after.river.stones.piers.size == piers_met(before, after, turns)
+}
+
+// The price in its sum is the toll that it meets, and that many stones go from its mouth to a pier.
+pub spec fn pays_its_price(before: Valley, after: Valley, id: GoatId) -> Bool {
+  (goat, mouthful) = (after.goats[id], before.river.stones.mouths[id])
+  if not has_just_paid(goat) { return true }
+  goat.sum.price == toll_met(before, after, id)
+    and goat.sum.price == mouthful.size
+    and (after.time.is_flood_crest()
+      or every stone in mouthful { after.river.stones.piers.has(stone) })
+}
+
+// No goat sets off on the strength of a river that has changed since its sum.
+pub spec fn looks_before_it_leaps(before: Valley, after: Valley, id: GoatId) -> Bool {
+  goat = after.goats[id]
+  if not has_just_set_off(goat) { return true }
+  goat.sum.water == after.time.water()
+    and after.time.water() != :flood
+    and (goat.task is not :crossing(:ford, _)
+      or (goat.sum.depth == depth_met(before, after, id) and goat.sum.depth <= 14))
+}
+
+// The stones in all the goats' mouths.
+pub spec fn held_met(before: Valley, after: Valley, turns: Turns) -> Int {
+  after.river.stones.mouths[..turns].sum(mouth => mouth.size)
+    + before.river.stones.mouths[turns..].sum(mouth => mouth.size)
+}
+
+// The ford is 3 hooves deep, one more for each 14 stones that are out of it, and what rain adds.
+pub spec fn depth_met(before: Valley, after: Valley, id: GoatId) -> Int {
+  3 + (piers_met(before, after, id) + held_met(before, after, id)) / 14 + after.weather.swell()
+}
