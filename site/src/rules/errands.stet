@@ -26,8 +26,10 @@ const wade_length = 170
 const stroll_length = 190
 
 // A goat never holds more stones than the price in its sum, nor any unless it's off to the bridge.
+// It doesn't leave the ford with fewer, so the trolls never turn it away.
 pub spec fn has_fair_mouthful(goat: Goat, river: River) -> Bool {
   held = river.stones.mouths[goat.id].size
+  if goat.task == :approaching(:bridge) and held < goat.sum.price { return false }
   held == 0 or (goat.task.needs_stones() and held <= goat.sum.price)
 }
 

@@ -1,4 +1,5 @@
 // The words in which claims say what a goat did in one tick. None of this runs.
+import ./calendar { Water }
 import ./goat { Goat }
 import ./stones { GoatId, goat_count }
 import ./valley { Valley }
@@ -37,11 +38,19 @@ pub spec fn keeps_to_its_sum(before: Goat, after: Goat) -> Bool {
   }
 }
 
+// No goat sets off in a flood, out of its depth, or on the strength of a river that has changed
+// since its sum.
+pub spec fn sets_off_safely(goat: Goat, water: Water, depth: Int) -> Bool {
+  if not has_just_set_off(goat) { return true }
+  if goat.sum.water != water or water == :flood { return false }
+  goat.task is not :crossing(:ford, _) or (goat.sum.depth == depth and depth <= 14)
+}
+
 // The goats take their turns in order of id. So what one of them met can be told from the valley
 // before the tick and after it, and the rest of this file does that.
 type Turns = Int where 0 <= it <= goat_count
 
-spec fn toll_met(before: Valley, after: Valley, turns: Turns) -> Int {
+pub spec fn toll_met(before: Valley, after: Valley, turns: Turns) -> Int {
   before.river.toll + after.goats[..turns].count(has_just_paid)
 }
 
@@ -64,14 +73,8 @@ pub spec fn pays_its_price(before: Valley, after: Valley, id: GoatId) -> Bool {
       or every stone in mouthful { after.river.stones.piers.has(stone) })
 }
 
-// No goat sets off on the strength of a river that has changed since its sum.
 pub spec fn looks_before_it_leaps(before: Valley, after: Valley, id: GoatId) -> Bool {
-  goat = after.goats[id]
-  if not has_just_set_off(goat) { return true }
-  goat.sum.water == after.time.water()
-    and after.time.water() != :flood
-    and (goat.task is not :crossing(:ford, _)
-      or (goat.sum.depth == depth_met(before, after, id) and goat.sum.depth <= 14))
+  sets_off_safely(after.goats[id], after.time.water(), depth_met(before, after, id))
 }
 
 // The stones in all the goats' mouths.

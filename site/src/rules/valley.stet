@@ -5,9 +5,10 @@ import ./errands
 import ./goat { Goat, characters }
 import ./land { Bank, Spot }
 import ./meadow { Meadow }
+import ./queue
 import ./reckoning { Reckoning, reckon }
 import ./river { River, still_stands }
-import ./stones { GoatId, goat_count }
+import ./stones { GoatId, goat_count, stone_count }
 import ./sum { Sum }
 import ./turn
 import ./weather { Weather }
@@ -22,14 +23,23 @@ pub type Valley {
   pub readonly reckoning: Reckoning?,
   rng: Rng,
 }
-  claim @goats.size == goat_count
-  claim every id: GoatId {
-    @goats[id].id == id and errands.has_fair_mouthful(@goats[id], @river)
-  }
+  claim is_fair_herd(@goats, @river)
+  // The queue holds each price once and can be paid for, and there's none on ice or in a flood.
+  claim queue.is_orderly(@goats, @river)
+  claim @time.water() == :open or queue.length(@goats) == 0
   // No visitor can move a stone, change the toll or push a goat about. Only time can.
   claim every pub method except [step] {
     identical(@river, old @river) and identical(@goats, old @goats)
   }
+
+// Every goat is there, with no stones but its toll, and only chose the bridge over open water.
+spec fn is_fair_herd(goats: [Goat], river: River) -> Bool {
+  goats.size == goat_count and every id, goat in goats {
+    goat.id == id
+      and errands.has_fair_mouthful(goat, river)
+      and (goat.sum.water == :open or not goat.task.needs_stones())
+  }
+}
 
 // A valley begins in the last tick of a flood, with every goat at home and every stone in the ford.
 pub fn Valley.new(seed: Int) -> Valley {
@@ -71,6 +81,14 @@ fn sum_for(
   weather: Weather,
   time: Time,
 ) -> Sum {
+  proved require is_fair_herd(goats, river)
+  claim if time.water() == :open {
+    result.price == river.toll + queue.length(goats)
+      and result.spare_stones == stone_count - river.stones.piers.size - queue.dues(goats)
+  } else {
+    result.price == river.toll and result.spare_stones == stone_count - river.stones.piers.size
+  }
+
   water = time.water()
 
   // A goat whose sum was for other water is about to give up its place, and any stones it holds.
@@ -118,9 +136,11 @@ pub fn Valley.step(edit self) {
   for id in 0..goat_count {
     // Goats can only push the toll up, and none can bring the bridge down.
     invariant @river.toll >= old @river.toll and still_stands(old @river, @river)
-    invariant @goats.size == goat_count
-    invariant every other: GoatId {
-      @goats[other].id == other and errands.has_fair_mouthful(@goats[other], @river)
+    invariant is_fair_herd(@goats, @river)
+    invariant if @time.water() == :open {
+      queue.is_orderly(@goats, @river)
+    } else {
+      every done in 0..id { not @goats[done].task.needs_stones() }
     }
 
     invariant every later in id..goat_count {
@@ -145,12 +165,21 @@ pub fn Valley.step(edit self) {
       turn.depth_met(old self, self, done) == turn.depth_met(old self, was, done)
     }
 
+    prove turn.held_met(old self, self, id + 1)
+      == turn.held_met(old self, was, id)
+        + @river.stones.mouths[id].size
+        - was.river.stones.mouths[id].size
     prove turn.depth_met(old self, was, id) == depth_of(was.river, @weather)
     prove turn.looks_before_it_leaps(old self, self, id)
+    prove turn.toll_met(old self, self, id) == was.river.toll
+    prove was.river.stones.mouths[id] == old @river.stones.mouths[id]
     prove turn.pays_its_price(old self, self, id)
   }
 
+  prove @time.water() == :open or (queue.length(@goats) == 0 and queue.dues(@goats) == 0)
+  prove @time.water() == :flood or not @time.is_flood_crest()
   if @time.is_flood_crest() { @river.topple(@time.year() - 1, @rng.below(1000)) }
+  proof queue.is_orderly_when_empty(@goats, @river)
   if @time.of_day() == calendar.nightfall {
     @reckoning = reckon(@time, @river, @depth(), not @weather.puffs.is_empty(), @reckoning)
   }
@@ -165,6 +194,31 @@ fn tend(
   time: Time,
   edit rng: Rng,
 ) {
+  proved require is_fair_herd(goats, river)
+  proved require time.water() != :open or queue.is_orderly(goats, river)
+  claim is_fair_herd(goats, river)
+  claim if time.water() == :open {
+    queue.is_orderly(goats, river)
+  } else {
+    not goats[id].task.needs_stones()
+  }
+
+  // The rest is this goat's share of what `step` claims.
+  claim identical(goats, (old goats).with_item_at(id, goats[id]))
+  claim river.stones.mouths == (old river.stones.mouths).with_item_at(id, river.stones.mouths[id])
+  claim still_stands(old river, river)
+  claim turn.keeps_to_its_sum(old goats[id], goats[id])
+  claim if turn.has_just_paid(goats[id]) {
+    goats[id].sum.price == old river.toll
+      and goats[id].sum.price == old river.stones.mouths[id].size
+      and river.toll == old river.toll + 1
+      and river.stones.piers == old river.stones.piers + old river.stones.mouths[id]
+  } else {
+    river.toll == old river.toll and river.stones.piers == old river.stones.piers
+  }
+
+  claim turn.sets_off_safely(goats[id], time.water(), depth_of(old river, weather))
+
   fresh = sum_for(goats[id], goats, river, meadow, weather, time)
   errands.act(edit goats[id], edit river, fresh, time)
   errands.graze(edit goats[id], edit meadow, time, edit rng)

@@ -1,0 +1,59 @@
+// What claims say about the queue, which is every goat that has chosen the bridge and hasn't paid
+// yet. None of this runs.
+import ./goat { Goat }
+import ./river { River }
+import ./stones { GoatId, stone_count }
+import ./valley { Valley }
+
+pub spec fn length(goats: [Goat]) -> Int { goats.count(goat => goat.task.needs_stones()) }
+
+// All that it's going to pay.
+pub spec fn dues(goats: [Goat]) -> Int {
+  goats.sum(goat => if goat.task.needs_stones() { goat.sum.price } else { 0 })
+}
+
+// Its prices are the toll and the numbers that come next, once each.
+pub spec fn holds_each_price_once(goats: [Goat], toll: Int) -> Bool {
+  every i, goat in goats {
+    if goat.task.needs_stones() {
+      toll <= goat.sum.price < toll + length(goats) and every j, other in goats {
+        if j != i and other.task.needs_stones() { other.sum.price != goat.sum.price }
+      }
+    }
+  }
+}
+
+// Once it has paid, the piers will hold 1 + 2 + 3 + … up to its last price, and there are that
+// many.
+pub spec fn can_be_paid_for(goats: [Goat], river: River) -> Bool {
+  (takings, last) = (river.stones.piers.size + dues(goats), river.toll + length(goats) - 1)
+  2 * takings == last * (last + 1) and takings <= stone_count
+}
+
+pub spec fn is_orderly(goats: [Goat], river: River) -> Bool {
+  opaque
+  holds_each_price_once(goats, river.toll) and can_be_paid_for(goats, river)
+}
+
+pub proof fn is_orderly_when_empty(goats: [Goat], river: River) {
+  claim if length(goats) == 0 { is_orderly(goats, river) }
+}
+
+// The bridge would stop for the year if the queue were waiting for a price that nobody had.
+pub proof fn someone_is_next(valley: Valley) {
+  claim if length(valley.goats) > 0 {
+    any goat in valley.goats {
+      goat.task.needs_stones() and goat.sum.price == valley.river.toll
+    }
+  }
+
+  (waiting, toll) = (valley.goats.filter(goat => goat.task.needs_stones()), valley.river.toll)
+  pigeonhole_in_range(waiting, goat => goat.sum.price, toll, toll + waiting.size)
+}
+
+// So it would if a goat that was short of its price found the ford bare.
+pub proof fn the_ford_has_enough(valley: Valley, id: GoatId) {
+  claim if valley.goats[id].task.needs_stones() {
+    valley.goats[id].sum.price <= valley.river.stones.mouths[id].size + valley.river.stones.bed.size
+  }
+}
