@@ -1,8 +1,10 @@
 // The words in which claims say what a goat did in one tick. None of this runs.
-import ./calendar { Water }
+import ./calendar { Time, Water }
 import ./goat { Goat }
+import ./meadow { Meadow }
+import ./river { River }
 import ./stones { GoatId, goat_count }
-import ./valley { Valley }
+import ./weather { Weather }
 
 // A task's count of ticks is 0 only on the tick when it begins, as `keeps_to_its_sum` says.
 pub spec fn has_new_sum(goat: Goat) -> Bool {
@@ -46,25 +48,29 @@ pub spec fn sets_off_safely(goat: Goat, water: Water, depth: Int) -> Bool {
   goat.task is not :crossing(:ford, _) or (goat.sum.depth == depth and depth <= 14)
 }
 
+// The valley at any moment, even in the middle of a tick.
+pub data Scene { time: Time, river: River, goats: List<Goat>, meadow: Meadow, weather: Weather }
+  where goats.size == goat_count
+
 // The goats take their turns in order of id. So what one of them met can be told from the valley
 // before the tick and after it, and the rest of this file does that.
-type Turns = Int where 0 <= it <= goat_count
+pub type Turns = Int where 0 <= it <= goat_count
 
-pub spec fn toll_met(before: Valley, after: Valley, turns: Turns) -> Int {
+pub spec fn toll_met(before: Scene, after: Scene, turns: Turns) -> Int {
   before.river.toll + after.goats[..turns].count(has_just_paid)
 }
 
-spec fn piers_met(before: Valley, after: Valley, turns: Turns) -> Int {
+spec fn piers_met(before: Scene, after: Scene, turns: Turns) -> Int {
   before.river.stones.piers.size + after.goats[..turns].sum(payment)
 }
 
-pub spec fn has_taken_tolls(before: Valley, after: Valley, turns: Turns) -> Bool {
+pub spec fn has_taken_tolls(before: Scene, after: Scene, turns: Turns) -> Bool {
   after.river.toll == toll_met(before, after, turns)
     and after.river.stones.piers.size == piers_met(before, after, turns)
 }
 
 // The price in its sum is the toll that it meets, and that many stones go from its mouth to a pier.
-pub spec fn pays_its_price(before: Valley, after: Valley, id: GoatId) -> Bool {
+pub spec fn pays_its_price(before: Scene, after: Scene, id: GoatId) -> Bool {
   (goat, mouthful) = (after.goats[id], before.river.stones.mouths[id])
   if not has_just_paid(goat) { return true }
   goat.sum.price == toll_met(before, after, id)
@@ -73,17 +79,17 @@ pub spec fn pays_its_price(before: Valley, after: Valley, id: GoatId) -> Bool {
       or every stone in mouthful { after.river.stones.piers.has(stone) })
 }
 
-pub spec fn looks_before_it_leaps(before: Valley, after: Valley, id: GoatId) -> Bool {
+pub spec fn looks_before_it_leaps(before: Scene, after: Scene, id: GoatId) -> Bool {
   sets_off_safely(after.goats[id], after.time.water(), depth_met(before, after, id))
 }
 
 // The stones in all the goats' mouths.
-pub spec fn held_met(before: Valley, after: Valley, turns: Turns) -> Int {
+pub spec fn held_met(before: Scene, after: Scene, turns: Turns) -> Int {
   after.river.stones.mouths[..turns].sum(mouth => mouth.size)
     + before.river.stones.mouths[turns..].sum(mouth => mouth.size)
 }
 
 // The ford is 3 hooves deep, one more for each 14 stones that are out of it, and what rain adds.
-pub spec fn depth_met(before: Valley, after: Valley, id: GoatId) -> Int {
+pub spec fn depth_met(before: Scene, after: Scene, id: GoatId) -> Int {
   3 + (piers_met(before, after, id) + held_met(before, after, id)) / 14 + after.weather.swell()
 }

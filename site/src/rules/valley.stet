@@ -10,7 +10,8 @@ import ./reckoning { Reckoning, reckon }
 import ./river { River, still_stands }
 import ./stones { GoatId, goat_count, stone_count }
 import ./sum { Sum }
-import ./turn
+import ./tick
+import ./turn { Scene }
 import ./weather { Weather }
 
 pub type Valley {
@@ -105,7 +106,12 @@ fn sum_for(
   }
 }
 
+spec fn Valley.scene(self) -> Scene {
+  Scene { time: @time, river: @river, goats: @goats, meadow: @meadow, weather: @weather }
+}
+
 pub fn Valley.step(edit self) {
+  spec before = old @scene()
   claim @time == (old @time).next()
 
   // The bridge falls at the crest of each flood and at no other time. Only then does the toll drop.
@@ -120,12 +126,12 @@ pub fn Valley.step(edit self) {
   }
 
   // Otherwise the toll rises by one, and the piers by its price, for each goat that steps on.
-  claim if not @time.is_flood_crest() { turn.has_taken_tolls(old self, self, goat_count) }
+  claim if not @time.is_flood_crest() { turn.has_taken_tolls(before, @scene(), goat_count) }
 
   // Every goat does exactly what its sum says.
   claim every id: GoatId { turn.keeps_to_its_sum(old @goats[id], @goats[id]) }
-  claim every id: GoatId { turn.pays_its_price(old self, self, id) }
-  claim every id: GoatId { turn.looks_before_it_leaps(old self, self, id) }
+  claim every id: GoatId { turn.pays_its_price(before, @scene(), id) }
+  claim every id: GoatId { turn.looks_before_it_leaps(before, @scene(), id) }
 
   // The valley is whole again only once every goat has caught up with the time. Until then, the
   // helpers get just the parts that they need.
@@ -133,55 +139,48 @@ pub fn Valley.step(edit self) {
   @weather.step(@time.season(), edit @rng)
   grow_clover(edit @meadow, :west, @weather, @time.season(), edit @rng)
   grow_clover(edit @meadow, :east, @weather, @time.season(), edit @rng)
-  for id in 0..goat_count {
-    // Goats can only push the toll up, and none can bring the bridge down.
-    invariant @river.toll >= old @river.toll and still_stands(old @river, @river)
-    invariant is_fair_herd(@goats, @river)
-    invariant if @time.water() == :open {
-      queue.is_orderly(@goats, @river)
-    } else {
-      every done in 0..id { not @goats[done].task.needs_stones() }
-    }
-
-    invariant every later in id..goat_count {
-      identical(@goats[later], old @goats[later])
-        and @river.stones.mouths[later] == old @river.stones.mouths[later]
-    }
-
-    invariant turn.has_taken_tolls(old self, self, id)
-    invariant every done in 0..id { turn.keeps_to_its_sum(old @goats[done], @goats[done]) }
-    invariant every done in 0..id { turn.pays_its_price(old self, self, done) }
-    invariant every done in 0..id { turn.looks_before_it_leaps(old self, self, done) }
-    invariant turn.held_met(old self, self, id) == @river.stones.mouths.sum(mouth => mouth.size)
-
-    spec was = self
-    tend(id, edit @goats, edit @river, edit @meadow, @weather, @time, edit @rng)
-    prove every done in 0..=id {
-      identical(@goats[..done], was.goats[..done])
-        and @river.stones.mouths[..done] == was.river.stones.mouths[..done]
-    }
-
-    prove every done in 0..=id {
-      turn.depth_met(old self, self, done) == turn.depth_met(old self, was, done)
-    }
-
-    prove turn.held_met(old self, self, id + 1)
-      == turn.held_met(old self, was, id)
-        + @river.stones.mouths[id].size
-        - was.river.stones.mouths[id].size
-    prove turn.depth_met(old self, was, id) == depth_of(was.river, @weather)
-    prove turn.looks_before_it_leaps(old self, self, id)
-    prove turn.toll_met(old self, self, id) == was.river.toll
-    prove was.river.stones.mouths[id] == old @river.stones.mouths[id]
-    prove turn.pays_its_price(old self, self, id)
-  }
-
+  tend_herd(edit @goats, edit @river, edit @meadow, @weather, @time, edit @rng)
   prove @time.water() == :open or (queue.length(@goats) == 0 and queue.dues(@goats) == 0)
   prove @time.water() == :flood or not @time.is_flood_crest()
   if @time.is_flood_crest() { @river.topple(@time.year() - 1, @rng.below(1000)) }
   proof queue.is_orderly_when_empty(@goats, @river)
   if @time.of_day() == calendar.nightfall {
     @reckoning = reckon(@time, @river, @depth(), not @weather.puffs.is_empty(), @reckoning)
+  }
+}
+
+fn tend_herd(
+  edit goats: List<Goat>,
+  edit river: River,
+  edit meadow: Meadow,
+  weather: Weather,
+  time: Time,
+  edit rng: Rng,
+) {
+  spec before = old Scene { time, river, goats, meadow, weather }
+  proved require is_fair_herd(goats, river) and queue.is_orderly(goats, river)
+  claim is_fair_herd(goats, river)
+  claim if time.water() == :open {
+    queue.is_orderly(goats, river)
+  } else {
+    queue.length(goats) == 0
+  }
+
+  claim tick.is_partway(before, Scene { time, river, goats, meadow, weather }, goat_count)
+
+  proof tick.begin(before, before)
+  for id in 0..goat_count {
+    invariant is_fair_herd(goats, river)
+    invariant tick.is_partway(before, Scene { time, river, goats, meadow, weather }, id)
+    invariant if time.water() == :open {
+      queue.is_orderly(goats, river)
+    } else {
+      every done in 0..id { not goats[done].task.needs_stones() }
+    }
+
+    spec was = Scene { time, river, goats, meadow, weather }
+    tend(id, edit goats, edit river, edit meadow, weather, time, edit rng)
+    proof tick.add_turn(before, was, Scene { time, river, goats, meadow, weather }, id)
   }
 }
 
@@ -203,21 +202,11 @@ fn tend(
     not goats[id].task.needs_stones()
   }
 
-  // The rest is this goat's share of what `step` claims.
-  claim identical(goats, (old goats).with_item_at(id, goats[id]))
-  claim river.stones.mouths == (old river.stones.mouths).with_item_at(id, river.stones.mouths[id])
-  claim still_stands(old river, river)
-  claim turn.keeps_to_its_sum(old goats[id], goats[id])
-  claim if turn.has_just_paid(goats[id]) {
-    goats[id].sum.price == old river.toll
-      and goats[id].sum.price == old river.stones.mouths[id].size
-      and river.toll == old river.toll + 1
-      and river.stones.piers == old river.stones.piers + old river.stones.mouths[id]
-  } else {
-    river.toll == old river.toll and river.stones.piers == old river.stones.piers
-  }
-
-  claim turn.sets_off_safely(goats[id], time.water(), depth_of(old river, weather))
+  claim tick.is_one_turn(
+    old Scene { time, river, goats, meadow, weather },
+    Scene { time, river, goats, meadow, weather },
+    id,
+  )
 
   fresh = sum_for(goats[id], goats, river, meadow, weather, time)
   errands.act(edit goats[id], edit river, fresh, time)

@@ -1,0 +1,79 @@
+// The proof that eight fair turns make a fair tick, kept out of the way of `Valley.step`.
+import ./river { still_stands }
+import ./stones { GoatId, goat_count }
+import ./turn { Scene, Turns }
+
+// What one goat's turn does, from the valley just before it to the valley just after.
+pub spec fn is_one_turn(was: Scene, now: Scene, id: GoatId) -> Bool {
+  (goat, mouthful) = (now.goats[id], was.river.stones.mouths[id])
+  leaves_the_rest = now.time == was.time
+    and identical(now.weather, was.weather)
+    and identical(now.goats, was.goats.with_item_at(id, goat))
+    and now.river.stones.mouths
+      == was.river.stones.mouths.with_item_at(id, now.river.stones.mouths[id])
+    and still_stands(was.river, now.river)
+  pays_if_it_steps_on = if turn.has_just_paid(goat) {
+    goat.sum.price == was.river.toll
+      and goat.sum.price == mouthful.size
+      and now.river.toll == was.river.toll + 1
+      and now.river.stones.piers == was.river.stones.piers + mouthful
+  } else {
+    now.river.toll == was.river.toll and now.river.stones.piers == was.river.stones.piers
+  }
+
+  leaves_the_rest
+    and pays_if_it_steps_on
+    and turn.keeps_to_its_sum(was.goats[id], goat)
+    and turn.sets_off_safely(goat, was.time.water(), depth(was))
+}
+
+spec fn depth(scene: Scene) -> Int { scene.river.dry_depth() + scene.weather.swell() }
+
+// The first few goats have had fair turns, and the rest are as they were before the tick.
+pub spec fn is_partway(before: Scene, now: Scene, turns: Turns) -> Bool {
+  opaque
+  the_rest_wait = every later in turns..goat_count {
+    identical(now.goats[later], before.goats[later])
+      and now.river.stones.mouths[later] == before.river.stones.mouths[later]
+  }
+
+  the_rest_wait
+    and still_stands(before.river, now.river)
+    and turn.has_taken_tolls(before, now, turns)
+    and turn.held_met(before, now, turns) == now.river.stones.mouths.sum(mouth => mouth.size)
+    and every done in 0..turns {
+      turn.keeps_to_its_sum(before.goats[done], now.goats[done])
+        and turn.pays_its_price(before, now, done)
+        and turn.looks_before_it_leaps(before, now, done)
+    }
+}
+
+pub proof fn begin(before: Scene, now: Scene) {
+  require identical(now.goats, before.goats), identical(now.river, before.river)
+  claim is_partway(before, now, 0)
+}
+
+pub proof fn add_turn(before: Scene, was: Scene, now: Scene, id: GoatId) {
+  require is_partway(before, was, id), is_one_turn(was, now, id)
+  claim is_partway(before, now, id + 1)
+
+  // A turn doesn't change what that goat met, or any before it.
+  prove every done in 0..=id {
+    identical(now.goats[..done], was.goats[..done])
+      and now.river.stones.mouths[..done] == was.river.stones.mouths[..done]
+  }
+
+  prove every done in 0..=id {
+    turn.depth_met(before, now, done) == turn.depth_met(before, was, done)
+  }
+
+  prove turn.held_met(before, now, id + 1)
+    == turn.held_met(before, was, id)
+      + now.river.stones.mouths[id].size
+      - was.river.stones.mouths[id].size
+  prove turn.depth_met(before, was, id) == depth(was)
+  prove turn.looks_before_it_leaps(before, now, id)
+  prove turn.toll_met(before, now, id) == was.river.toll
+  prove was.river.stones.mouths[id] == before.river.stones.mouths[id]
+  prove turn.pays_its_price(before, now, id)
+}
