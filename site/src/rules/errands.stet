@@ -1,9 +1,9 @@
 // What one goat does in one tick.
 import random { Rng }
 import ./calendar { Time }
-import ./goat { Goat, most_hunger }
-import ./land { Spot }
-import ./meadow { Meadow }
+import ./goat { Goat, most_hunger, per_chew }
+import ./land { Bank, Spot }
+import ./meadow { Meadow, tufts_on }
 import ./river { River }
 import ./sum { Sum, Way, deepest_wade }
 import ./stones { GoatId }
@@ -18,7 +18,6 @@ const per_tuft = 5
 // How long things take, in ticks.
 const per_stone = 5
 const per_bite = 50
-const per_chew = 130
 const per_pang = 100
 const between_sums = 240
 const feast_length = 420
@@ -147,6 +146,11 @@ fn go_to_ice(edit goat: Goat) {
 
 // A goat grows hungrier all the time. If it has no errand it eats, or looks for a place to.
 pub fn graze(edit goat: Goat, edit meadow: Meadow, time: Time, edit rng: Rng) {
+  // A bite takes one tuft from the goat's own bank.
+  claim every bank: Bank {
+    tufts_on(meadow, bank) == tufts_on(old meadow, bank) - Int(turn.has_just_bitten(goat, bank))
+  }
+
   if time.tick % per_pang == 0 { goat.hunger = min(goat.hunger + 1, most_hunger) }
   goat.chewing = max(goat.chewing - 1, 0)
   if goat.task is not :grazing | :feasting(_) { return }

@@ -5,6 +5,10 @@ import ./sum { Decision, Sum, Temperament, Way }
 
 pub const most_hunger = 30
 
+// The ticks that it takes to swallow a bite.
+pub const per_chew = 130
+pub type Chewing = Int where 0 <= it <= per_chew
+
 pub data Character { name: Text, temperament: Temperament }
 
 pub const characters = [
@@ -49,7 +53,7 @@ pub type Goat {
   pub ticks_at_task: Size,
   pub hunger: Int,
   // The ticks until it has swallowed its last bite.
-  pub chewing: Int,
+  pub chewing: Chewing,
   pub spot: Spot,
   // Where it means to eat next.
   pub goal: Spot,

@@ -38,6 +38,11 @@ pub fn Meadow.clover(self, bank: Bank) -> Int {
   @patches.sum(patch => if patch.bank == bank { Int(patch.tufts) } else { 0 })
 }
 
+// Claims count for themselves, so that a slip in `clover` can't agree with them.
+pub spec fn tufts_on(meadow: Meadow, bank: Bank) -> Int {
+  meadow.patches.sum(patch => if patch.bank == bank { Int(patch.tufts) } else { 0 })
+}
+
 // How much more clover the other bank has.
 pub fn Meadow.greener_than(self, bank: Bank) -> Int { @clover(bank.other()) - @clover(bank) }
 
@@ -59,6 +64,10 @@ pub fn Meadow.sprout(edit self, bank: Bank, edit rng: Rng) {
 
 // Takes one tuft from within reach of a spot. Returns whether there was one.
 pub fn Meadow.bite(edit self, bank: Bank, spot: Spot) -> Bool {
+  claim every side: Bank {
+    tufts_on(self, side) == tufts_on(old self, side) - Int(result and side == bank)
+  }
+
   for edit patch in @patches {
     if patch.bank == bank and patch.tufts > 0 and patch.spot.distance_to(spot) <= neck_length {
       patch.tufts -= 1

@@ -1,4 +1,8 @@
 // The proof that eight fair turns make a fair tick, kept out of the way of `Valley.step`.
+import ./goat { Goat, characters }
+import ./land { Bank }
+import ./meadow { tufts_on }
+import ./queue
 import ./river { still_stands }
 import ./stones { GoatId, goat_count }
 import ./turn { Scene, Turns }
@@ -25,6 +29,24 @@ pub spec fn is_one_turn(was: Scene, now: Scene, id: GoatId) -> Bool {
     and pays_if_it_steps_on
     and turn.keeps_to_its_sum(was.goats[id], goat)
     and turn.sets_off_safely(goat, was.time.water(), depth(was))
+    and (not turn.has_new_sum(goat) or is_true_of(goat, was, id))
+    and every bank: Bank {
+      tufts_on(now.meadow, bank)
+        == tufts_on(was.meadow, bank) - Int(turn.has_just_bitten(goat, bank))
+    }
+}
+
+// Whether a goat's sum has the figures of a scene.
+spec fn is_true_of(goat: Goat, scene: Scene, id: GoatId) -> Bool {
+  lead = tufts_on(scene.meadow, :east) - tufts_on(scene.meadow, :west)
+  ahead = if scene.time.water() == :open { queue.length(scene.goats) } else { 0 }
+  goat.sum.temperament == characters[id].temperament
+    and goat.sum.hunger == scene.goats[id].hunger
+    and goat.sum.water == scene.time.water()
+    and goat.sum.depth == depth(scene)
+    and goat.sum.price == scene.river.toll + ahead
+    and turn.has_true_spare_stones(goat.sum)
+    and goat.sum.greener == if goat.bank == :west { lead } else { -lead }
 }
 
 spec fn depth(scene: Scene) -> Int { scene.river.dry_depth() + scene.weather.swell() }
@@ -45,6 +67,8 @@ pub spec fn is_partway(before: Scene, now: Scene, turns: Turns) -> Bool {
       turn.keeps_to_its_sum(before.goats[done], now.goats[done])
         and turn.pays_its_price(before, now, done)
         and turn.looks_before_it_leaps(before, now, done)
+        and turn.has_true_figures(before, now, done)
+        and turn.sees_true_clover(now, done, turns)
     }
 }
 
@@ -76,4 +100,13 @@ pub proof fn add_turn(before: Scene, was: Scene, now: Scene, id: GoatId) {
   prove turn.toll_met(before, now, id) == was.river.toll
   prove was.river.stones.mouths[id] == before.river.stones.mouths[id]
   prove turn.pays_its_price(before, now, id)
+  prove identical(was.goats, now.goats[..id] + before.goats[id..])
+  prove turn.has_true_figures(before, now, id)
+  prove every done in 0..=id {
+    every bank: Bank {
+      turn.clover_met(now, bank, done, id + 1) == turn.clover_met(was, bank, done, id)
+    }
+  }
+
+  prove every done in 0..=id { turn.sees_true_clover(now, done, id + 1) }
 }

@@ -1,9 +1,12 @@
 // The words in which claims say what a goat did in one tick. None of this runs.
 import ./calendar { Time, Water }
-import ./goat { Goat }
-import ./meadow { Meadow }
+import ./goat { Goat, characters, per_chew }
+import ./land { Bank }
+import ./meadow { Meadow, tufts_on }
+import ./queue
 import ./river { River }
-import ./stones { GoatId, goat_count }
+import ./stones { GoatId, goat_count, stone_count }
+import ./sum { Sum }
 import ./weather { Weather }
 
 // A task's count of ticks is 0 only on the tick when it begins, as `keeps_to_its_sum` says.
@@ -18,6 +21,10 @@ pub spec fn has_just_set_off(goat: Goat) -> Bool {
 
 pub spec fn has_just_paid(goat: Goat) -> Bool {
   goat.ticks_at_task == 0 and goat.task is :crossing(:bridge, _)
+}
+
+pub spec fn has_just_bitten(goat: Goat, bank: Bank) -> Bool {
+  goat.chewing == per_chew and goat.bank == bank
 }
 
 pub spec fn payment(goat: Goat) -> Int {
@@ -92,4 +99,51 @@ pub spec fn held_met(before: Scene, after: Scene, turns: Turns) -> Int {
 // The ford is 3 hooves deep, one more for each 14 stones that are out of it, and what rain adds.
 pub spec fn depth_met(before: Scene, after: Scene, id: GoatId) -> Int {
   3 + (piers_met(before, after, id) + held_met(before, after, id)) / 14 + after.weather.swell()
+}
+
+// A new sum has the valley's figures as they were at that goat's turn.
+pub spec fn has_true_figures(before: Scene, after: Scene, id: GoatId) -> Bool {
+  sum = after.goats[id].sum
+  if not has_new_sum(after.goats[id]) { return true }
+  sum.temperament == characters[id].temperament
+    and sum.hunger == before.goats[id].hunger
+    and sum.water == after.time.water()
+    and sum.depth == depth_met(before, after, id)
+    and sum.price == toll_met(before, after, id) + queue_met(before, after, id)
+    and has_true_spare_stones(sum)
+}
+
+// The goats that will pay first. If the river has just frozen, none will.
+pub spec fn queue_met(before: Scene, after: Scene, id: GoatId) -> Int {
+  if after.time.water() != :open { return 0 }
+  queue.length(after.goats[..id]) + queue.length(before.goats[id..])
+}
+
+// Every stone is spare, but for the 1 + 2 + 3 + … that the lower prices take.
+pub spec fn has_true_spare_stones(sum: Sum) -> Bool {
+  opaque
+  sum.price >= 1 and 2 * (stone_count - sum.spare_stones) == sum.price * (sum.price - 1)
+}
+
+// No goat is told that there are too few stones when there are enough, or the other way around.
+pub proof fn stones_run_out_after_24_tolls(sum: Sum) {
+  require has_true_spare_stones(sum)
+  claim (sum.spare_stones < sum.price) == (sum.price > 24)
+}
+
+// A goat saw the clover that's left once `turns` goats have had theirs, and all that it and the
+// goats after it have bitten off since.
+pub spec fn sees_true_clover(after: Scene, id: GoatId, turns: Turns) -> Bool {
+  require id < turns
+
+  goat = after.goats[id]
+  if not has_new_sum(goat) { return true }
+  lead = clover_met(after, :east, id, turns) - clover_met(after, :west, id, turns)
+  goat.sum.greener == if goat.bank == :west { lead } else { -lead }
+}
+
+pub spec fn clover_met(after: Scene, bank: Bank, id: GoatId, turns: Turns) -> Int {
+  require id <= turns
+
+  tufts_on(after.meadow, bank) + after.goats[id..turns].count(goat => has_just_bitten(goat, bank))
 }

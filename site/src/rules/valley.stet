@@ -69,7 +69,11 @@ pub fn Valley.new(seed: Int) -> Valley {
 }
 
 // The ford's depth, in hooves.
-pub fn Valley.depth(self) -> Int { depth_of(@river, @weather) }
+pub fn Valley.depth(self) -> Int {
+  claim result == 3 + (stone_count - @river.stones.bed.size) / 14 + @weather.swell()
+
+  depth_of(@river, @weather)
+}
 
 fn depth_of(river: River, weather: Weather) -> Int { river.dry_depth() + weather.swell() }
 
@@ -88,6 +92,10 @@ fn sum_for(
       and result.spare_stones == stone_count - river.stones.piers.size - queue.dues(goats)
   } else {
     result.price == river.toll and result.spare_stones == stone_count - river.stones.piers.size
+  }
+
+  claim if time.water() != :open or queue.is_orderly(goats, river) {
+    turn.has_true_spare_stones(result)
   }
 
   water = time.water()
@@ -132,6 +140,10 @@ pub fn Valley.step(edit self) {
   claim every id: GoatId { turn.keeps_to_its_sum(old @goats[id], @goats[id]) }
   claim every id: GoatId { turn.pays_its_price(before, @scene(), id) }
   claim every id: GoatId { turn.looks_before_it_leaps(before, @scene(), id) }
+
+  // And its sum tells it the truth.
+  claim every id: GoatId { turn.has_true_figures(before, @scene(), id) }
+  claim every id: GoatId { turn.sees_true_clover(@scene(), id, goat_count) }
 
   // The valley is whole again only once every goat has caught up with the time. Until then, the
   // helpers get just the parts that they need.

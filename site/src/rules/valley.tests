@@ -70,17 +70,19 @@ test "a new sum has the valley's true figures" (seed: u16, meddlings: List<Meddl
       expect goat.sum.temperament == characters[id].temperament
       expect goat.sum.water == after.time.water()
 
-      // Other goats act in the same tick, so these can only be told when they did nothing.
-      if before.river.stones == after.river.stones {
-        expect goat.sum.depth
-          == 3 + (300 - after.river.stones.bed.size) / 14 + after.weather.swell()
-      }
+      // The goats take turns. Those before this one had moved their stones, and the rest hadn't.
+      paid =
+        after.goats[..id].filter(it => it.task is :crossing(:bridge, _) and it.ticks_at_task == 0)
+      taken = before.river.stones.piers.size
+        + paid.sum(it => it.sum.price)
+        + after.river.stones.mouths[..id].sum(mouth => mouth.size)
+        + before.river.stones.mouths[id..].sum(mouth => mouth.size)
+      expect goat.sum.depth == 3 + taken / 14 + after.weather.swell()
 
-      if before.meadow == after.meadow
-          and before.goats.map(it => it.hunger) == after.goats.map(it => it.hunger) {
-        lead = after.meadow.clover(:east) - after.meadow.clover(:west)
-        expect goat.sum.greener == if goat.bank == :west { lead } else { -lead }
-      }
+      // Nor had the rest taken their bites.
+      fed = after.goats[id..].filter(it => it.hunger < before.goats[it.id].hunger)
+      seen = Bank.all.map(bank => after.meadow.clover(bank) + fed.count(it => it.bank == bank))
+      expect goat.sum.greener == seen[Int(goat.bank.other())] - seen[Int(goat.bank)]
     }
   })
 }
