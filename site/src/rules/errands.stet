@@ -54,6 +54,10 @@ pub fn act(edit goat: Goat, edit river: River, fresh: Sum, time: Time) {
   }
 
   claim turn.keeps_to_its_sum(old goat, goat)
+  claim if fresh.water == time.water() {
+    turn.rethinks_for_a_reason(old goat, goat, time, fresh.depth)
+  }
+
   claim if goat.bank != old goat.bank { old goat.task is :crossing(_, _) }
   claim goat.id == old goat.id and (goat.sum == old goat.sum or goat.sum == fresh)
   claim river.ghosts == old river.ghosts

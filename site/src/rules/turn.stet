@@ -55,6 +55,20 @@ pub spec fn sets_off_safely(goat: Goat, water: Water, depth: Int) -> Bool {
   goat.task is not :crossing(:ford, _) or (goat.sum.depth == depth and depth <= 14)
 }
 
+// An idle goat only does a new sum by day, between mouthfuls. One on an errand does if the river
+// has frozen or flooded, and otherwise only if it means to wade and the depth has changed.
+pub spec fn rethinks_for_a_reason(before: Goat, after: Goat, time: Time, depth: Int) -> Bool {
+  if before.task is :fetching | :approaching(_) and before.sum.water != time.water() {
+    return has_new_sum(after)
+  }
+
+  not has_new_sum(after) or match before.task {
+    :grazing | :feasting(_) => not time.is_night() and before.chewing == 0
+    :approaching(:ford) => before.sum.depth != depth
+    else => false
+  }
+}
+
 // The valley at any moment, even in the middle of a tick.
 pub data Scene { time: Time, river: River, goats: List<Goat>, meadow: Meadow, weather: Weather }
   where goats.size == goat_count
@@ -88,6 +102,10 @@ pub spec fn pays_its_price(before: Scene, after: Scene, id: GoatId) -> Bool {
 
 pub spec fn looks_before_it_leaps(before: Scene, after: Scene, id: GoatId) -> Bool {
   sets_off_safely(after.goats[id], after.time.water(), depth_met(before, after, id))
+}
+
+pub spec fn holds_its_course(before: Scene, after: Scene, id: GoatId) -> Bool {
+  rethinks_for_a_reason(before.goats[id], after.goats[id], after.time, depth_met(before, after, id))
 }
 
 // The stones in all the goats' mouths.

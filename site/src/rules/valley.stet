@@ -138,6 +138,7 @@ pub fn Valley.step(edit self) {
 
   // Every goat does exactly what its sum says.
   claim every id: GoatId { turn.keeps_to_its_sum(old @goats[id], @goats[id]) }
+  claim every id: GoatId { turn.holds_its_course(before, @scene(), id) }
   claim every id: GoatId { turn.pays_its_price(before, @scene(), id) }
   claim every id: GoatId { turn.looks_before_it_leaps(before, @scene(), id) }
 
