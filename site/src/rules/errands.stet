@@ -53,7 +53,7 @@ pub fn act(edit goat: Goat, edit river: River, fresh: Sum, time: Time) {
     goat.sum.depth == fresh.depth and fresh.depth <= deepest_wade
   }
 
-  claim turn.keeps_to_its_sum(old goat, goat)
+  claim turn.keeps_to_its_sum(old goat, goat) and turn.lands_in_time(goat)
   claim if fresh.water == time.water() {
     turn.rethinks_for_a_reason(old goat, goat, time, fresh.depth)
   }

@@ -57,3 +57,24 @@ pub proof fn the_ford_has_enough(valley: Valley, id: GoatId) {
     valley.goats[id].sum.price <= valley.river.stones.mouths[id].size + valley.river.stones.bed.size
   }
 }
+
+// A queue stays orderly if one goat keeps its place, pays from the front or joins at the back.
+pub proof fn stays_orderly(goats: [Goat], river: River, id: GoatId, goat: Goat, now: River) {
+  require id < goats.size, is_orderly(goats, river)
+  require if goats[id].task.needs_stones() and not goat.task.needs_stones() {
+    goats[id].sum.price == river.toll and now.toll == river.toll + 1
+  } else {
+    now.toll == river.toll
+  }
+
+  require if goat.task.needs_stones() {
+    if goats[id].task.needs_stones() {
+      goat.sum.price == goats[id].sum.price
+    } else {
+      goat.sum.price == river.toll + length(goats)
+        and goat.sum.price <= stone_count - river.stones.piers.size - dues(goats)
+    }
+  }
+
+  claim is_orderly(goats.with_item_at(id, goat), now)
+}

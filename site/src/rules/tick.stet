@@ -30,6 +30,7 @@ pub spec fn is_one_turn(was: Scene, now: Scene, id: GoatId) -> Bool {
     and turn.keeps_to_its_sum(was.goats[id], goat)
     and turn.sets_off_safely(goat, was.time.water(), depth(was))
     and turn.rethinks_for_a_reason(was.goats[id], goat, was.time, depth(was))
+    and turn.lands_in_time(goat)
     and (not turn.has_new_sum(goat) or is_true_of(goat, was, id))
     and every bank: Bank {
       tufts_on(now.meadow, bank)
@@ -67,6 +68,7 @@ pub spec fn is_partway(before: Scene, now: Scene, turns: Turns) -> Bool {
     and every done in 0..turns {
       turn.keeps_to_its_sum(before.goats[done], now.goats[done])
         and turn.holds_its_course(before, now, done)
+        and turn.lands_in_time(now.goats[done])
         and turn.pays_its_price(before, now, done)
         and turn.looks_before_it_leaps(before, now, done)
         and turn.has_true_figures(before, now, done)

@@ -47,6 +47,12 @@ pub spec fn keeps_to_its_sum(before: Goat, after: Goat) -> Bool {
   }
 }
 
+// A crossing takes at most 490 ticks, which is the time to climb a bridge of every stone.
+pub spec fn lands_in_time(goat: Goat) -> Bool {
+  :crossing(_, length) = goat.task else return true
+  goat.ticks_at_task < length and (goat.ticks_at_task > 0 or length <= 490)
+}
+
 // No goat sets off in a flood, out of its depth, or on the strength of a river that has changed
 // since its sum.
 pub spec fn sets_off_safely(goat: Goat, water: Water, depth: Int) -> Bool {

@@ -28,6 +28,14 @@ pub type Valley {
   // The queue holds each price once and can be paid for, and there's none on ice or in a flood.
   claim queue.is_orderly(@goats, @river)
   claim @time.water() == :open or queue.length(@goats) == 0
+  // Whoever is on the bridge got on after this year's flood, and will be off before the next.
+  claim every goat in @goats {
+    if goat.task is :crossing(:bridge, length) {
+      calendar.flood_length
+        <= @time.of_year()
+        < calendar.year_length - (length - goat.ticks_at_task)
+    }
+  }
   // No visitor can move a stone, change the toll or push a goat about. Only time can.
   claim every pub method except [step] {
     identical(@river, old @river) and identical(@goats, old @goats)
@@ -133,12 +141,19 @@ pub fn Valley.step(edit self) {
     @river.toll >= old @river.toll and still_stands(old @river, @river)
   }
 
+  // No goat goes down with it, and the new ford has every stone.
+  claim if @time.is_flood_crest() {
+    @river.stones.bed.size == stone_count
+      and every goat in @goats { goat.task is not :crossing(:bridge, _) }
+  }
+
   // Otherwise the toll rises by one, and the piers by its price, for each goat that steps on.
   claim if not @time.is_flood_crest() { turn.has_taken_tolls(before, @scene(), goat_count) }
 
   // Every goat does exactly what its sum says.
   claim every id: GoatId { turn.keeps_to_its_sum(old @goats[id], @goats[id]) }
   claim every id: GoatId { turn.holds_its_course(before, @scene(), id) }
+  claim every id: GoatId { turn.lands_in_time(@goats[id]) }
   claim every id: GoatId { turn.pays_its_price(before, @scene(), id) }
   claim every id: GoatId { turn.looks_before_it_leaps(before, @scene(), id) }
 
@@ -153,6 +168,7 @@ pub fn Valley.step(edit self) {
   grow_clover(edit @meadow, :west, @weather, @time.season(), edit @rng)
   grow_clover(edit @meadow, :east, @weather, @time.season(), edit @rng)
   tend_herd(edit @goats, edit @river, edit @meadow, @weather, @time, edit @rng)
+  prove @time.of_year() == (old @time.of_year() + 1) % calendar.year_length
   prove @time.water() == :open or (queue.length(@goats) == 0 and queue.dues(@goats) == 0)
   prove @time.water() == :flood or not @time.is_flood_crest()
   if @time.is_flood_crest() { @river.topple(@time.year() - 1, @rng.below(1000)) }
@@ -224,6 +240,11 @@ fn tend(
   fresh = sum_for(goats[id], goats, river, meadow, weather, time)
   errands.act(edit goats[id], edit river, fresh, time)
   errands.graze(edit goats[id], edit meadow, time, edit rng)
+
+  // The prover can find this by itself, but only just.
+  proof if time.water() == :open {
+    queue.stays_orderly(old goats, old river, id, goats[id], river)
+  }
 }
 
 // The tufts that a bank grows in a day without rain.
