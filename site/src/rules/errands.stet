@@ -66,7 +66,7 @@ pub fn act(edit goat: Goat, edit river: River, fresh: Sum, time: Time) {
     other == goat.id or river.stones.mouths[other] == old river.stones.mouths[other]
   }
 
-  goat.ticks_at_task += 1
+  goat.count_tick()
   if is_due_a_sum(goat, fresh, time) {
     river.take_back(goat.id)
     goat.rethink(fresh)

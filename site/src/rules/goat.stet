@@ -51,7 +51,7 @@ pub type Goat {
   pub readonly summed_on: Bank,
   pub readonly task: Task,
   pub ticks_at_task: Size,
-  pub hunger: Int,
+  pub hunger: Size,
   // The ticks until it has swallowed its last bite.
   pub chewing: Chewing,
   pub spot: Spot,
@@ -88,6 +88,8 @@ fn first_task(decision: Decision) -> Task {
 }
 
 pub fn Goat.name(self) -> Text { characters[@id].name }
+
+pub fn Goat.count_tick(edit self) { @ticks_at_task += 1 }
 
 // Rubs out the old sum, and starts on what the new one says.
 pub fn Goat.rethink(edit self, sum: Sum) {

@@ -9,7 +9,7 @@ const forecast_days = 100
 pub data Reckoning {
   time: Time,
   // The goats that have paid since the bridge last fell, and what they paid in all.
-  crossings: Int,
+  crossings: Size,
   takings: Int,
   // The goats that have paid since the last reckoning.
   today: Int,

@@ -1,5 +1,6 @@
 // A goat's sum: is the far bank worth what it costs to get there?
 import ./calendar { Water }
+import ./meadow { most_tufts }
 
 // Water is measured in hooves. Any deeper than this, and it closes over a goat's head.
 pub const deepest_wade = 14
@@ -17,16 +18,20 @@ pub table Temperament | appetite: Int | thrift: Int | dread: Int {
 pub type Way = bridge | ford | ice
 pub type Decision = stay | cross(Way)
 
+// As many tufts as any list of patches could hold, which is too few to overflow a wish.
+const greatest_lead = most_tufts * (1 << 56)
+pub type Lead = Int where -greatest_lead <= it <= greatest_lead
+
 pub data Sum {
   temperament: Temperament,
-  hunger: Int,
+  hunger: Size,
   // How much more clover the far bank has than this one, which is negative if it has less.
-  greener: Int,
+  greener: Lead,
   // The toll that the goat will meet, once those ahead of it have paid.
-  price: Int,
+  price: Size,
   // The stones in the ford that the goats ahead of it don't need.
   spare_stones: Int,
-  depth: Int,
+  depth: Size,
   water: Water,
 }
 
@@ -69,6 +74,8 @@ pub fn Sum.decision(self) -> Decision {
   claim (result == :cross(:ford)) == (would_wade and not (would_pay and paying < wading))
   claim if @water == :open { (result == :stay) == not (would_pay or would_wade) }
   claim if @water == :frozen and @price > 0 { (result == :cross(:ice)) == (wish > 0) }
+
+  claim never panics
 
   var best = Decision.stay, to_beat = @wish()
 

@@ -36,9 +36,9 @@ pub type Valley {
         < calendar.year_length - (length - goat.ticks_at_task)
     }
   }
-  // No visitor can move a stone, change the toll or push a goat about. Only time can.
+  // No visitor can move a stone, change the toll, push a goat about or skip a flood.
   claim every pub method except [step] {
-    identical(@river, old @river) and identical(@goats, old @goats)
+    identical(@river, old @river) and identical(@goats, old @goats) and @time == old @time
   }
 
 // Every goat is there, with no stones but its toll, and only chose the bridge over open water.
@@ -128,7 +128,10 @@ spec fn Valley.scene(self) -> Scene {
 
 pub fn Valley.step(edit self) {
   spec before = old @scene()
-  claim @time == (old @time).next()
+  claim @time.tick == old @time.tick + 1
+
+  // The two counts of ticks would overflow after millions of years at a gallop.
+  claim never panics except [Time.next, Goat.count_tick]
 
   // The bridge falls at the crest of each flood and at no other time. Only then does the toll drop.
   claim if @time.is_flood_crest() {

@@ -18,6 +18,7 @@ const drainage = 1.0 / 300.0
 pub data Puff { across: F64, down: F64, is_wild: Bool, rain: Int = puff_life }
 
 pub type Weather { pub readonly puffs: List<Puff>, runoff: F64 }
+  claim @puffs.size <= most_puffs and every puff in @puffs { puff.rain > 0 }
 
 pub fn Weather.new() -> Weather { Weather { puffs: [], runoff: 0.0 } }
 
