@@ -109,13 +109,23 @@ fn sum_for(
   water = time.water()
 
   // A goat whose sum was for other water is about to give up its place, and any stones it holds.
-  ahead = goats.filter(other => other.task.needs_stones() and other.sum.water == water)
-  spoken_for = ahead.sum(other => other.sum.price) - river.stones.in_mouths()
+  var ahead = 0, dues = 0
+  for seen, other in goats {
+    invariant ahead == if water == :open { queue.length(goats[..seen]) } else { 0 }
+    invariant dues == if water == :open { queue.dues(goats[..seen]) } else { 0 }
+
+    if other.task.needs_stones() and other.sum.water == water {
+      ahead += 1
+      dues += other.sum.price
+    }
+  }
+
+  spoken_for = dues - river.stones.in_mouths()
   Sum {
     temperament: characters[goat.id].temperament,
     hunger: goat.hunger,
     greener: meadow.greener_than(goat.bank),
-    price: river.toll + ahead.size,
+    price: river.toll + ahead,
     spare_stones: river.stones.bed.size - spoken_for,
     depth: depth_of(river, weather),
     water,
