@@ -51,6 +51,27 @@ test "the keys work the tray, except while a stone's number is being typed" {
   expect tab.is_visible("Play")
 }
 
+test "no control starts the toll over, or moves a stone or a goat" {
+  tab = open_valley()
+  tab.click("Biscuit")
+  tab.click("Gallop")
+  wait(2s)
+  tab.click("Pause")
+  expect text_of(tab, ".toll dd") != "9"
+  figures = ".date, .toll dd, .ford dd, .census, .working"
+  before = text_of(tab, figures)
+  for control in ["Rain cloud", "Clover west", "Clover east", "Trolls", "Stones", "Goats"] {
+    tab.click(control)
+  }
+
+  for pace in ["Play", "Amble", "Trot", "Gallop"] {
+    tab.click(pace)
+    tab.click("Pause")
+  }
+
+  expect text_of(tab, figures) == before
+}
+
 test "on a phone the page fits, and the slate scrolls to its middle and then to a chosen goat" {
   tab = open_valley()
   tab.resize(390, 800)
