@@ -50,3 +50,12 @@ pub fn Time.label(self) -> Text {
   part = if @is_night() { "night" } else { "day" }
   "Year {@year()}, {@season().name}, {part} {@of_season() / day_length + 1} of {@season().days}"
 }
+
+// The valley's claims ask the calendar when it floods and freezes, so this holds it to every year.
+pub proof fn every_year_floods_and_freezes(time: Time) {
+  spec of_year = time.tick % year_length
+  claim time.is_flood_crest() == (of_year == flood_crest)
+  claim (time.water() == :flood) == (of_year < flood_length)
+  claim (time.water() == :frozen) == (of_year >= year_length - Season.winter.days * day_length)
+  claim 0 <= flood_crest < flood_length
+}

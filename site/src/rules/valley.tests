@@ -111,6 +111,62 @@ test "rain waters the bank that it falls on" {
   expect valley.meadow.clover(:west) > 10
 }
 
+// The tufts that the west and east banks grow in 100 ticks, with some clouds over the west.
+fn grown(season: Season, puffs: Int) -> (Int, Int) {
+  var rng = random.new(1), meadow = Meadow(edit rng), weather = Weather()
+  for _ in 0..puffs { weather.smudge(0.1, 0.3) }
+  (west, east) = (meadow.clover(:west), meadow.clover(:east))
+  for bank in [Bank.east, Bank.west] {
+    for _ in 0..100 { grow_clover(edit meadow, bank, weather, season, edit rng) }
+  }
+
+  (meadow.clover(:west) - west, meadow.clover(:east) - east)
+}
+
+test "rain doesn't water the other bank, and snow waters neither" {
+  expect grown(:summer, 48).0 > grown(:summer, 0).0
+  expect grown(:summer, 48).1 == grown(:summer, 0).1
+  expect grown(:winter, 48) == grown(:winter, 0)
+}
+
+test "no errand takes a day, and a goat with nothing to do thinks again within two seconds" {
+  var idle_ticks = List.filled(8, 0)
+  live_through(each(1, 2, 3), [:storm(50), :clover(:east, 10, 10)], (_, valley) => {
+    for id, goat in valley.goats {
+      is_idle = goat.task is :grazing | :feasting(_)
+      expect is_idle or goat.ticks_at_task < calendar.day_length
+
+      // It may eat in peace for seven seconds first.
+      is_free = goat.ticks_at_task >= 420 and goat.chewing == 0 and not valley.time.is_night()
+      idle_ticks[id] = if is_idle and is_free { idle_ticks[id] + 1 } else { 0 }
+      expect idle_ticks[id] <= 120
+    }
+  })
+}
+
+test "the trolls reckon at each nightfall and at no other time, with the valley's true figures" {
+  var paid = 0, counted = 0
+  live_through(each(1, 2), [:wait, :wait, :storm(50)], (before, after) => {
+    if after.time.is_flood_crest() { (paid, counted) = (0, 0) }
+    paid += after.goats.count(it => it.task is :crossing(:bridge, _) and it.ticks_at_task == 0)
+    if after.time.of_day() != 800 {
+      expect after.reckoning == before.reckoning
+      return
+    }
+
+    expect after.reckoning == Reckoning {
+      time: after.time,
+      crossings: paid,
+      takings: paid * (paid + 1) / 2,
+      today: paid - counted,
+      depth: after.depth(),
+      is_raining: after.weather.puffs.size > 0,
+    }
+
+    counted = paid
+  })
+}
+
 test "a goat is told that there are too few stones only when its price is over 24" (
   seed: u16,
   meddlings: List<Meddling>,
