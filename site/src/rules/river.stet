@@ -61,6 +61,10 @@ pub fn River.take_toll(edit self, goat: GoatId) -> Bool {
   true
 }
 
+pub spec fn ghost_of(river: River, year: Int) -> Ghost {
+  Ghost { year, reach: river.bridge, crossings: river.toll - 1, stones: river.stones.piers.size }
+}
+
 // The flood sweeps the piers into a new ford, and the trolls start again somewhere else. `luck`
 // chooses among the places that will do.
 pub fn River.topple(edit self, year: Int, luck: Size) {
@@ -69,10 +73,7 @@ pub fn River.topple(edit self, year: Int, luck: Size) {
   claim @ford != old @ford and @bridge != old @bridge and @ford != old @bridge
 
   // It leaves a true likeness, and the earlier ghosts stay as they were.
-  claim @ghosts
-    == old @ghosts + [
-      Ghost { year, reach: old @bridge, crossings: old @toll - 1, stones: old @stones.piers.size },
-    ]
+  claim @ghosts == old @ghosts + [ghost_of(old self, year)]
 
   // Wherever the bridge and the ford were, there's somewhere new to put them.
   claim never panics

@@ -7,7 +7,7 @@ import ./land { Bank, Spot }
 import ./meadow { Meadow }
 import ./queue
 import ./reckoning { Reckoning, reckon }
-import ./river { River, still_stands }
+import ./river { River, ghost_of, still_stands }
 import ./stones { GoatId, goat_count, stone_count }
 import ./sum { Sum }
 import ./tick
@@ -147,7 +147,7 @@ pub fn Valley.step(edit self) {
   claim if @time.is_flood_crest() {
     @river.toll == 1
       and @river.stones.piers.is_empty()
-      and @river.ghosts.size == old @river.ghosts.size + 1
+      and @river.ghosts == old @river.ghosts + [ghost_of(old @river, @time.year() - 1)]
       and @river.bridge != old @river.bridge
       and @river.ford != old @river.ford
   } else {
