@@ -76,11 +76,6 @@ pub spec fn is_partway(before: Scene, now: Scene, turns: Turns) -> Bool {
     }
 }
 
-pub proof fn begin(before: Scene, now: Scene) {
-  require identical(now.goats, before.goats), identical(now.river, before.river)
-  claim is_partway(before, now, 0)
-}
-
 pub proof fn add_turn(before: Scene, was: Scene, now: Scene, id: GoatId) {
   require is_partway(before, was, id), is_one_turn(was, now, id)
   claim is_partway(before, now, id + 1)

@@ -50,6 +50,15 @@ spec fn is_fair_herd(goats: [Goat], river: River) -> Bool {
   }
 }
 
+proof fn only_the_queue_holds_stones(goats: [Goat], river: River) {
+  require is_fair_herd(goats, river)
+  claim if queue.length(goats) == 0 {
+    river.stones.bed.size + river.stones.piers.size == stone_count
+  }
+
+  prove every id, mouth in river.stones.mouths { mouth.is_empty() or goats[id].task.needs_stones() }
+}
+
 // A valley begins in the last tick of a flood, with every goat at home and every stone in the ford.
 pub fn Valley.new(seed: Int) -> Valley {
   var rng = random.new(seed), goats = List<Goat>()
@@ -181,9 +190,16 @@ pub fn Valley.step(edit self) {
   grow_clover(edit @meadow, :west, @weather, @time.season(), edit @rng)
   grow_clover(edit @meadow, :east, @weather, @time.season(), edit @rng)
   tend_herd(edit @goats, edit @river, edit @meadow, @weather, @time, edit @rng)
+
+  // The crest comes in a flood, when nobody is queueing and nobody has paid.
   prove @time.of_year() == (old @time.of_year() + 1) % calendar.year_length
   prove @time.water() == :open or (queue.length(@goats) == 0 and queue.dues(@goats) == 0)
   prove @time.water() == :flood or not @time.is_flood_crest()
+  proof only_the_queue_holds_stones(@goats, @river)
+  prove @time.water() != :flood or every goat in @goats { not turn.has_just_paid(goat) }
+  prove @time.water() != :flood
+    or (@river.toll == old @river.toll and @river.stones.piers.size == old @river.stones.piers.size)
+
   if @time.is_flood_crest() { @river.topple(@time.year() - 1, @rng.below(1000)) }
   proof queue.is_orderly_when_empty(@goats, @river)
   if @time.of_day() == calendar.nightfall {
@@ -210,9 +226,8 @@ fn tend_herd(
 
   claim tick.is_partway(before, Scene { time, river, goats, meadow, weather }, goat_count)
 
-  proof tick.begin(before, before)
   for id in 0..goat_count {
-    invariant is_fair_herd(goats, river)
+    // Each turn adds to a fair tick. At the freeze, the queue has gaps until all of it has left.
     invariant tick.is_partway(before, Scene { time, river, goats, meadow, weather }, id)
     invariant if time.water() == :open {
       queue.is_orderly(goats, river)
