@@ -24,6 +24,17 @@ test "endless sketching rubs out the oldest sketches, and no wild clover" {
   expect meadow.clover(:west) == 5 and meadow.clover(:east) == 25 + 36 * 6
 }
 
+test "sketches that have been eaten don't crowd out one that hasn't" {
+  var rng = random.new(1), meadow = Meadow(edit rng)
+  meadow.sketch(:west, far_corner)
+  for _ in 0..36 {
+    meadow.sketch(:east, far_corner)
+    for _ in 0..6 { expect meadow.bite(:east, far_corner) }
+  }
+
+  expect meadow.clover(:west) == 5 + 6
+}
+
 test "a goat can eat from any spot that it picks" (seed: u16, goat: GoatId) {
   var rng = random.new(seed), meadow = Meadow(edit rng)
   spot = meadow.pick_spot(goat, :east, far_corner, edit rng)
