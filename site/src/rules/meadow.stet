@@ -16,6 +16,8 @@ pub type Tufts = Int where 0 <= it <= most_tufts
 pub data Patch { bank: Bank, spot: Spot, tufts: Tufts, is_wild: Bool }
 
 pub type Meadow { pub readonly patches: List<Patch> }
+  // Nothing is left of an eaten sketch, to take up room or to lure a goat.
+  claim every patch in @patches { patch.is_wild or patch.tufts > 0 }
 
 // The east bank starts greener, which gives the goats a reason to set out.
 pub fn Meadow.new(edit rng: Rng) -> Meadow {
@@ -48,6 +50,17 @@ pub fn Meadow.greener_than(self, bank: Bank) -> Int { @clover(bank.other()) - @c
 
 // Adds a full patch. If there are too many, the oldest sketch is rubbed out.
 pub fn Meadow.sketch(edit self, bank: Bank, spot: Spot) {
+  // No clover is lost to a new sketch until the visitor can see the full number, and no wild clover
+  // ever is.
+  spec showing = (old @patches).count(patch => not patch.is_wild and patch.tufts > 0)
+  claim if showing < most_sketched {
+    every side: Bank {
+      tufts_on(self, side) == tufts_on(old self, side) + most_tufts * Int(side == bank)
+    }
+  }
+
+  claim @patches.count(patch => patch.is_wild) == (old @patches).count(patch => patch.is_wild)
+
   @patches.push(Patch { bank, spot, tufts: most_tufts, is_wild: false })
   if @patches.count(patch => not patch.is_wild) <= most_sketched { return }
   if @patches.find_where(patch => not patch.is_wild) is some(oldest) { _ = @patches.remove(oldest) }
