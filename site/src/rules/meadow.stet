@@ -81,14 +81,14 @@ pub fn Meadow.bite(edit self, bank: Bank, spot: Spot) -> Bool {
     tufts_on(self, side) == tufts_on(old self, side) - Int(result and side == bank)
   }
 
-  for edit patch in @patches {
-    if patch.bank == bank and patch.tufts > 0 and patch.spot.distance_to(spot) <= neck_length {
-      patch.tufts -= 1
-      return true
-    }
-  }
+  found = @patches.find_where(patch => {
+    patch.bank == bank and patch.tufts > 0 and patch.spot.distance_to(spot) <= neck_length
+  })
 
-  false
+  bitten = found else return false
+  @patches[bitten].tufts -= 1
+  if @patches[bitten].tufts == 0 and not @patches[bitten].is_wild { _ = @patches.remove(bitten) }
+  true
 }
 
 // Picks a patch, and returns this goat's own seat beside it. Lush patches and near ones are
