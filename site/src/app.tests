@@ -1,5 +1,5 @@
 import test_tabs { css, wait }
-import ./helpers { color_near, known_valley, on_screen, open_valley, text_of }
+import ./helpers { color_near, known_valley, on_screen, open_phone, open_valley, text_of }
 import ./picture/point { Point }
 import ./picture/stage { Stage }
 
@@ -73,10 +73,7 @@ test "no control starts the toll over, or moves a stone or a goat" {
 }
 
 test "on a phone the page fits, and the slate scrolls to its middle and then to a chosen goat" {
-  tab = open_valley()
-  tab.resize(390, 800)
-  tab.reload()
-  wait(1s)
+  tab = open_phone()
   expect not tab.overflows_horizontally(css("html"))
   canvas = tab.bounding_box(css("canvas"))
   expect (canvas.x + canvas.width / 2.0).is_near(195.0, 2.0)

@@ -1,5 +1,8 @@
 import test_tabs { BrowserTab, becomes_true, css, wait }
-import ./helpers { color_near, move_to, on_screen, open_valley, text_of, touch }
+import ./helpers {
+  color_near, known_valley, move_to, on_screen, open_phone, open_valley, text_of, touch,
+}
+import ./picture/stage { Stage }
 
 with test_tabs
 
@@ -11,6 +14,13 @@ fn stroke(tab: BrowserTab, from: Point, to: Point) {
   tab.pointer_down()
   move_to(tab, to)
   tab.pointer_up()
+}
+
+fn swipe(tab: BrowserTab, from: Point, to: Point) {
+  (start, end) = (on_screen(tab, from), on_screen(tab, to))
+  tab.finger_down(css("canvas"), start.x, start.y)
+  tab.finger_move(css("canvas"), end.x, end.y)
+  tab.finger_up()
 }
 
 fn clover(tab: BrowserTab) -> Text { text_of(tab, ".clover dd") }
@@ -43,6 +53,29 @@ test "two fingers each leave a mark, and one that's interrupted leaves none" {
   tab.finger_up()
   tab.finger_up(finger: 2)
   expect clover(tab) == "12 : 14"
+}
+
+test "on a phone, a quick swipe scrolls the slate and sketches nothing" {
+  tab = open_phone()
+  left = tab.bounding_box(css("canvas")).x
+  swipe(tab, Point(1020.0, 580.0), Point(350.0, 580.0))
+  expect tab.bounding_box(css("canvas")).x < left - 100.0
+  expect clover(tab) == "6 : 8"
+}
+
+test "on a phone, a swipe that starts on a goat leaves its working up" {
+  tab = open_phone()
+  tab.click("Duchess")
+  duchess = Stage(known_valley()).poses[2].middle()
+  swipe(tab, duchess, duchess + Point(200.0, 0.0))
+  expect text_of(tab, ".working h2") == "Duchess is dainty"
+}
+
+test "a stroke that starts on the grass beside a goat sketches a row" {
+  tab = open_valley()
+  grass = Stage(known_valley()).poses[0].middle() - Point(55.0, 0.0)
+  stroke(tab, grass, grass - Point(180.0, 0.0))
+  expect clover(tab) == "30 : 8"
 }
 
 test "a smudged cloud shows at once, even in a pause, and its rain deepens the ford" {

@@ -14,6 +14,15 @@ pub fn open_valley() -> BrowserTab {
   tab
 }
 
+// The same on a phone, where only the middle of the slate shows at first.
+pub fn open_phone() -> BrowserTab {
+  tab = open_valley()
+  tab.resize(390, 800)
+  tab.reload()
+  wait(1s)
+  tab
+}
+
 // The valley that such a tab opens on, worked out apart from the page.
 pub fn known_valley() -> Valley {
   var valley = Valley(2)
