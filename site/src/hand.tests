@@ -78,6 +78,62 @@ test "a stroke that starts on the grass beside a goat sketches a row" {
   expect clover(tab) == "30 : 8"
 }
 
+// Swipes part of the way to the window's furthest corner. A longer swipe is a quicker one.
+fn flick(tab: BrowserTab, from: Point, window: Point, share: F64) {
+  start = on_screen(tab, from)
+  tab.finger_down(css("canvas"), start.x, start.y)
+  canvas = tab.bounding_box(css("canvas"))
+  corner = Point(
+    if canvas.x + start.x < window.x / 2.0 { window.x } else { 0.0 },
+    if canvas.y + start.y < window.y / 2.0 { window.y } else { 0.0 },
+  )
+  end = start.toward(corner - Point(canvas.x, canvas.y), share)
+  tab.finger_move(css("canvas"), end.x, end.y)
+  tab.finger_up()
+}
+
+// All that the notes say, once any cloud has had time to swell the river.
+fn outcome(tab: BrowserTab) -> Text {
+  tab.press("3")
+  wait(1s)
+  tab.press("p")
+  text_of(tab, "aside")
+}
+
+test "on a phone, whatever a finger starts on, a swipe changes nothing and a tap does" {
+  set_time_limit(120s)
+  stage = Stage(known_valley())
+  from =
+    each(Point(700.0, 200.0), Point(1020.0, 580.0), stage.poses[2].middle(), stage.stone(130).at)
+  untouched = outcome(open_phone())
+
+  swiped = open_phone()
+  notes = text_of(swiped, "aside")
+  for (width, height) in [(390, 800), (800, 390)] {
+    swiped.resize(width, height)
+    for share in [0.15, 0.95] {
+      flick(swiped, from, Point(F64(width), F64(height)), share)
+      expect text_of(swiped, "aside") == notes
+    }
+  }
+
+  expect outcome(swiped) == untouched
+
+  tapped = open_phone()
+  swipe(tapped, from, from)
+  expect outcome(tapped) != untouched
+}
+
+test "a drag that can't scroll draws, be it a finger on a large screen or a mouse on a small one" {
+  (from, to) = (Point(1020.0, 580.0), Point(900.0, 580.0))
+  large = open_valley()
+  swipe(large, from, to)
+  expect clover(large) == "6 : 26"
+  small = open_phone()
+  stroke(small, from, to)
+  expect clover(small) == "6 : 26"
+}
+
 test "a smudged cloud shows at once, even in a pause, and its rain deepens the ford" {
   tab = open_valley()
   clear = color_near(tab, Point(800.0, 200.0))
