@@ -1,15 +1,23 @@
 // What a finger or a mouse does on the slate. There are no tools to choose: a stroke that starts in
 // the sky smudges clouds, and one that starts on a bank sketches clover.
+import browser
 import ./picture/layout
 import ./picture/point { Point }
-import ./picture/target { Medium, medium_at, plot_near, target_at }
+import ./picture/target { Medium, Target, medium_at, plot_near, target_at }
 import ./visit
 
 // How far apart a stroke leaves its marks.
 const spacing = 55.0
 
-// A stroke leaves nothing until it moves or ends, since a finger may turn out to be scrolling.
-data Stroke { medium: Medium, last: Point, has_marked: Bool = false }
+// A press does nothing until it has turned out to be a tap or a drag, and not a swipe.
+data Stroke {
+  // What it came down on, which may have walked off by the time it's lifted.
+  target: Target,
+  medium: Medium?,
+  last: Point,
+  can_scroll: Bool,
+  has_moved: Bool = false,
+}
 
 // Each pointer that's down has its own stroke.
 var strokes = Map<Int, Stroke>()
@@ -19,13 +27,21 @@ pub live hovered = if @hovering is some(at) { target_at(visit.stage, at) } else 
 
 fn point_of(event: PointerEvent) -> Point { Point(event.x, event.y) * (layout.width / event.width) }
 
+// The style sheet decides on which screens a swipe scrolls.
+fn can_scroll(event: PointerEvent) -> Bool {
+  (event.touch or event.pen)
+    and window.get_computed_style(document.element("canvas")).touch_action != "none"
+}
+
 pub fn press(event: PointerEvent) {
   if event.button != 0 { return }
-  touched = target_at(visit.stage, point_of(event)) else return
-  match touched {
-    :goat(goat) => visit.toggle_watching(goat)
-    :stone(stone) => visit.toggle_following(stone)
-    :blank(medium) => @strokes[event.id] = Stroke { medium, last: point_of(event) }
+  at = point_of(event)
+  touched = target_at(visit.stage, at) else return
+  @strokes[event.id] = Stroke {
+    target: touched,
+    medium: medium_at(at),
+    last: at,
+    can_scroll: can_scroll(event),
   }
 }
 
@@ -33,11 +49,13 @@ pub fn move(event: PointerEvent) {
   at = point_of(event)
   @hovering = at
   var stroke = @strokes.get(event.id) else return
+
+  // The browser reports the first move of a swipe before it takes over, and that can be a long one.
   while stroke.last.distance_to(at) >= spacing {
-    if not stroke.has_marked { mark(stroke) }
+    if not stroke.has_moved and not stroke.can_scroll { mark(stroke) }
     stroke.last = stroke.last.toward(at, spacing / stroke.last.distance_to(at))
-    stroke.has_marked = true
-    mark(stroke)
+    stroke.has_moved = true
+    if not stroke.can_scroll { mark(stroke) }
   }
 
   @strokes[event.id] = stroke
@@ -45,15 +63,21 @@ pub fn move(event: PointerEvent) {
 
 pub fn lift(event: PointerEvent) {
   stroke = @strokes.swap_remove(event.id) else return
-  if not stroke.has_marked { mark(stroke) }
+  if stroke.has_moved { return }
+  match stroke.target {
+    :goat(goat) => visit.toggle_watching(goat)
+    :stone(stone) => visit.toggle_following(stone)
+    :blank(_) => mark(stroke)
+  }
 }
 
 pub fn cancel(event: PointerEvent) { _ = @strokes.swap_remove(event.id) }
 
 // A stroke that strays out of its own part of the slate leaves nothing there.
 fn mark(stroke: Stroke) {
-  if medium_at(stroke.last) != stroke.medium { return }
-  match stroke.medium {
+  medium = stroke.medium else return
+  if medium_at(stroke.last) != medium { return }
+  match medium {
     :cloud => visit.smudge_cloud(stroke.last.x / layout.width, stroke.last.y / layout.horizon)
     :clover => if plot_near(stroke.last) is some((bank, spot)) { visit.sketch_clover(bank, spot) }
   }
