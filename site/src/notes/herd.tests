@@ -1,5 +1,6 @@
 import test_tabs { becomes_true, css }
 import ../helpers { known_valley, open_valley, text_of, touch }
+import ../picture/point { Point }
 import ../picture/stage { Stage }
 
 with test_tabs
@@ -16,6 +17,12 @@ test "touching a goat shows its working, and touching it again puts that away" {
   expect text_of(tab, ".doing") == "Wading, with dignity."
   touch(tab, farthing)
   expect tab.count(css(".working")) == 0
+}
+
+test "touching a goat on the head shows its working, even among stones" {
+  tab = open_valley()
+  touch(tab, Point(686.0, 738.0))
+  expect text_of(tab, ".working h2") == "Duchess is dainty"
 }
 
 test "a goat can be chosen by name, and goes on to do what its sum says" {
