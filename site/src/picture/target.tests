@@ -1,5 +1,8 @@
 import random
+import ../rules/calendar
 import ../rules/meadow { Meadow }
+import ../rules/valley { Valley }
+import ./pose { Pose }
 
 test "clouds go in the sky and clover on the banks" {
   expect medium_at(Point(700.0, 100.0)) == :cloud and medium_at(Point(5.0, 895.0)) == :clover
@@ -17,6 +20,42 @@ test "wherever clover is sketched, the goats that eat it are on dry land and on 
         seat = meadow.pick_spot(goat, bank, spot, edit rng)
         feet = layout.point_of(bank, seat)
         expect seat.out > 0.0 and 0.0 < feet.x < width and layout.horizon < feet.y < height
+      }
+    }
+  }
+}
+
+// Where goats.stet draws an eye, a nose, a shoulder and a rump, unless they're under water.
+fn features(pose: Pose) -> List<Point> {
+  (nod, lowered) = match pose.gait {
+    :eating => (1.4, 0.0)
+    :sleeping => (0.75, 13.0)
+    :sliding => (-0.3, 0.0)
+    :walking | :standing => (0.0, pose.sunk)
+  }
+
+  face = [Point(14.5, -18.0), Point(25.0, -12.0)].map(at => Point(15.0, -30.0) + spun(at, nod))
+  (face + [Point(16.0, -26.0), Point(-20.0, -26.0)])
+    .filter(at => at.y + lowered < 0.0)
+    .map(at => pose.feet + spun(Point(at.x * pose.facing, at.y + lowered), pose.tilt) * pose.scale)
+}
+
+fn spun(point: Point, turn: F64) -> Point {
+  angle = point.y.atan2(point.x) + turn
+  Point(angle.cos(), angle.sin()) * point.x.hypot(point.y)
+}
+
+test "a touch on any part of a goat finds that goat, or one that's in front of it" (seed: u16) {
+  var valley = Valley(seed), stage = Stage(valley)
+  for tick in 0..calendar.year_length {
+    valley.step()
+    if tick % 30 != 0 { continue }
+    stage.follow(valley)
+    for id, pose in stage.poses {
+      for point in features(pose) {
+        expect target_at(stage, point) is some(:goat(found))
+          and valley.goats[found].spot.along >= valley.goats[id].spot.along
+          and features(stage.poses[found]).any(near => near.distance_to(point) < 35.0)
       }
     }
   }
