@@ -4,7 +4,7 @@ import ../rules/stones { GoatId }
 import ./chalk { Chalk, Color }
 import ./lettering
 import ./point { Point }
-import ./pose { Pose }
+import ./pose { Pose, neck }
 
 pub const coats: List<Color> = [:white, :yellow, :pink, :gray, :violet, :blue, :orange, :ice]
 
@@ -33,29 +33,26 @@ pub fn draw(chalk: Chalk, id: GoatId, pose: Pose, seconds: F64) {
   }
 }
 
-// A goat is lowered into the water to wade, and on to the grass to sleep.
 fn draw_lowered(chalk: Chalk, pose: Pose, color: Color, beat: F64) {
   if pose.sunk > 0.0 {
     chalk.sketch(splash, :ice)
     chalk.keep_above(2.0)
   }
 
-  lowered = if pose.gait == :sleeping { 13.0 } else { pose.sunk }
-  chalk.at(Point(0.0, lowered), () => draw_figure(chalk, pose, color, beat))
+  chalk.at(Point(0.0, pose.lowered()), () => draw_figure(chalk, pose, color, beat))
 }
 
 fn draw_figure(chalk: Chalk, pose: Pose, color: Color, beat: F64) {
   if pose.gait != :sleeping { draw_legs(chalk, pose, color, beat) }
   chalk.solid(body, color, tint: 0.65)
-  nod = match pose.gait {
-    :eating => 1.4 + 0.1 * (9.0 * beat).sin()
-    :sleeping => 0.75
+  bob = match pose.gait {
+    :eating => 0.1 * (9.0 * beat).sin()
     :walking => 0.06 * (13.0 * beat).sin()
-    :sliding => -0.3
     :standing => 0.04 * (2.0 * beat).sin()
+    :sleeping | :sliding => 0.0
   }
 
-  chalk.at(Point(15.0, -30.0), () => {
+  chalk.at(neck, () => {
     chalk.solid(head, color, tint: 0.65)
     chalk.sketch(horns_and_beard, :white)
     chalk.solid(ear, color, tint: 0.3, width: 1.8)
@@ -64,7 +61,7 @@ fn draw_figure(chalk: Chalk, pose: Pose, color: Color, beat: F64) {
     } else {
       chalk.dot(Point(14.5, -18.0), 2.1, :night)
     }
-  }, turn: nod)
+  }, turn: pose.gait.nod + bob)
 }
 
 fn draw_legs(chalk: Chalk, pose: Pose, color: Color, beat: F64) {

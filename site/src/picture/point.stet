@@ -10,6 +10,11 @@ pub fn Point.distance_to(self, other: Point) -> F64 { (other.x - @x).hypot(other
 pub fn Point.angle_to(self, other: Point) -> F64 { (other.y - @y).atan2(other.x - @x) }
 pub fn Point.toward(self, other: Point, share: F64) -> Point { self + (other - self) * share }
 
+// Turned clockwise about the origin, as the canvas turns things.
+pub fn Point.turned(self, angle: F64) -> Point {
+  Point(@x * angle.cos() - @y * angle.sin(), @x * angle.sin() + @y * angle.cos())
+}
+
 // Part of the way along a leap that rises `height` above the straight line.
 pub fn Point.leap(self, other: Point, share: F64, height: F64) -> Point {
   @toward(other, share) - Point(0.0, height * (share * pi).sin())

@@ -7,10 +7,19 @@ import ./layout
 import ./point { Point }
 import ./structure { Structure }
 
-pub type Gait = standing | walking | eating | sleeping | sliding
+// `nod` is how far the head is bowed.
+pub table Gait | nod: F64 {
+  standing     | 0.0
+  walking      | 0.0
+  eating       | 1.4
+  sleeping     | 0.75
+  sliding      | -0.3
+}
 
 pub data Pose {
   feet: Point,
+  // A goat that's further downstream is drawn in front.
+  along: F64,
   scale: F64,
   gait: Gait,
   // 1 for a goat that faces east, and -1 for west.
@@ -26,10 +35,28 @@ const sizes = [1.25, 1.15, 1.1, 1.05, 1.05, 1.05, 1.1, 0.85]
 pub fn Pose.middle(self) -> Point { @feet + Point(@tilt.sin(), -@tilt.cos()) * (28.0 * @scale) }
 pub fn Pose.mouth(self) -> Point { @feet + Point(46.0 * @facing, -43.0) * @scale }
 
+// A goat is lowered into the water to wade, and on to the grass to sleep.
+pub fn Pose.lowered(self) -> F64 {
+  if @gait == :sleeping { 13.0 } else { @sunk }
+}
+
+// Where the head turns, on a goat that faces east with its feet at the origin.
+pub const neck = Point(15.0, -30.0)
+
+// Whether a point of the slate is on the goat's body or head, above any water.
+pub fn Pose.covers(self, point: Point) -> Bool {
+  upright = (point - @feet).turned(-@tilt) * (1.0 / @scale)
+  on_figure = Point(upright.x * @facing, upright.y - @lowered())
+  is_on_body = (on_figure.x / 26.0).hypot((on_figure.y + 25.0) / 15.0) < 1.0
+  is_on_head = (on_figure - neck).turned(-@gait.nod).distance_to(Point(14.0, -13.0)) < 14.0
+  upright.y < 2.0 and (is_on_body or is_on_head)
+}
+
 // `earlier` is the goat's last pose, which tells whether it's moving and which way.
 pub fn pose_of(goat: Goat, earlier: Pose?, structure: Structure, time: Time) -> Pose {
   pose = Pose {
     feet: layout.point_of(goat.bank, goat.spot),
+    along: goat.spot.along,
     scale: sizes[goat.id] * layout.scale_at(goat.spot.along),
     gait: :walking,
     facing: -layout.side(goat.bank),

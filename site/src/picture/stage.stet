@@ -37,12 +37,23 @@ pub fn Stage.new(valley: Valley) -> Stage {
 
 pub fn Stage.stone(self, stone: Stone) -> ShownStone { @stones[stone - 1] }
 
+// The goat that shows at a point, which is the last to be drawn there.
+pub fn Stage.goat_at(self, point: Point) -> GoatId? {
+  var found: GoatId? = none
+  for id, pose in @poses {
+    if found is some(front) and @poses[front].along > pose.along { continue }
+    if pose.covers(point) { found = id }
+  }
+
+  found
+}
+
 // The goat nearest to a point, if it's within `reach`.
-pub fn Stage.goat_at(self, point: Point, reach: F64) -> GoatId? {
+pub fn Stage.goat_near(self, point: Point, reach: F64) -> GoatId? {
   GoatId.of(try nearest(@poses.map(pose => pose.middle()), point, reach))
 }
 
-pub fn Stage.stone_at(self, point: Point, reach: F64) -> Stone? {
+pub fn Stage.stone_near(self, point: Point, reach: F64) -> Stone? {
   Stone.of(1 + try nearest(@stones.map(shown => shown.at), point, reach))
 }
 

@@ -11,11 +11,12 @@ pub type Target = goat(GoatId) | stone(Stone) | blank(Medium)
 const foot_of_sky = 465.0
 
 pub fn target_at(stage: Stage, point: Point) -> Target? {
-  if stage.goat_at(point, 32.0) is some(goat) { return :goat(goat) }
-  if stage.stone_at(point, 12.0) is some(stone) { return :stone(stone) }
+  if stage.goat_at(point) is some(goat) { return :goat(goat) }
+  if stage.goat_near(point, 32.0) is some(goat) { return :goat(goat) }
+  if stage.stone_near(point, 12.0) is some(stone) { return :stone(stone) }
 
   // Goats move, so a near miss counts too.
-  if stage.goat_at(point, 60.0) is some(goat) { return :goat(goat) }
+  if stage.goat_near(point, 60.0) is some(goat) { return :goat(goat) }
   :blank(try medium_at(point))
 }
 
