@@ -4,12 +4,12 @@ import ./picture/point { Point }
 import ./rules/valley { Valley }
 
 // Opens a known valley. Asking for reduced motion has it start paused.
-pub fn open_valley() -> BrowserTab {
+pub fn open_valley(seed: Int = 2) -> BrowserTab {
   tab = open_blank_tab()
   tab.set_reduced_motion(true)
   tab.set_frame_rate(4)
   tab.resize(1440, 900)
-  tab.visit("/?valley=2")
+  tab.visit("/?valley={seed}")
   wait(500ms)
   tab
 }
@@ -24,8 +24,8 @@ pub fn open_phone() -> BrowserTab {
 }
 
 // The valley that such a tab opens on, worked out apart from the page.
-pub fn known_valley() -> Valley {
-  var valley = Valley(2)
+pub fn known_valley(seed: Int = 2) -> Valley {
+  var valley = Valley(seed)
   while valley.time.tick < 14_640 { valley.step() }
   valley
 }

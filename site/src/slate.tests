@@ -72,6 +72,20 @@ test "the signs give the toll and the depth" {
   expect [6, 7, 9].filter(depth => has_digits(tab, "{depth} deep", gauge, 1.25 * scale)) == [9]
 }
 
+test "the moon passes behind the toll" {
+  tab = open_valley(seed: 1)
+  tab.click("Gallop")
+  wait(3s)
+  tab.click("Pause")
+
+  // The moon is a bright, bluish white, and here it's level with the 23 of "Toll 23".
+  expect color_near(tab, Point(622.0, 70.0)).b < 100
+  tab.click("Gallop")
+  wait(250ms)
+  tab.click("Pause")
+  expect color_near(tab, Point(713.0, 58.0)).b > 100
+}
+
 test "a goat's thought bubble gives its hunger, price and depth" {
   tab = open_valley()
   tab.resize(2000, 1200)
