@@ -86,6 +86,37 @@ test "the moon passes behind the toll" {
   expect color_near(tab, Point(713.0, 58.0)).b > 100
 }
 
+test "nothing in the sky shows in front of a tall bridge's sign, by day or night" {
+  set_time_limit(120s)
+  tab = open_valley(seed: 1)
+  var valley = known_valley(seed: 1), stage = Stage(valley)
+  tab.click("Gallop")
+  for _ in 0..24 {
+    wait(250ms)
+    for _ in 0..150 { valley.step() }
+    stage.follow(valley)
+    bridge = stage.structure
+    across = [-45.0, -22.0, 0.0, 22.0, 45.0].map(x => {
+      bridge.point(0.0, bridge.height()) + Point(x, -100.0).turned(bridge.tilt()) * bridge.scale()
+    })
+
+    // A cloud goes there too, unless the touch would pick a goat.
+    if stage.goat_near(across[2], 70.0) is none {
+      touch(tab, across[2])
+      valley.smudge_cloud(across[2].x / layout.width, across[2].y / layout.horizon)
+    }
+
+    // The sign is yellow on dark slate, while the moon, the stars and the clouds are a pale blue.
+    for point in across {
+      at = on_screen(tab, point)
+      color = tab.color_at(css("canvas"), at.x, at.y)
+      expect color.b < color.r or color.b < 65
+    }
+  }
+
+  expect valley.river.toll > 20
+}
+
 test "a goat's thought bubble gives its hunger, price and depth" {
   tab = open_valley()
   tab.resize(2000, 1200)
