@@ -62,6 +62,7 @@ pub fn Painter.paint(edit self, valley: Valley, stage: Stage, watched: GoatId?, 
   chalk = slate_chalk(@canvas)
   @paint_backdrop(chalk, valley)
   sky.draw_sun(chalk, valley.time)
+  sky.draw_moon_and_stars(chalk, valley.time)
   water.draw(chalk, valley)
   for patch in valley.meadow.patches { clover.draw(chalk, patch, valley.time.seconds()) }
   sky.draw_clouds(chalk, valley.weather.puffs, valley.time)
@@ -80,7 +81,6 @@ pub fn Painter.paint(edit self, valley: Valley, stage: Stage, watched: GoatId?, 
 fn paint_night(chalk: Chalk, time: Time) {
   if sky.darkness(time) == 0.0 { return }
   chalk.shade(whole_slate, :night, 0.42 * sky.darkness(time))
-  sky.draw_moon_and_stars(chalk, time)
 }
 
 fn paint_reckoning(chalk: Chalk, valley: Valley, stage: Stage) {

@@ -32,17 +32,19 @@ pub fn draw_sun(chalk: Chalk, time: Time) {
   }, turn: 0.25 * time.seconds())
 }
 
+// These are pressed hard, since the night is shaded over them.
 pub fn draw_moon_and_stars(chalk: Chalk, time: Time) {
   dark = darkness(time)
+  if dark == 0.0 { return }
   for i in 0..70 {
-    twinkle = 0.5 + 0.3 * (3.0 * time.seconds() + F64(i)).sin()
+    twinkle = 0.7 + 0.3 * (3.0 * time.seconds() + F64(i)).sin()
     star = Point(width * noise(i, 60), 330.0 * noise(i, 61))
     chalk.dot(star, 0.8 + 1.2 * noise(i, 62), :ice, strength: dark * twinkle)
   }
 
   share = progress(F64(time.of_day()), F64(nightfall) - 60.0, F64(day_length))
   chalk.at(Point(580.0, 90.0).leap(Point(860.0, 90.0), share, 35.0), () => {
-    chalk.solid("M8 -28A29 29 0 1 0 26 14A24 24 0 0 1 8 -28Z", :ice, tint: 0.55, strength: dark)
+    chalk.solid("M8 -28A29 29 0 1 0 26 14A24 24 0 0 1 8 -28Z", :ice, tint: 0.95, strength: dark)
   })
 }
 
