@@ -128,6 +128,22 @@ test "a goat's thought bubble gives its hunger, price and depth" {
   }
 }
 
+test "a goat's thought bubble doesn't call the flood 3 deep" {
+  set_time_limit(120s)
+  tab = open_valley()
+  tab.click("Duchess")
+  tab.click("Gallop")
+  wait(12250ms)
+  tab.click("Pause")
+  tab.resize(2000, 1200)
+
+  var valley = known_valley()
+  for _ in 0..7350 { valley.step() }
+  first_row = Stage(valley).poses[2].middle() + Point(-12.0, -180.0)
+  expect valley.goats[2].sum.water == :flood and has_digits(tab, "26", first_row, 1.1)
+  expect not has_digits(tab, "3", first_row + Point(0.0, 48.0), 1.1)
+}
+
 test "at night the trolls chalk up their forecast" {
   tab = open_valley()
   tab.click("Gallop")
