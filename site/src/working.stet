@@ -23,6 +23,15 @@ pub fn cost_lines(sum: Sum) -> List<Line> {
   [Line { label: "Price", figures: price(sum) }, Line { label: "Depth", figures: depth(sum) }]
 }
 
+// As much of the working as fits in a thought bubble.
+pub fn thought_lines(sum: Sum) -> List<Line> {
+  [
+    Line { label: "hunger", figures: "{sum.hunger}" },
+    Line { label: "price", figures: "{sum.price}" },
+    Line { label: "depth", figures: "{sum.depth}" },
+  ]
+}
+
 fn signed(number: Int) -> Text {
   if number < 0 { "−{-number}" } else { "{number}" }
 }

@@ -35,3 +35,13 @@ test "the working says why a way is closed" {
   expect read_out(Sum { ..peckish, water: :frozen })[4..]
     == ["Depth 5 hooves, but frozen = 0", "14 beats 0, so stroll over"]
 }
+
+test "a thought bubble says nothing that the full working doesn't" (shown: Sum) {
+  expect thought_lines(shown).map(line => line.label) == ["hunger", "price", "depth"]
+  for thought in thought_lines(shown) {
+    expect (wish_lines(shown) + cost_lines(shown)).any(line => {
+      line.label.lower_ascii() == thought.label
+        and line.figures.split(' ').list().has(thought.figures)
+    })
+  }
+}

@@ -22,11 +22,10 @@ pub fn draw_thought(chalk: Chalk, goat: Goat, pose: Pose) {
   chalk.at(center, () => {
     chalk.solid(bubble, color, tint: 0.04, strength: 0.9)
     lettering.write_centered(chalk, goat.name(), Point(0.0, -48.0), color, size: 1.3)
-    figures = [("hunger", goat.sum.hunger), ("price", goat.sum.price), ("depth", goat.sum.depth)]
-    for row, (label, figure) in figures {
+    for row, line in working.thought_lines(goat.sum) {
       y = -20.0 + 24.0 * F64(row)
-      lettering.write(chalk, label, Point(-60.0, y), :white, size: 1.1)
-      lettering.write_centered(chalk, "{figure}", Point(48.0, y), :white, size: 1.1)
+      lettering.write(chalk, line.label, Point(-60.0, y), :white, size: 1.1)
+      lettering.write_centered(chalk, line.figures, Point(48.0, y), :white, size: 1.1)
     }
 
     lettering.write_centered(
