@@ -28,7 +28,7 @@ pub fn thought_lines(sum: Sum) -> List<Line> {
   [
     Line { label: "hunger", figures: "{sum.hunger}" },
     Line { label: "price", figures: "{sum.price}" },
-    Line { label: "depth", figures: "{sum.depth}" },
+    Line { label: "depth", figures: if sum.water == :flood { "flood" } else { "{sum.depth}" } },
   ]
 }
 

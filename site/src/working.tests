@@ -41,7 +41,7 @@ test "a thought bubble says nothing that the full working doesn't" (shown: Sum) 
   for thought in thought_lines(shown) {
     expect (wish_lines(shown) + cost_lines(shown)).any(line => {
       line.label.lower_ascii() == thought.label
-        and line.figures.split(' ').list().has(thought.figures)
+        and line.figures.replace(",", "").split(' ').list().has(thought.figures)
     })
   }
 }
