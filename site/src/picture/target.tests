@@ -25,6 +25,19 @@ test "wherever clover is sketched, the goats that eat it are on dry land and on 
   }
 }
 
+test "goats that go between two sketches at the east edge stay in sight" {
+  var valley = Valley(2)
+  for tick in 0..2 * calendar.year_length {
+    corner = Point(1390.0, if tick % 1200 == 0 { 590.0 } else { 860.0 })
+    if tick % 600 == 0 and plot_near(corner) is some((bank, spot)) {
+      valley.sketch_clover(bank, spot)
+    }
+
+    valley.step()
+    for goat in valley.goats { expect layout.point_of(goat.bank, goat.spot).x < width }
+  }
+}
+
 // Where goats.stet draws an eye, a nose, a shoulder and a rump, unless they're under water.
 fn features(pose: Pose) -> List<Point> {
   (nod, lowered) = match pose.gait {
