@@ -1,5 +1,6 @@
 import random
 import ../rules/calendar
+import ../rules/land { Bank, Spot }
 import ../rules/meadow { Meadow }
 import ../rules/valley { Valley }
 import ./pose { Pose }
@@ -20,6 +21,28 @@ test "wherever clover is sketched, the goats that eat it are on dry land and on 
         seat = meadow.pick_spot(goat, bank, spot, edit rng)
         feet = layout.point_of(bank, seat)
         expect seat.out > 0.0 and 0.0 < feet.x < width and layout.horizon < feet.y < height
+      }
+    }
+  }
+}
+
+// A walk bends with the river, so it can leave the slate even though both its ends are on it.
+test "every walk between the outermost seats stays on the slate" {
+  bank = each(Bank.west, Bank.east)
+  var rng = random.new(1), seats = List<Spot>()
+  for y in 480..=900 by 20 {
+    (_, spot) = plot_near(Point(width * F64(Int(bank)), F64(y))) else panic("that's on a bank")
+    var meadow = Meadow(edit rng)
+    for _ in 0..30 { meadow.sketch(bank, spot) }
+    for goat in 0..8 { seats.push(meadow.pick_spot(goat, bank, spot, edit rng)) }
+  }
+
+  for from in seats {
+    for to in seats {
+      var spot = from
+      while spot != to {
+        spot = spot.toward(to, 20.0)
+        expect 0.0 < layout.point_of(bank, spot).x < width
       }
     }
   }
