@@ -31,5 +31,11 @@ pub fn medium_at(point: Point) -> Medium? {
 pub fn plot_near(point: Point) -> (Bank, Spot)? {
   inside = Point(point.x.clamp(120.0, width - 120.0), point.y.clamp(540.0, height - 40.0))
   (bank, spot) = try layout.spot_at(inside)
-  (bank, Spot { ..spot, out: max(spot.out, 70.0) })
+  (bank, Spot { ..spot, out: spot.out.clamp(70.0, furthest_out(bank, spot.along)) })
+}
+
+// A walk bends with the river, which bulges toward the slate's east edge. This limit bends the same
+// way, so that no walk between two plots can cross it.
+fn furthest_out(bank: Bank, along: F64) -> F64 {
+  if bank == :east { 870.0 - 0.8 * along } else { width }
 }
