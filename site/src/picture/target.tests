@@ -10,6 +10,11 @@ test "clouds go in the sky and clover on the banks" {
   expect medium_at(layout.midstream(500.0)) is none and medium_at(Point(-1.0, 100.0)) is none
 }
 
+test "clover goes on the bank and not in the water, at the river's two ends as well" {
+  expect medium_at(Point(480.0, 504.0)) == :clover
+  expect medium_at(Point(1018.0, 896.0)) is none
+}
+
 test "wherever clover is sketched, the goats that eat it are on dry land and on the slate" {
   var rng = random.new(1)
   for x in 0..=1400 by 20 {
