@@ -15,6 +15,17 @@ test "clover goes on the bank and not in the water, at the river's two ends as w
   expect medium_at(Point(1018.0, 896.0)) is none
 }
 
+test "every point of the ground sketches on the bank that's drawn there, and the water on neither" {
+  for y in 500..=900 by 2 {
+    along = layout.along_at(F64(y))
+    (west, east) = (layout.edge(:west, along).x, layout.edge(:east, along).x)
+    for x in 0..=1400 by 2 {
+      drawn: Bank? = if F64(x) < west { :west } else if F64(x) > east { :east } else { none }
+      expect plot_near(Point(F64(x), F64(y)))?.0 == drawn
+    }
+  }
+}
+
 test "wherever clover is sketched, the goats that eat it are on dry land and on the slate" {
   var rng = random.new(1)
   for x in 0..=1400 by 20 {
