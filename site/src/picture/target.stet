@@ -29,9 +29,12 @@ pub fn medium_at(point: Point) -> Medium? {
 
 // Clover is nudged in from the water and from the slate's edges, so that goats have room round it.
 pub fn plot_near(point: Point) -> (Bank, Spot)? {
+  // The hills above the horizon belong to the bank below them.
+  (bank, _) = try layout.spot_at(Point(point.x, max(point.y, layout.horizon)))
   inside = Point(point.x.clamp(120.0, width - 120.0), point.y.clamp(540.0, height - 40.0))
-  (bank, spot) = try layout.spot_at(inside)
-  (bank, Spot { ..spot, out: spot.out.clamp(70.0, furthest_out(bank, spot.along)) })
+  along = layout.along_at(inside.y)
+  out = (inside.x - layout.edge(bank, along).x) * layout.side(bank) / layout.scale_at(along)
+  (bank, Spot { out: out.clamp(70.0, furthest_out(bank, along)), along })
 }
 
 // A walk bends with the river, which bulges toward the slate's east edge. This limit bends the same
