@@ -59,3 +59,10 @@ pub proof fn every_year_floods_and_freezes(time: Time) {
   claim (time.water() == :frozen) == (of_year >= year_length - Season.winter.days * day_length)
   claim 0 <= flood_crest < flood_length
 }
+
+// They also ask it for a ghost's year, and whether it's night.
+pub proof fn years_count_from_one_and_days_end_in_night(time: Time) {
+  claim (time.year() - 1) * year_length <= time.tick < time.year() * year_length
+  claim time.is_night() == (time.tick % day_length >= nightfall)
+  claim 0 < nightfall < day_length
+}

@@ -4,7 +4,7 @@ import ./calendar { Season, Time }
 import ./errands
 import ./goat { Goat, characters }
 import ./land { Bank, Spot }
-import ./meadow { Meadow }
+import ./meadow { Meadow, tufts_on }
 import ./queue
 import ./reckoning { Reckoning, reckon }
 import ./river { River, ghost_of, still_stands }
@@ -59,14 +59,28 @@ proof fn only_the_queue_holds_stones(goats: [Goat], river: River) {
   prove every id, mouth in river.stones.mouths { mouth.is_empty() or goats[id].task.needs_stones() }
 }
 
+spec fn has_true_first_sum(goat: Goat, meadow: Meadow) -> Bool {
+  goat.bank == :west
+    and goat.sum.temperament == characters[goat.id].temperament
+    and goat.sum.hunger == goat.hunger
+    and goat.sum.greener == tufts_on(meadow, :east) - tufts_on(meadow, :west)
+    and goat.sum.price == 1
+    and goat.sum.spare_stones == stone_count
+    and goat.sum.depth == 3
+    and goat.sum.water == :flood
+}
+
 // A valley begins in the last tick of a flood, with every goat at home and every stone in the ford.
 pub fn Valley.new(seed: Int) -> Valley {
+  claim every goat in result.goats { has_true_first_sum(goat, result.meadow) }
+
   var rng = random.new(seed), goats = List<Goat>()
   time = Time { tick: calendar.flood_length - 1 }
   river = River()
   meadow = Meadow(edit rng)
   for id in 0..goat_count {
     invariant goats.size == id and every earlier in 0..id { goats[earlier].id == earlier }
+    invariant every goat in goats { has_true_first_sum(goat, meadow) }
 
     spot = meadow.pick_spot(id, :west, Spot { out: 200.0, along: 130.0 * F64(id) }, edit rng)
     sum = Sum {
