@@ -65,6 +65,9 @@ pub spec fn is_partway(before: Scene, now: Scene, turns: Turns) -> Bool {
     and still_stands(before.river, now.river)
     and turn.has_taken_tolls(before, now, turns)
     and turn.held_met(before, now, turns) == now.river.stones.mouths.sum(mouth => mouth.size)
+    and (every bank: Bank {
+      turn.clover_met(now, bank, 0, turns) == tufts_on(before.meadow, bank)
+    })
     and every done in 0..turns {
       turn.keeps_to_its_sum(before.goats[done], now.goats[done])
         and turn.holds_its_course(before, now, done)

@@ -197,13 +197,30 @@ pub fn Valley.step(edit self) {
   claim every id: GoatId { turn.has_true_figures(before, @scene(), id) }
   claim every id: GoatId { turn.sees_true_clover(@scene(), id, goat_count) }
 
+  // No clover goes, but for the tufts that goats bite off.
+  claim every bank: Bank {
+    turn.clover_met(@scene(), bank, 0, goat_count) >= tufts_on(old @meadow, bank)
+  }
+
   // The valley is whole again only once every goat has caught up with the time. Until then, the
   // helpers get just the parts that they need.
   @time = @time.next()
   @weather.step(@time.season(), edit @rng)
   grow_clover(edit @meadow, :west, @weather, @time.season(), edit @rng)
   grow_clover(edit @meadow, :east, @weather, @time.season(), edit @rng)
+  spec grown = @meadow
+  prove every bank: Bank { tufts_on(grown, bank) >= tufts_on(old @meadow, bank) }
   tend_herd(edit @goats, edit @river, edit @meadow, @weather, @time, edit @rng)
+
+  // The banks have only grown, and then been bitten.
+  prove every bank: Bank {
+    turn.clover_met(
+      Scene { time: @time, river: @river, goats: @goats, meadow: @meadow, weather: @weather },
+      bank,
+      0,
+      goat_count,
+    ) == tufts_on(grown, bank)
+  }
 
   // The crest comes in a flood, when nobody is queueing and nobody has paid.
   prove @time.of_year() == (old @time.of_year() + 1) % calendar.year_length
@@ -298,6 +315,8 @@ table growth(season: Season) -> Int {
 }
 
 fn grow_clover(edit meadow: Meadow, bank: Bank, weather: Weather, season: Season, edit rng: Rng) {
+  claim every side: Bank { tufts_on(meadow, side) >= tufts_on(old meadow, side) }
+
   watering = if season == :winter { 0 } else { 2 * weather.puffs_over(bank) }
   if rng.below(calendar.day_length) < growth(season) + watering { meadow.sprout(bank, edit rng) }
 }
