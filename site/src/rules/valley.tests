@@ -144,6 +144,42 @@ test "no errand takes a day, and a goat with nothing to do thinks again within t
   })
 }
 
+test "a goat walks to the ford to fetch or wade, to the ladder to pay, and to the edge to stroll" {
+  var pickups = 0, ways = Set<sum.Way>()
+  live_through(each(1, 2, 3), [:storm(50), :clover(:east, 10, 10)], (before, after) => {
+    (ford, bridge) = (land.along(after.river.ford), land.along(after.river.bridge))
+    for id, goat in after.goats {
+      expect goat.spot.distance_to(before.goats[id].spot) < 3.0 and goat.spot.out > 0.0
+      is_at_ford = goat.spot.out == 14.0 and goat.spot.along.is_near(ford, 60.0)
+      if after.river.stones.mouths[id].size > before.river.stones.mouths[id].size {
+        expect is_at_ford
+        pickups += 1
+      }
+
+      :crossing(way, _) = goat.task else continue
+      ways.add(way)
+      expect match way {
+        :ford => is_at_ford
+        :bridge => goat.spot == Spot { out: land.ladder_foot, along: bridge }
+        :ice => goat.spot.out == 14.0
+      }
+    }
+  })
+
+  expect pickups > 100 and ways.size == 3
+}
+
+test "hunger grows by 12 a day up to 30, and only a bite by day takes it down, by 5" {
+  live_through(each(1, 2), [:clover(:east, 10, 10)], (before, after) => {
+    for id, fed in after.goats {
+      has_bitten = fed.chewing == goat.per_chew
+      hungrier = min(before.goats[id].hunger + Int(after.time.tick % 100 == 0), 30)
+      expect fed.hunger == hungrier - 5 * Int(has_bitten)
+      expect not (has_bitten and after.time.is_night())
+    }
+  })
+}
+
 test "the trolls reckon at each nightfall and at no other time, with the valley's true figures" {
   var paid = 0, counted = 0
   live_through(each(1, 2), [:wait, :wait, :storm(50)], (before, after) => {
