@@ -144,6 +144,26 @@ test "a goat's thought bubble doesn't call the flood 3 deep" {
   expect not has_digits(tab, "3", first_row + Point(0.0, 48.0), 1.1)
 }
 
+test "a stone's tag can be read at the far end of a long queue" {
+  set_time_limit(120s)
+  tab = open_valley(seed: 17)
+  tab.click("Gallop")
+  wait(13250ms)
+  tab.click("Pause")
+  tab.click("Stones")
+  tab.type("Stone number", "15")
+  tab.resize(2000, 1200)
+
+  var valley = known_valley(seed: 17), stage = Stage(valley)
+  for _ in 0..53 {
+    for _ in 0..150 { valley.step() }
+    stage.follow(valley)
+  }
+
+  stone = stage.stone(15).at
+  expect stone.x > 1290.0 and has_digits(tab, "No. 15", Point(1348.0, stone.y - 22.0), 1.1)
+}
+
 test "at night the trolls chalk up their forecast" {
   tab = open_valley()
   tab.click("Gallop")
