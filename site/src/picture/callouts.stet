@@ -38,11 +38,18 @@ pub fn draw_thought(chalk: Chalk, goat: Goat, pose: Pose) {
   })
 }
 
+// A tag reaches 146 to the right of its origin, and 48 above it.
+fn tag_origin(stone: Point) -> Point { stone }
+
 pub fn draw_tag(chalk: Chalk, stone: Stone, at: Point) {
   chalk.at(at, () => {
     chalk.solid("M-9 0A9 6 0 1 0 9 0A9 6 0 1 0 -9 0", :pink, tint: 1.0)
     chalk.ring(Point(0.0, 0.0), 17.0, :pink)
-    chalk.solid("M14 -10L42 -30L52 -48H146V-14H52L42 -30", :pink, tint: 0.08)
+  })
+
+  chalk.line([at + Point(14.0, -10.0), tag_origin(at) + Point(42.0, -30.0)], :pink)
+  chalk.at(tag_origin(at), () => {
+    chalk.solid("M42 -30L52 -48H146V-14H52L42 -30", :pink, tint: 0.08)
     lettering.write_centered(chalk, "No. {stone}", Point(98.0, -22.0), :pink, size: 1.1)
   })
 }
