@@ -39,7 +39,9 @@ pub fn draw_thought(chalk: Chalk, goat: Goat, pose: Pose) {
 }
 
 // A tag reaches 146 to the right of its origin, and 48 above it.
-fn tag_origin(stone: Point) -> Point { Point(min(stone.x, layout.width - 150.0), max(stone.y, 52.0)) }
+fn tag_origin(stone: Point) -> Point {
+  Point(min(stone.x, layout.width - 150.0), max(stone.y, 52.0))
+}
 
 pub fn draw_tag(chalk: Chalk, stone: Stone, at: Point) {
   chalk.at(at, () => {

@@ -56,6 +56,7 @@ proof fn only_the_queue_holds_stones(goats: [Goat], river: River) {
     river.stones.bed.size + river.stones.piers.size == stone_count
   }
 
+  // A goat with a stone in its mouth would be in the queue.
   prove every id, mouth in river.stones.mouths { mouth.is_empty() or goats[id].task.needs_stones() }
 }
 
