@@ -50,7 +50,7 @@ pub fn Meadow.greener_than(self, bank: Bank) -> Int { @clover(bank.other()) - @c
 
 // Adds a full patch. If there are too many, the oldest sketch is rubbed out.
 pub fn Meadow.sketch(edit self, bank: Bank, spot: Spot) {
-  // No clover is lost to a new sketch until the visitor can see the full number, and no wild clover
+  // No clover is lost to a new sketch until the visitor can see the full number, and no wild patch
   // ever is.
   spec showing = (old @patches).count(patch => not patch.is_wild and patch.tufts > 0)
   claim if showing < most_sketched {
