@@ -256,3 +256,32 @@ test "at the freeze, the stones that the queue drops are there to be had" {
   expect valley.river.stones.bed.size == 47
   for goat in valley.goats[..2] { expect goat.sum.price == 23 and goat.sum.spare_stones == 47 }
 }
+
+// A digest of all that the notes could say in seven years, and of where each goat and cloud was.
+fn story_of(seed: Int) -> Int {
+  var valley = Valley(seed), digest = 0
+  while valley.time.year() <= 7 {
+    valley.step()
+    if valley.time.tick % 20 != 0 { continue }
+    var figures: List<Int> = [
+      valley.river.toll, valley.river.bridge, valley.river.ford, valley.depth(),
+      valley.meadow.clover(:west), valley.meadow.clover(:east), valley.reckoning?.forecast() else 0,
+    ]
+
+    for puff in valley.weather.puffs { figures.push((1400.0 * puff.across).to_int_clamped()) }
+    for goat in valley.goats {
+      figures.extend([goat.sum.hunger, goat.sum.greener, goat.sum.price, goat.sum.depth])
+      figures.extend([Int(goat.bank), goat.ticks_at_task])
+      figures.extend([goat.spot.out, goat.spot.along].map(it => it.round().to_int_clamped()))
+    }
+
+    for figure in figures { digest = (31 * digest + figure) % 1_000_000_007 }
+  }
+
+  digest
+}
+
+test "a valley that's left alone tells the story that it always has" {
+  (seed, story) = each((1, 550_579_600), (2, 284_662_928), (11, 684_131_766))
+  expect story_of(seed) == story
+}
