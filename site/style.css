@@ -75,6 +75,7 @@ aside h2 { margin: 0.9rem 0 0; font-size: 1.3rem; }
 .lines dd { margin: 0; text-align: end; }
 .decision strong { font-size: 1.3rem; color: var(--yellow); }
 .doing { font-style: italic; color: var(--dim); }
+.worked-out { font-size: 0.9rem; }
 .footnote { font-size: 0.85rem; color: var(--dim); }
 
 .figures { display: grid; grid-template-columns: 3rem 1fr auto; gap: 0.6rem; margin: 0; }

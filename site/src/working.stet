@@ -63,6 +63,8 @@ pub table verdict(decision: Decision) -> Str {
   :cross(:ice)    => "stroll over"
 }
 
+pub fn date(sum: Sum) -> Text { "Worked out in {sum.time.label().lower_ascii()}." }
+
 // The comparison that settles it.
 pub fn reason(sum: Sum) -> Text {
   cheapest = Way.all.filter_map(way => sum.cost(way)).min() else return "There's no way over, so"

@@ -1,4 +1,5 @@
 const peckish = Sum {
+  time: Time { tick: 3000 },
   temperament: :greedy,
   hunger: 9,
   greener: -4,
@@ -44,4 +45,10 @@ test "a thought bubble says nothing that the full working doesn't" (shown: Sum) 
         and line.figures.replace(",", "").split(' ').list().has(thought.figures)
     })
   }
+}
+
+test "the working is dated with the day or the night of its sum" {
+  expect date(peckish) == "Worked out in year 1, summer, day 1 of 3."
+  expect date(Sum { ..peckish, time: Time { tick: 11_600 } })
+    == "Worked out in year 2, spring, night 1 of 2."
 }

@@ -50,6 +50,7 @@ view Working(goat: Goat) {
       <strong><Chalked text={working.verdict(goat.sum.decision())}/></strong>
     </p>
     <p class="doing">{working.doing(goat, visit.valley.river, visit.valley.time)}</p>
+    <p class="worked-out">{working.date(goat.sum)}</p>
     <p class="footnote">
       "These are the figures when it did this sum. The price allows for any goats ahead of it."
     </p>

@@ -1,4 +1,4 @@
-import test_tabs { becomes_true, css }
+import test_tabs { becomes_true, css, wait }
 import ../helpers { known_valley, open_valley, text_of, touch }
 import ../picture/point { Point }
 import ../picture/stage { Stage }
@@ -40,4 +40,19 @@ test "a goat can be chosen by name, and goes on to do what its sum says" {
   ] {
     expect becomes_true(5s, () => text_of(tab, ".doing") == step)
   }
+}
+
+test "a working keeps its date through the night, and gets a new one with the next sum" {
+  tab = open_valley(seed: 11)
+  tab.click("Gruff")
+  expect text_of(tab, ".worked-out") == "Worked out in year 2, summer, day 2 of 3."
+  tab.click("Gallop")
+  wait(1250ms)
+  expect text_of(tab, ".date") == "Year 2, summer, night 2 of 3"
+  expect text_of(tab, ".worked-out") == "Worked out in year 2, summer, day 2 of 3."
+  tab.click("Trot")
+  expect becomes_true(6s, () => text_of(tab, ".decision strong") == "stay here")
+  figures = tab.texts(css(".working dd")).map(it => Text(it.cut(' ').0))
+  expect figures[0] == "4" and figures[3..] == ["20", "17"]
+  expect text_of(tab, ".worked-out") == "Worked out in year 2, summer, day 3 of 3."
 }

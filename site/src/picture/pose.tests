@@ -7,6 +7,7 @@ const bridge = Structure { along: 500.0, courses: 20.0, year: 1, lean: 0.0 }
 
 fn crossing(way: Way, price: Int, depth: Int, percent: Int) -> Pose {
   sum = Sum {
+    time: Time { tick: 3000 },
     temperament: :sensible,
     hunger: 99,
     greener: 0,
@@ -39,6 +40,7 @@ test "the last goat in the longest queue is still on the slate" (bank: land.Bank
   var river = River()
   river.topple(1, luck)
   sum = Sum {
+    time: Time { tick: 3000 },
     temperament: :dainty,
     hunger: 30,
     greener: 0,

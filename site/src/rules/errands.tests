@@ -1,6 +1,7 @@
 const noon = Time { tick: 3000 }
 
 const for_bridge = Sum {
+  time: noon,
   temperament: :sensible,
   hunger: 20,
   greener: 0,

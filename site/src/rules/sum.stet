@@ -1,5 +1,5 @@
 // A goat's sum: is the far bank worth what it costs to get there?
-import ./calendar { Water }
+import ./calendar { Time, Water }
 import ./meadow { most_tufts }
 
 // Water is measured in hooves. Any deeper than this, and it closes over a goat's head.
@@ -23,6 +23,8 @@ const greatest_lead = most_tufts * (1 << 56)
 pub type Lead = Int where -greatest_lead <= it <= greatest_lead
 
 pub data Sum {
+  // When it was worked out.
+  time: Time,
   temperament: Temperament,
   hunger: Size,
   // How much more clover the far bank has than this one, which is negative if it has less.

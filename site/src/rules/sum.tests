@@ -1,5 +1,6 @@
 // Its wish is 12. The bridge costs it 7, and the ford 10.
 const sum = Sum {
+  time: Time { tick: 3000 },
   temperament: :sensible,
   hunger: 9,
   greener: 3,

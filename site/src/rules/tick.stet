@@ -42,7 +42,8 @@ pub spec fn is_one_turn(was: Scene, now: Scene, id: GoatId) -> Bool {
 spec fn is_true_of(goat: Goat, scene: Scene, id: GoatId) -> Bool {
   lead = tufts_on(scene.meadow, :east) - tufts_on(scene.meadow, :west)
   ahead = if scene.time.water() == :open { queue.length(scene.goats) } else { 0 }
-  goat.sum.temperament == characters[id].temperament
+  goat.sum.time == scene.time
+    and goat.sum.temperament == characters[id].temperament
     and goat.sum.hunger == scene.goats[id].hunger
     and goat.sum.water == scene.time.water()
     and goat.sum.depth == depth(scene)

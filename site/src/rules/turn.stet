@@ -129,7 +129,8 @@ pub spec fn depth_met(before: Scene, after: Scene, id: GoatId) -> Int {
 pub spec fn has_true_figures(before: Scene, after: Scene, id: GoatId) -> Bool {
   sum = after.goats[id].sum
   if not has_new_sum(after.goats[id]) { return true }
-  sum.temperament == characters[id].temperament
+  sum.time == after.time
+    and sum.temperament == characters[id].temperament
     and sum.hunger == before.goats[id].hunger
     and sum.water == after.time.water()
     and sum.depth == depth_met(before, after, id)

@@ -60,8 +60,9 @@ proof fn only_the_queue_holds_stones(goats: [Goat], river: River) {
   prove every id, mouth in river.stones.mouths { mouth.is_empty() or goats[id].task.needs_stones() }
 }
 
-spec fn has_true_first_sum(goat: Goat, meadow: Meadow) -> Bool {
+spec fn has_true_first_sum(goat: Goat, meadow: Meadow, time: Time) -> Bool {
   goat.bank == :west
+    and goat.sum.time == time
     and goat.sum.temperament == characters[goat.id].temperament
     and goat.sum.hunger == goat.hunger
     and goat.sum.greener == tufts_on(meadow, :east) - tufts_on(meadow, :west)
@@ -73,7 +74,7 @@ spec fn has_true_first_sum(goat: Goat, meadow: Meadow) -> Bool {
 
 // A valley begins in the last tick of a flood, with every goat at home and every stone in the ford.
 pub fn Valley.new(seed: Int) -> Valley {
-  claim every goat in result.goats { has_true_first_sum(goat, result.meadow) }
+  claim every goat in result.goats { has_true_first_sum(goat, result.meadow, result.time) }
 
   var rng = random.new(seed), goats = List<Goat>()
   time = Time { tick: calendar.flood_length - 1 }
@@ -81,10 +82,11 @@ pub fn Valley.new(seed: Int) -> Valley {
   meadow = Meadow(edit rng)
   for id in 0..goat_count {
     invariant goats.size == id and every earlier in 0..id { goats[earlier].id == earlier }
-    invariant every goat in goats { has_true_first_sum(goat, meadow) }
+    invariant every goat in goats { has_true_first_sum(goat, meadow, time) }
 
     spot = meadow.pick_spot(id, :west, Spot { out: 200.0, along: 130.0 * F64(id) }, edit rng)
     sum = Sum {
+      time,
       temperament: characters[id].temperament,
       hunger: rng.below(12),
       greener: meadow.greener_than(:west),
@@ -146,6 +148,7 @@ fn sum_for(
 
   spoken_for = dues - river.stones.in_mouths()
   Sum {
+    time,
     temperament: characters[goat.id].temperament,
     hunger: goat.hunger,
     greener: meadow.greener_than(goat.bank),
@@ -197,6 +200,12 @@ pub fn Valley.step(edit self) {
   // And its sum tells it the truth.
   claim every id: GoatId { turn.has_true_figures(before, @scene(), id) }
   claim every id: GoatId { turn.sees_true_clover(@scene(), id, goat_count) }
+
+  // A sum is dated with the tick on which it's done, and keeps that date until it's rubbed out.
+  claim every id: GoatId {
+    @goats[id].sum.time
+      == if turn.has_new_sum(@goats[id]) { @time } else { old @goats[id].sum.time }
+  }
 
   // No clover goes, but for the tufts that goats bite off.
   claim every bank: Bank {

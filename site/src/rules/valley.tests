@@ -66,6 +66,7 @@ test "a new sum has the valley's true figures" (seed: u16, meddlings: List<Meddl
   live_through(seed, meddlings, (before, after) => {
     for id, goat in after.goats {
       if goat.sum == before.goats[id].sum { continue }
+      expect goat.sum.time == after.time
       expect goat.sum.hunger == before.goats[id].hunger
       expect goat.sum.temperament == characters[id].temperament
       expect goat.sum.water == after.time.water()
