@@ -1,6 +1,7 @@
 // What the page tests share.
 import test_tabs { BrowserTab, TestColor, css, open_blank_tab, wait }
 import ./picture/point { Point }
+import ./picture/stage { Stage }
 import ./rules/valley { Valley }
 
 // Opens a known valley. Asking for reduced motion has it start paused.
@@ -28,6 +29,28 @@ pub fn known_valley(seed: Int = 2) -> Valley {
   var valley = Valley(seed)
   while valley.time.tick < 14_640 { valley.step() }
   valley
+}
+
+// A paused tab, with a valley and a stage of our own that keep pace with it.
+pub data Mirror { tab: BrowserTab, valley: Valley, stage: Stage }
+
+pub fn Mirror.new(seed: Int) -> Mirror {
+  valley = known_valley(seed: seed)
+  Mirror { tab: open_valley(seed: seed), valley, stage: Stage(valley) }
+}
+
+// A frame is 15 ticks at an amble, and 150 at a gallop.
+pub fn Mirror.amble(edit self, frames: Int) { @run("1", frames, 15) }
+pub fn Mirror.gallop(edit self, frames: Int) { @run("3", frames, 150) }
+
+fn Mirror.run(edit self, key: Str, frames: Int, ticks: Int) {
+  @tab.press(key)
+  wait(250ms * frames)
+  @tab.press("p")
+  for _ in 0..frames {
+    for _ in 0..ticks { @valley.step() }
+    @stage.follow(@valley)
+  }
 }
 
 pub fn text_of(tab: BrowserTab, selector: Str) -> Text { tab.texts(css(selector)).join("|") }

@@ -1,6 +1,6 @@
 // These read the picture back from the canvas's own pixels.
-import test_tabs { BrowserTab, css, wait }
-import ./helpers { color_near, known_valley, on_screen, open_valley, touch }
+import test_tabs { BrowserTab, TestColor, css, wait }
+import ./helpers { Mirror, color_near, known_valley, on_screen, open_valley, text_of, touch }
 import ./picture/lettering
 import ./picture/point { Point }
 import ./picture/stage { Stage }
@@ -9,7 +9,7 @@ import ./rules/land { Spot }
 
 with test_tabs
 
-// The end and the middle of each of a digit's lines and curves.
+// The end and the middle of each of a letter's lines and curves.
 fn points_on(path: Str) -> List<Point> {
   var points = List<Point>()
   for piece in path
@@ -17,8 +17,15 @@ fn points_on(path: Str) -> List<Point> {
       .replace("L", "|")
       .replace("Q", "|")
       .replace("C", "|")
+      .replace("V", "|V")
       .split('|') {
-    numbers = piece.replace("M", "").split(' ').list().filter_map(word => word.to_float())
+    x = points.last()?.x else 0.0
+    numbers = piece
+      .replace("M", "")
+      .replace("V", "{x} ")
+      .split(' ')
+      .list()
+      .filter_map(word => word.to_float())
     controls = List.filled_by(numbers.size / 2, i => Point(numbers[2 * i], numbers[2 * i + 1]))
     end = controls.last() else continue
     if not piece.starts_with("M") { points.push(halfway([points[points.size - 1]] + controls)) }
@@ -33,21 +40,37 @@ fn halfway(controls: [Point]) -> Point {
   halfway(List.filled_by(controls.size - 1, i => controls[i].toward(controls[i + 1], 0.5)))
 }
 
-// Whether there's chalk wherever the digits of `text` would put it, if it were centered on
-// `middle`.
+// Where each letter of `text` would put chalk, if it were centered on `middle`.
+fn letters_of(text: Str, middle: Point, size: F64) -> List<List<Point>> {
+  start = middle - Point(lettering.width_of(text) * size / 2.0, 0.0)
+  lettering.lay_out(text).map(letter => {
+    points_on(letter.path).map(point => start + (letter.at + point.turned(letter.turn)) * size)
+  })
+}
+
+// The pixels round a point. The grain may have taken the chalk off some of them.
+fn pixels_at(tab: BrowserTab, point: Point) -> List<TestColor> {
+  at = on_screen(tab, point)
+  List.filled_by(
+    6,
+    i => tab.color_at(css("canvas"), at.x + F64(i % 3 - 1), at.y + F64(i / 3) - 0.5),
+  )
+}
+
+fn is_chalked(tab: BrowserTab, points: [Point]) -> Bool {
+  points.all(point => pixels_at(tab, point).any(pixel => pixel.g > 125))
+}
+
+fn has_words(tab: BrowserTab, text: Str, middle: Point, size: F64) -> Bool {
+  wait(250ms)
+  letters_of(text, middle, size).all(letter => is_chalked(tab, letter))
+}
+
+// The same, but for just the digits of `text`.
 fn has_digits(tab: BrowserTab, text: Str, middle: Point, size: F64) -> Bool {
   wait(250ms)
-  start = middle - Point(lettering.width_of(text) * size / 2.0, 0.0)
-  for i, letter in lettering.lay_out(text) {
-    if not text[i].is_digit() { continue }
-    for point in points_on(letter.path) {
-      at = on_screen(tab, start + (letter.at + point) * size)
-      is_chalked = [-1.0, 0.0, 1.0].any(dx => {
-        [-0.5, 0.5].any(dy => tab.color_at(css("canvas"), at.x + dx, at.y + dy).g > 125)
-      })
-
-      if not is_chalked { return false }
-    }
+  for i, letter in letters_of(text, middle, size) {
+    if text[i].is_digit() and not is_chalked(tab, letter) { return false }
   }
 
   true
@@ -142,6 +165,29 @@ test "a goat's thought bubble doesn't call the flood 3 deep" {
   first_row = Stage(valley).poses[2].middle() + Point(-12.0, -180.0)
   expect valley.goats[2].sum.water == :flood and has_digits(tab, "26", first_row, 1.1)
   expect not has_digits(tab, "3", first_row + Point(0.0, 48.0), 1.1)
+}
+
+test "a bubble says pay the toll until its goat is off the bridge, and then paid the toll" {
+  set_time_limit(120s)
+  var page = Mirror(11)
+  page.tab.resize(2000, 1200)
+  page.tab.click("Gruff")
+  for (frames, doing, said) in [
+    (0, "Fetching stones from the ford: 0 of 13.", "pay the toll"),
+    (24, "Paid 13, and isn't looking down.", "pay the toll"),
+    (27, "Paid 13, and reached the west bank.", "paid the toll"),
+  ] {
+    page.amble(frames)
+    expect text_of(page.tab, ".doing") == doing
+    center = page.stage.poses[0].middle() + Point(-60.0, -160.0)
+    for words in ["pay the toll", "paid the toll"] {
+      expect has_words(page.tab, words, center + Point(0.0, 60.0), 1.25) == (words == said)
+    }
+
+    for row, figure in ["30", "13", "10"] {
+      expect has_digits(page.tab, figure, center + Point(48.0, 24.0 * F64(row) - 20.0), 1.1)
+    }
+  }
 }
 
 test "a stone's tag can be read at the far end of a long queue" {

@@ -63,6 +63,25 @@ pub table verdict(decision: Decision) -> Str {
   :cross(:ice)    => "stroll over"
 }
 
+// The last line of a thought bubble.
+pub fn thought_verdict(goat: Goat) -> Str {
+  // It's in the past just when the goat is no longer on the bank where it did its sum.
+  spec has_landed = goat.bank != goat.summed_on
+  claim result == match goat.sum.decision() {
+    :stay => "stay here"
+    :cross(:bridge) => if has_landed { "paid the toll" } else { "pay the toll" }
+    :cross(:ford) => if has_landed { "waded" } else { "wade" }
+    :cross(:ice) => if has_landed { "strolled over" } else { "stroll over" }
+  }
+
+  match goat.task {
+    :feasting(:bridge) => "paid the toll"
+    :feasting(:ford) => "waded"
+    :feasting(:ice) => "strolled over"
+    else => verdict(goat.sum.decision())
+  }
+}
+
 pub fn date(sum: Sum) -> Text { "Worked out in {sum.time.label().lower_ascii()}." }
 
 // The comparison that settles it.

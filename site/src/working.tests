@@ -1,3 +1,5 @@
+import ./rules/valley { Valley }
+
 const peckish = Sum {
   time: Time { tick: 3000 },
   temperament: :greedy,
@@ -51,4 +53,21 @@ test "the working is dated with the day or the night of its sum" {
   expect date(peckish) == "Worked out in year 1, summer, day 1 of 3."
   expect date(Sum { ..peckish, time: Time { tick: 11_600 } })
     == "Worked out in year 2, spring, night 1 of 2."
+}
+
+test "a bubble speaks in the past from the tick when its goat lands until its next sum" {
+  var valley = Valley(each(1, 11)), said = Set<Text>()
+  var has_landed = List.filled(8, false)
+  for _ in 0..12_000 {
+    banks = valley.goats.map(it => it.bank)
+    valley.step()
+    for id, it in valley.goats {
+      if it.bank != banks[id] { has_landed[id] = true }
+      if it.sum.time == valley.time { has_landed[id] = false }
+      expect (thought_verdict(it) is "paid the toll" | "waded" | "strolled over") == has_landed[id]
+      said.add(thought_verdict(it))
+    }
+  }
+
+  expect said.size == 7
 }

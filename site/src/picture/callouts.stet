@@ -30,7 +30,7 @@ pub fn draw_thought(chalk: Chalk, goat: Goat, pose: Pose) {
 
     lettering.write_centered(
       chalk,
-      working.verdict(goat.sum.decision()),
+      working.thought_verdict(goat),
       Point(0.0, 60.0),
       :yellow,
       size: 1.25,
