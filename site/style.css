@@ -49,12 +49,17 @@ canvas { display: block; width: 100%; aspect-ratio: 14 / 9; background: var(--sl
 .can-touch { cursor: pointer; }
 
 .tray, .tray .group { display: flex; flex-wrap: wrap; gap: 0.35rem; }
-.tray { justify-content: space-between; padding: 0.6rem 0; }
+.tray { container-type: inline-size; justify-content: space-between; padding: 0.6rem 0; }
 button { color: var(--tint, var(--chalk)); }
 .tray button { background: var(--slate); border: 1px solid #0007; }
 .tray button:hover { background: #334245; }
 .tray button[aria-pressed="true"] { color: var(--slate); background: var(--chalk); }
 .pause { min-width: 5.6rem; }
+
+/* The buttons close up before they take a second row. */
+@container (max-width: 56rem) {
+  .tray button { gap: 0.25rem; padding-inline: 0.35rem; font-size: 0.9rem; }
+}
 
 /* The notes take the frame's height, and scroll if they need more. */
 aside { contain: size; overflow-y: auto; padding: 0.8rem 1rem; background: var(--slate); border: 0.3rem solid #654428; border-radius: 0.7rem; box-shadow: 0 0.4rem 1.5rem #0009; font-variant-numeric: lining-nums tabular-nums; }
@@ -112,7 +117,7 @@ aside [role="tabpanel"] { margin: 0; padding: 0; }
   .slate { overflow-x: auto; }
   canvas { width: 42rem; max-width: none; }
   .tray .group, .tray button { flex-grow: 1; }
-  .tray button { gap: 0.25rem; padding-inline: 0.35rem; font-size: 0.9rem; }
+  .tray .meddle { display: grid; grid-template-columns: 1fr 1fr; width: 100%; }
 }
 
 /* Where the slate can fill the screen, a swipe has to scroll. A tap still draws. */

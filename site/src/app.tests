@@ -2,6 +2,7 @@ import test_tabs { css, wait }
 import ./helpers { color_near, known_valley, on_screen, open_phone, open_valley, text_of }
 import ./picture/point { Point }
 import ./picture/stage { Stage }
+import ./rules/land { Bank }
 
 with test_tabs
 
@@ -51,6 +52,33 @@ test "the keys work the tray, except while a stone's number is being typed" {
   expect tab.is_visible("Play")
 }
 
+test "Q or Rain west puts four puffs over the west bank, and R or Rain east over the east" {
+  (key, bank) = each(("q", Bank.west), ("r", Bank.east))
+  var valley = known_valley(seed: 11)
+  valley.aim_cloud(bank)
+  puffs = valley.weather.puffs
+    .filter(puff => puff.origin == :aimed(bank))
+    .map(puff => Point(1400.0 * puff.across, 500.0 * puff.down))
+  expect puffs.size == 4 and puffs.all(puff => (puff.x < 700.0) == (bank == :west))
+
+  tab = open_valley(seed: 11)
+  clear = puffs.map(puff => color_near(tab, puff))
+  if each(true, false) { tab.press(key) } else { tab.click("Rain {bank.name}") }
+  for i, puff in puffs { expect color_near(tab, puff).r > clear[i].r + 15 }
+}
+
+test "the tray's buttons are whole and on the screen, on a phone and on a laptop" {
+  tab = open_valley(seed: 11)
+  for (width, height) in [(390, 800), (1366, 660), (1440, 900)] {
+    tab.resize(width, height)
+    for label in ["Play", "Gallop", "Rain west", "Rain east", "Clover west", "Clover east"] {
+      box = tab.bounding_box(label)
+      expect box.x >= 0.0 and box.x + box.width <= F64(width) and box.y + box.height <= F64(height)
+      expect not tab.overflows_horizontally(label)
+    }
+  }
+}
+
 test "no control starts the toll over, or moves a stone or a goat" {
   tab = open_valley()
   tab.click("Biscuit")
@@ -60,7 +88,9 @@ test "no control starts the toll over, or moves a stone or a goat" {
   expect text_of(tab, ".toll dd") != "9"
   figures = ".date, .toll dd, .ford dd, .census, .working"
   before = text_of(tab, figures)
-  for control in ["Rain cloud", "Clover west", "Clover east", "Trolls", "Stones", "Goats"] {
+  for control in [
+    "Rain west", "Rain east", "Clover west", "Clover east", "Trolls", "Stones", "Goats",
+  ] {
     tab.click(control)
   }
 

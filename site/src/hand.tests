@@ -158,12 +158,22 @@ test "clover on the far bank changes a goat's mind" {
   expect becomes_true(8s, () => text_of(tab, ".decision strong") == "pay the toll")
 }
 
-test "the Rain cloud button makes it rain" {
+test "the Rain west button makes it rain" {
   tab = open_valley()
-  tab.click("Rain cloud")
+  tab.click("Rain west")
   tab.click("Play")
   wait(8s)
 
   // The ford is 7 deep when dry. A cloud that comes by itself adds 2, and ours adds 2 more.
   expect text_of(tab, ".census .in-river") == "river 234" and text_of(tab, ".ford dd") == "11 deep"
+}
+
+test "the Rain east button makes it rain" {
+  tab = open_valley()
+  tab.click("Rain east")
+  tab.click("Play")
+  wait(8s)
+
+  // Here a twelfth goat fetches its toll, so the ford is 8 deep when dry. Ours is the only cloud.
+  expect text_of(tab, ".census .in-river") == "river 222" and text_of(tab, ".ford dd") == "10 deep"
 }

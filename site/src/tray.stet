@@ -4,14 +4,15 @@ import widgets/shortcuts
 import ./rules/land { Bank }
 import ./visit { Pace }
 
-type Control = pause | hurry(Pace) | rain | clover(Bank)
+type Control = pause | hurry(Pace) | rain(Bank) | clover(Bank)
 
 const commands: List<shortcuts.Command<Control>> = [
   shortcuts.Command { id: :pause, label: "Stop or start time", keys: "p" },
   shortcuts.Command { id: :hurry(:amble), label: "A year in three minutes", keys: "1" },
   shortcuts.Command { id: :hurry(:trot), label: "A year in a minute", keys: "2" },
   shortcuts.Command { id: :hurry(:gallop), label: "A year in 18 seconds", keys: "3" },
-  shortcuts.Command { id: :rain, label: "Deepen the ford", keys: "r" },
+  shortcuts.Command { id: :rain(:west), label: "Water the left bank, and the ford", keys: "q" },
+  shortcuts.Command { id: :rain(:east), label: "Water the right bank, and the ford", keys: "r" },
   shortcuts.Command { id: :clover(:west), label: "Tempt goats to the left bank", keys: "w" },
   shortcuts.Command { id: :clover(:east), label: "Tempt goats to the right bank", keys: "e" },
 ]
@@ -26,7 +27,7 @@ fn operate(control: Control) {
   match control {
     :pause => visit.toggle_pause()
     :hurry(pace) => visit.set_pace(pace)
-    :rain => visit.gather_cloud()
+    :rain(bank) => visit.aim_cloud(bank)
     :clover(bank) => visit.scatter_clover(bank)
   }
 }
@@ -47,8 +48,12 @@ pub view Tray() {
         </Button>
       }
     </div>
-    <div class="group" role="group" aria-label="Meddle">
-      <Button control={:rain} class="rain"><Icon name={icons.cloud_rain}/>"Rain cloud"</Button>
+    <div class="group meddle" role="group" aria-label="Meddle">
+      for bank in Bank.all {
+        <Button control={:rain(bank)} class="rain">
+          <Icon name={icons.cloud_rain}/>"Rain {bank.name}"
+        </Button>
+      }
       for bank in Bank.all {
         <Button control={:clover(bank)} class="clover">
           <Icon name={icons.clover}/>"Clover {bank.name}"

@@ -78,7 +78,7 @@ pub fn toggle_pause() { @is_paused = not @is_paused }
 pub fn set_pace(chosen: Pace) { (@pace, @is_paused) = (chosen, false) }
 
 pub fn smudge_cloud(across: F64, down: F64) { @valley.smudge_cloud(across, down) }
-pub fn gather_cloud() { @valley.gather_cloud() }
+pub fn aim_cloud(bank: Bank) { @valley.aim_cloud(bank) }
 pub fn sketch_clover(bank: Bank, spot: Spot) { @valley.sketch_clover(bank, spot) }
 
 pub fn scatter_clover(bank: Bank) {

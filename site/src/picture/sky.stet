@@ -64,7 +64,12 @@ fn center_of(puff: Puff) -> Point { Point(puff.across * width, puff.down * horiz
 
 // A wild cloud gathers slowly, while a smudge shows at once. Both fade as they rain themselves out.
 fn strength_of(puff: Puff) -> F64 {
-  gathered = if puff.is_wild { progress(F64(puff_life - puff.rain), 0.0, 90.0) } else { 1.0 }
+  gathered = if puff.origin == :wild {
+    progress(F64(puff_life - puff.rain), 0.0, 90.0)
+  } else {
+    1.0
+  }
+
   gathered * progress(F64(puff.rain), 0.0, 180.0)
 }
 

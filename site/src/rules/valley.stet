@@ -333,5 +333,5 @@ fn grow_clover(edit meadow: Meadow, bank: Bank, weather: Weather, season: Season
 
 // These are all that a visitor can do to the valley.
 pub fn Valley.smudge_cloud(edit self, across: F64, down: F64) { @weather.smudge(across, down) }
-pub fn Valley.gather_cloud(edit self) { @weather.gather_cloud(edit @rng) }
+pub fn Valley.aim_cloud(edit self, bank: Bank) { @weather.gather_cloud(bank, edit @rng) }
 pub fn Valley.sketch_clover(edit self, bank: Bank, spot: Spot) { @meadow.sketch(bank, spot) }

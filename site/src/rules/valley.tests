@@ -130,6 +130,20 @@ test "rain doesn't water the other bank, and snow waters neither" {
   expect grown(:winter, 48) == grown(:winter, 0)
 }
 
+test "aimed rain grows clover on its own bank, and not one tuft on the other" (bank: Bank) {
+  var valley = Valley(1)
+  for _ in 0..12 { valley.aim_cloud(bank) }
+  for side in Bank.all {
+    tufts = [Weather(), valley.weather].map(weather => {
+      var rng = random.new(1), meadow = copy valley.meadow
+      for _ in 0..100 { grow_clover(edit meadow, side, weather, :summer, edit rng) }
+      meadow.clover(side)
+    })
+
+    expect if side == bank { tufts[1] > tufts[0] } else { tufts[1] == tufts[0] }
+  }
+}
+
 test "no errand takes a day, and a goat with nothing to do thinks again within two seconds" {
   var idle_ticks = List.filled(8, 0)
   live_through(each(1, 2, 3), [:storm(50), :clover(:east, 10, 10)], (_, valley) => {

@@ -14,11 +14,24 @@ const runoff_per_hoof = 420.0
 const drainage = 1.0 / 300.0
 
 // A cloud is a few puffs. `across` and `down` are fractions of the sky, and `rain` is the number of
-// ticks until it has rained itself out. A wild one came by itself.
-pub data Puff { across: F64, down: F64, is_wild: Bool, rain: Int = puff_life }
+// ticks until it has rained itself out.
+pub data Puff { across: F64, down: F64, origin: Origin, rain: Int = puff_life }
+
+// A wild puff came by itself, and the others are a visitor's.
+pub type Origin = wild | smudged | aimed(Bank)
 
 pub type Weather { pub readonly puffs: List<Puff>, runoff: F64 }
   claim @puffs.size <= most_puffs and every puff in @puffs { puff.rain > 0 }
+  // An aimed puff is over its own bank for as long as it lasts.
+  claim every puff in @puffs { is_on_target(puff) }
+
+spec fn is_on_target(puff: Puff) -> Bool {
+  match puff.origin {
+    :aimed(:west) => puff.across < 0.5
+    :aimed(:east) => puff.across > 0.5
+    :wild | :smudged => true
+  }
+}
 
 pub fn Weather.new() -> Weather { Weather { puffs: [], runoff: 0.0 } }
 
@@ -35,30 +48,45 @@ pub fn Weather.swell(self) -> Int {
 }
 
 pub fn Weather.puffs_over(self, bank: Bank) -> Int {
+  // A bank is watered by every puff that was aimed at it, and by none that was aimed at the other.
+  claim result >= @puffs.count(puff => puff.origin == :aimed(bank))
+  claim result <= @puffs.count(puff => puff.origin != :aimed(bank.other()))
+
   @puffs.count(puff => (puff.across < 0.5) == (bank == :west))
 }
 
-// Adds one puff. If the sky is full, the oldest is rubbed out.
-pub fn Weather.smudge(edit self, across: F64, down: F64, is_wild: Bool = false) {
+// If the sky is full, the oldest puff is rubbed out.
+fn Weather.add(edit self, puff: Puff) {
+  proved require puff.rain > 0 and is_on_target(puff)
+
   if @puffs.size >= most_puffs { _ = @puffs.remove(0) }
-  @puffs.push(Puff { across, down, is_wild })
+  @puffs.push(puff)
 }
 
-// Adds a whole cloud, anywhere in the sky.
-pub fn Weather.gather_cloud(edit self, edit rng: Rng, is_wild: Bool = false) {
-  (across, down) = (0.06 + 0.7 * rng.float(), 0.25 + 0.3 * rng.float())
+pub fn Weather.smudge(edit self, across: F64, down: F64) {
+  @add(Puff { across, down, origin: :smudged })
+}
+
+// Adds a whole cloud, which is wild if it has no `aim`. One that has keeps well back from the
+// river.
+pub fn Weather.gather_cloud(edit self, aim: Bank?, edit rng: Rng) {
+  (origin, across): (Origin, F64) = match aim {
+    some(:west) => (:aimed(:west), 0.13 + 0.11 * rng.float())
+    some(:east) => (:aimed(:east), 0.65 + 0.11 * rng.float())
+    none => (:wild, 0.06 + 0.7 * rng.float())
+  }
+
+  down = 0.25 + 0.3 * rng.float()
   for i in 0..4 {
-    @smudge(across + 0.036 * F64(i), down + 0.09 * rng.float(), is_wild: is_wild)
+    @add(Puff { across: across + 0.036 * F64(i), down: down + 0.09 * rng.float(), origin })
   }
 }
 
 pub fn Weather.step(edit self, season: Season, edit rng: Rng) {
-  if rng.chance(clouds_per_day(season) / F64(calendar.day_length)) {
-    @gather_cloud(edit rng, is_wild: true)
-  }
+  if rng.chance(clouds_per_day(season) / F64(calendar.day_length)) { @gather_cloud(none, edit rng) }
 
   for edit puff in @puffs {
-    puff.across += 0.00008
+    if puff.origin is not :aimed(_) { puff.across += 0.00008 }
     puff.rain -= 1
   }
 

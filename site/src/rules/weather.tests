@@ -21,3 +21,17 @@ test "there are limits to the sky and to the swell" {
 }
 
 test "snow doesn't swell the river" { expect after(300, 20, :winter).swell() == 0 }
+
+test "an aimed cloud's four puffs are over its bank, and never the other, until they rain out" (
+  seed: u16,
+  bank: Bank,
+) {
+  var rng = random.new(seed), calm = random.new(2), weather = Weather()
+  weather.gather_cloud(bank, edit rng)
+  for _ in 0..900 {
+    expect weather.puffs_over(bank) == 4 and weather.puffs_over(bank.other()) == 0
+    weather.step(:summer, edit calm)
+  }
+
+  expect weather.puffs.is_empty()
+}
