@@ -6,6 +6,7 @@ import ./picture/point { Point }
 import ./picture/stage { Stage }
 import ./picture/structure { Structure }
 import ./rules/land { Spot }
+import ./picture/sky
 
 with test_tabs
 
@@ -48,17 +49,24 @@ fn letters_of(text: Str, middle: Point, size: F64) -> List<List<Point>> {
   })
 }
 
-// The pixels round a point. The grain may have taken the chalk off some of them.
-fn pixels_at(tab: BrowserTab, point: Point) -> List<TestColor> {
-  at = on_screen(tab, point)
-  List.filled_by(
-    6,
-    i => tab.color_at(css("canvas"), at.x + F64(i % 3 - 1), at.y + F64(i / 3) - 0.5),
-  )
+// Whether each point has such a pixel at one of these offsets, since the grain spoils some pixels.
+fn shows(
+  tab: BrowserTab,
+  points: [Point],
+  offsets: [Point],
+  is_wanted: fn(TestColor) -> Bool,
+) -> Bool {
+  zoom = on_screen(tab, Point(1.0, 0.0)).x
+  points.all(point => offsets.any(offset => {
+    at = point * zoom + offset
+    is_wanted(tab.color_at(css("canvas"), at.x, at.y))
+  }))
 }
 
+const nearby = List.filled_by(6, i => Point([0.0, -1.0, 1.0][i / 2], F64(i % 2) - 0.5))
+
 fn is_chalked(tab: BrowserTab, points: [Point]) -> Bool {
-  points.all(point => pixels_at(tab, point).any(pixel => pixel.g > 125))
+  shows(tab, points, nearby, pixel => pixel.g > 125)
 }
 
 fn has_words(tab: BrowserTab, text: Str, middle: Point, size: F64) -> Bool {
@@ -93,6 +101,51 @@ test "the signs give the toll and the depth" {
   wait(2500ms)
   tab.click("Pause")
   expect [6, 7, 9].filter(depth => has_digits(tab, "{depth} deep", gauge, 1.25 * scale)) == [9]
+}
+
+// The foot of the ford's sign, and its scale.
+fn sign_of(page: Mirror) -> (Point, F64) {
+  river = page.valley.river
+  spot = Spot { out: 160.0, along: land.along(river.ford) - 60.0 }
+  foot = layout.point_of(if river.ford < river.bridge { :west } else { :east }, spot)
+  (foot, layout.scale_at(spot.along))
+}
+
+// Whether every stroke on the ford's sign is bright, and has dark slate beside it.
+fn can_read_sign(page: Mirror, depth: Str) -> Bool {
+  wait(250ms)
+  (foot, scale) = sign_of(page)
+  light = 1.0 - 0.36 * sky.darkness(page.valley.time)
+  [("Free ford", 84.0, 1.1), (depth, 58.0, 1.25)].all(((words, up, size)) => {
+    strokes = letters_of(words, foot - Point(0.0, up * scale), size * scale).flat_map(it => it)
+    gap = on_screen(page.tab, Point(2.1 * size * scale, 0.0))
+    beside = List.filled_by(12, i => gap.turned(2.62 * F64(i)))
+    shows(page.tab, strokes, nearby, pixel => F64(max(pixel.r, pixel.b)) > 140.0 * light)
+      and shows(page.tab, strokes, beside, pixel => F64(max(pixel.r, pixel.g)) < 80.0 * light)
+  })
+}
+
+test "the ford's sign can be read as Duchess passes, and she can be seen and touched" {
+  set_time_limit(120s)
+  var page = Mirror(11)
+  page.tab.resize(2000, 1200)
+  page.amble(4)
+  expect can_read_sign(page, "9 deep") and not can_read_sign(page, "4 deep")
+
+  duchess = page.stage.poses[2].middle()
+  flank = List.filled_by(15, i => duchess + Point(9.0 * F64(i % 5 - 2), 8.0 * F64(i / 5 - 1)))
+  expect flank.count(at => shows(page.tab, [at], nearby, pixel => pixel.r > pixel.g + 25)) > 7
+  touch(page.tab, duchess)
+  expect text_of(page.tab, ".working h2") == "Duchess is dainty"
+}
+
+test "the ford's sign can be read while a goat sleeps by it" {
+  set_time_limit(180s)
+  var page = Mirror(11)
+  page.gallop(374)
+  page.tab.resize(2000, 1200)
+  expect text_of(page.tab, ".date") == "Year 7, summer, night 3 of 3"
+  expect can_read_sign(page, "24 deep")
 }
 
 test "the moon passes behind the toll" {
