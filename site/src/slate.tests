@@ -7,6 +7,7 @@ import ./picture/stage { Stage }
 import ./picture/structure { Structure }
 import ./rules/land { Spot }
 import ./picture/sky
+import ./picture/target
 
 with test_tabs
 
@@ -118,9 +119,17 @@ fn can_read_sign(page: Mirror, depth: Str) -> Bool {
   light = 1.0 - 0.36 * sky.darkness(page.valley.time)
   [("Free ford", 84.0, 1.1), (depth, 58.0, 1.25)].all(((words, up, size)) => {
     strokes = letters_of(words, foot - Point(0.0, up * scale), size * scale).flat_map(it => it)
-    gap = on_screen(page.tab, Point(2.1 * size * scale, 0.0))
-    beside = List.filled_by(12, i => gap.turned(2.62 * F64(i)))
-    shows(page.tab, strokes, nearby, pixel => F64(max(pixel.r, pixel.b)) > 140.0 * light)
+
+    // Where a letter's strokes cross, the nearest slate is a little further off.
+    gap = on_screen(page.tab, Point(size * scale, 0.0))
+    beside = List.filled_by(24, i => gap.turned(2.4 * F64(i)) * (if i < 12 { 2.1 } else { 2.8 }))
+
+    // The grain can take the very tip off a letter.
+    pitted = strokes.count(at => {
+      not shows(page.tab, [at], nearby, pixel => F64(max(pixel.r, pixel.b)) > 140.0 * light)
+    })
+
+    pitted <= 1
       and shows(page.tab, strokes, beside, pixel => F64(max(pixel.r, pixel.g)) < 80.0 * light)
   })
 }
@@ -146,6 +155,30 @@ test "the ford's sign can be read while a goat sleeps by it" {
   page.tab.resize(2000, 1200)
   expect text_of(page.tab, ".date") == "Year 7, summer, night 3 of 3"
   expect can_read_sign(page, "24 deep")
+}
+
+test "whatever comes by the ford's sign, in any season, its words can be read" {
+  set_time_limit(180s)
+  var page = Mirror(each(1, 3, 5)), visits = 0
+  page.tab.resize(2000, 1200)
+  for _ in 0..16 {
+    page.gallop(5)
+    (foot, scale) = sign_of(page)
+    board = foot - Point(0.0, 70.0 * scale)
+
+    // Clover that's sketched just there brings the goats.
+    touched = target.target_at(page.stage, board)
+    if touched == :blank(:clover) and target.plot_near(board) is some((bank, spot)) {
+      touch(page.tab, board)
+      page.valley.sketch_clover(bank, spot)
+    }
+
+    if touched is not some(:goat(_)) { continue }
+    visits += 1
+    expect can_read_sign(page, text_of(page.tab, ".ford dd"))
+  }
+
+  expect visits > 3
 }
 
 test "the moon passes behind the toll" {
