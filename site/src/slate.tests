@@ -118,7 +118,8 @@ fn can_read_sign(page: Mirror, depth: Str) -> Bool {
   (foot, scale) = sign_of(page)
   light = 1.0 - 0.36 * sky.darkness(page.valley.time)
   [("Free ford", 84.0, 1.1), (depth, 58.0, 1.25)].all(((words, up, size)) => {
-    strokes = letters_of(words, foot - Point(0.0, up * scale), size * scale).flat_map(it => it)
+    middle = foot - Point(0.0, (up + page.stage.ford_sign.lift) * scale)
+    strokes = letters_of(words, middle, size * scale).flat_map(it => it)
 
     // Where a letter's strokes cross, the nearest slate is a little further off.
     gap = on_screen(page.tab, Point(size * scale, 0.0))

@@ -54,6 +54,18 @@ pub fn write_centered(
   write(chalk, text, start, color, size: size, strength: strength)
 }
 
+// Writes centered text that can be read over anything, by first wiping a margin round each stroke.
+pub fn write_over(chalk: Chalk, text: Str, middle: Point, color: Color, size: F64) {
+  start = middle - Point(width_of(text) * size / 2.0, 0.0)
+  for letter in lay_out(text) {
+    chalk.at(start + letter.at * size, () => {
+      chalk.sketch(letter.path, :slate, width: 6.0)
+    }, scale: size, turn: letter.turn)
+  }
+
+  write(chalk, text, start, color, size: size)
+}
+
 // Breaks text between words, into lines that are no wider than `width`.
 pub fn wrap(text: Str, width: F64) -> List<Text> {
   var lines = List<Text>()

@@ -3,6 +3,7 @@ import math { pi }
 import ../rules/calendar { Time }
 import ../rules/goat { Goat }
 import ../rules/sum { deepest_wade }
+import ./area { Area }
 import ./layout
 import ./point { Point }
 import ./structure { Structure }
@@ -39,6 +40,9 @@ pub fn Pose.mouth(self) -> Point { @feet + Point(46.0 * @facing, -43.0) * @scale
 pub fn Pose.lowered(self) -> F64 {
   if @gait == :sleeping { 13.0 } else { @sunk }
 }
+
+// The room that a goat's body and head take on level ground.
+pub fn Pose.area(self) -> Area { Area.around(@middle(), Point(36.0, 30.0) * @scale) }
 
 // Where the head turns, on a goat that faces east with its feet at the origin.
 pub const neck = Point(15.0, -30.0)

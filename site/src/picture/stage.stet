@@ -5,6 +5,7 @@ import ../rules/land
 import ../rules/river { Reach }
 import ../rules/stones { GoatId, Place, Stone, stone_count }
 import ../rules/valley { Valley }
+import ./ford_sign { FordSign }
 import ./layout
 import ./point { Point, noise, wobble }
 import ./pose { Pose, pose_of }
@@ -19,6 +20,7 @@ pub data ShownStone { place: Place, at: Point, scale: F64, took_off: Point, flow
 pub type Stage {
   pub readonly structure: Structure,
   pub readonly poses: List<Pose>,
+  pub readonly ford_sign: FordSign,
   // In order of their numbers.
   stones: List<ShownStone>,
   tick: Int,
@@ -32,7 +34,8 @@ pub fn Stage.new(valley: Valley) -> Stage {
     ShownStone { place: berth.place, at: berth.at, scale: berth.scale, took_off: berth.at }
   })
 
-  Stage { structure, poses, stones, tick: valley.time.tick, ford: valley.river.ford }
+  ford_sign = FordSign(valley.river, poses)
+  Stage { structure, poses, ford_sign, stones, tick: valley.time.tick, ford: valley.river.ford }
 }
 
 pub fn Stage.stone(self, stone: Stone) -> ShownStone { @stones[stone - 1] }
@@ -76,6 +79,7 @@ pub fn Stage.follow(edit self, valley: Valley) {
   shortfall = courses_for(arrived) - @structure.courses
   @structure = Structure.of_valley(valley, @structure.courses + shortfall * min(ticks / 12.0, 1.0))
   @poses = valley.goats.map(goat => pose_of(goat, @poses[goat.id], @structure, valley.time))
+  @ford_sign.follow(valley.river, @poses, min(ticks / 12.0, 1.0))
   for berth in berths(valley, @structure, @poses) {
     edit shown = @stones[berth.stone - 1]
     if shown.place != berth.place or @ford != valley.river.ford {
