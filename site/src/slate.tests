@@ -308,6 +308,20 @@ test "at night the trolls chalk up their forecast" {
   expect has_digits(tab, line, Point(36.0 + 0.7 * lettering.width_of(line), 142.0), 1.4)
 }
 
+test "a goat that pays after dark isn't in the trolls' count, which says that it's from dusk" {
+  set_time_limit(120s)
+  var page = Mirror(11)
+  page.gallop(5)
+  page.tab.click("Trolls")
+  page.tab.resize(2000, 1200)
+  expect text_of(page.tab, ".census .in-piers") == "pier 136"
+  for row, line in ["Counted at dusk:", "1 + 2 + … + 15 = 120 stones"] {
+    expect page.tab.texts(css(".sums li"))[row] == line
+    middle = Point(36.0 + 0.7 * lettering.width_of(line), 42.0 + 38.0 * F64(row))
+    expect has_words(page.tab, line, middle, 1.4)
+  }
+}
+
 test "goats are drawn in their own colors, and clover where it's sketched" {
   tab = open_valley()
   euclid = color_near(tab, Stage(known_valley()).poses[6].middle())
