@@ -218,6 +218,21 @@ test "the trolls reckon at each nightfall and at no other time, with the valley'
   })
 }
 
+test "whenever the trolls' sums aren't what the piers hold, they say dusk, and were true then" {
+  var at_dusk = 0, stale_ticks = 0
+  live_through(each(1, 2, 3, 4), [:storm(50), :clover(:east, 10, 10)], (before, after) => {
+    piers = after.river.stones.piers.size
+    if after.time.is_night() and not before.time.is_night() { at_dusk = piers }
+    chalked = after.reckoning else return
+    if piers == at_dusk { return }
+    stale_ticks += 1
+    sums = chalked.sums().join(" ")
+    expect sums.contains("at dusk") and sums.contains("= {at_dusk} stone")
+  })
+
+  expect stale_ticks > 0
+}
+
 test "a goat is told that there are too few stones only when its price is over 24" (
   seed: u16,
   meddlings: List<Meddling>,
