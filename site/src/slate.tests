@@ -50,36 +50,44 @@ fn letters_of(text: Str, middle: Point, size: F64) -> List<List<Point>> {
   })
 }
 
-// Whether each point has such a pixel at one of these offsets, since the grain spoils some pixels.
+// Whether each point has such a pixel at one of these offsets. The grain can take the very tip off
+// a letter, so up to `pits` of the points may have none.
 fn shows(
   tab: BrowserTab,
   points: [Point],
   offsets: [Point],
   is_wanted: fn(TestColor) -> Bool,
+  pits: Int = 0,
 ) -> Bool {
   zoom = on_screen(tab, Point(1.0, 0.0)).x
-  points.all(point => offsets.any(offset => {
-    at = point * zoom + offset
-    is_wanted(tab.color_at(css("canvas"), at.x, at.y))
-  }))
+  var missed = 0
+  for point in points {
+    at = point * zoom
+    if offsets.any(by => is_wanted(tab.color_at(css("canvas"), at.x + by.x, at.y + by.y))) {
+      continue
+    }
+
+    missed += 1
+    if missed > pits { return false }
+  }
+
+  true
 }
+
+fn is_chalk(pixel: TestColor) -> Bool { pixel.g > 125 }
 
 const nearby = List.filled_by(6, i => Point([0.0, -1.0, 1.0][i / 2], F64(i % 2) - 0.5))
 
-fn is_chalked(tab: BrowserTab, points: [Point]) -> Bool {
-  shows(tab, points, nearby, pixel => pixel.g > 125)
-}
-
 fn has_words(tab: BrowserTab, text: Str, middle: Point, size: F64) -> Bool {
   wait(250ms)
-  letters_of(text, middle, size).all(letter => is_chalked(tab, letter))
+  shows(tab, letters_of(text, middle, size).flat_map(it => it), nearby, is_chalk, pits: 1)
 }
 
 // The same, but for just the digits of `text`.
 fn has_digits(tab: BrowserTab, text: Str, middle: Point, size: F64) -> Bool {
   wait(250ms)
   for i, letter in letters_of(text, middle, size) {
-    if text[i].is_digit() and not is_chalked(tab, letter) { return false }
+    if text[i].is_digit() and not shows(tab, letter, nearby, is_chalk) { return false }
   }
 
   true
@@ -124,13 +132,7 @@ fn can_read_sign(page: Mirror, depth: Str) -> Bool {
     // Where a letter's strokes cross, the nearest slate is a little further off.
     gap = on_screen(page.tab, Point(size * scale, 0.0))
     beside = List.filled_by(24, i => gap.turned(2.4 * F64(i)) * (if i < 12 { 2.1 } else { 2.8 }))
-
-    // The grain can take the very tip off a letter.
-    pitted = strokes.count(at => {
-      not shows(page.tab, [at], nearby, pixel => F64(max(pixel.r, pixel.b)) > 140.0 * light)
-    })
-
-    pitted <= 1
+    shows(page.tab, strokes, nearby, pixel => F64(max(pixel.r, pixel.b)) > 140.0 * light, pits: 1)
       and shows(page.tab, strokes, beside, pixel => F64(max(pixel.r, pixel.g)) < 80.0 * light)
   })
 }
@@ -305,7 +307,7 @@ test "at night the trolls chalk up their forecast" {
 
   // Eleven goats so far, and three a day, makes 311, who pay 311 × 312 / 2.
   line = "So in 100 days: 48,516"
-  expect has_digits(tab, line, Point(36.0 + 0.7 * lettering.width_of(line), 142.0), 1.4)
+  expect has_digits(tab, line, Point(36.0 + 0.7 * lettering.width_of(line), 156.0), 1.4)
 }
 
 test "a goat that pays after dark isn't in the trolls' count, which says that it's from dusk" {

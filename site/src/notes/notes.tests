@@ -9,8 +9,10 @@ test "the trolls' page has last night's sums, and gains a row when a bridge fall
   tab.click("Trolls")
 
   // Two goats a day for 100 days makes 208 in all, who pay 208 × 209 / 2.
-  expect text_of(tab, ".sums li")
-    == "1 + 2 + … + 8 = 36 stones|2 new goats in a day.|So in 100 days: 21,736|And in the end: ∞"
+  expect tab.texts(css(".sums li")) == [
+    "Counted at dusk:", "1 + 2 + … + 8 = 36 stones", "2 new goats in a day.",
+    "So in 100 days: 21,736", "And in the end: ∞",
+  ]
   expect text_of(tab, "tbody :is(th, td)") == "1|19|190"
   tab.click("Gallop")
   wait(12s)

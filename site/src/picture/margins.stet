@@ -6,10 +6,10 @@ import ./lettering
 import ./point { Point, progress }
 import ./sky
 
-const line_height = 42.0
+const line_height = 38.0
 const letter_size = 1.4
-const sums_start = Point(36.0, 58.0)
-const theory_start = Point(1040.0, 58.0)
+const sums_start = Point(36.0, 42.0)
+const theory_start = Point(1040.0, 42.0)
 const theory_width = 330.0
 
 // Each of these draws as much as has been written so far, and returns where the chalk has got to.

@@ -56,6 +56,7 @@ pub fn Reckoning.sums(self) -> List<Text> {
   }
 
   [
+    "Counted at dusk:",
     "{tolls} = {@takings.with_noun("stone", "stones")}",
     if @today == 0 {
       "No new goats. Call it 1."

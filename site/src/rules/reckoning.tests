@@ -15,6 +15,7 @@ fn night(day: Size, crossings: Int, last: Reckoning? = none) -> Reckoning {
 test "the trolls add up correctly, and then get carried away" {
   // Four goats a day for 100 days makes 412 in all, who pay 412 × 413 / 2.
   expect night(3, 12, last: night(2, 8)).sums() == [
+    "Counted at dusk:",
     "1 + 2 + … + 12 = 78 stones",
     "4 new goats in a day.",
     "So in 100 days: 85,078",
@@ -23,12 +24,12 @@ test "the trolls add up correctly, and then get carried away" {
 }
 
 test "a day without goats doesn't dent the forecast" {
-  expect night(3, 3, last: night(2, 3)).sums()[..3]
+  expect night(3, 3, last: night(2, 3)).sums()[1..4]
     == ["1 + 2 + 3 = 6 stones", "No new goats. Call it 1.", "So in 100 days: 5,356"]
 }
 
 test "the count starts again after the flood" {
-  expect night(9, 1, last: night(8, 20)).sums()[..2]
+  expect night(9, 1, last: night(8, 20)).sums()[1..3]
     == ["Takings = 1 stone", "1 new goat in a day."]
 }
 
