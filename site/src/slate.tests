@@ -279,6 +279,19 @@ test "a bubble says pay the toll until its goat is off the bridge, and then paid
   }
 }
 
+test "on the first night, Gruff's bubble covers neither the west troll nor its graph" {
+  set_time_limit(120s)
+  var page = Mirror(11)
+  page.amble(51)
+  expect page.stage.poses[0].gait == :sleeping
+  face_and_graph = [
+    Point(178.0, 382.0), Point(205.0, 360.0), Point(250.0, 296.0), Point(370.0, 296.0),
+  ]
+  before = face_and_graph.map(at => color_near(page.tab, at))
+  page.tab.click("Gruff")
+  expect face_and_graph.map(at => color_near(page.tab, at)) == before
+}
+
 test "a stone's tag can be read at the far end of a long queue" {
   set_time_limit(120s)
   tab = open_valley(seed: 17)
