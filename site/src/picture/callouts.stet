@@ -11,12 +11,15 @@ import ./pose { Pose }
 
 const bubble = "M-84 -58Q-88 -84 -52 -78Q-26 -94 4 -80Q34 -94 56 -78Q92 -82 87 -50Q102 -26 89 -2Q102 26 88 48Q94 82 54 76Q26 90 0 77Q-30 90 -54 76Q-92 82 -87 48Q-102 24 -89 -4Q-102 -34 -84 -58Z"
 
-// A thought bubble, which floats above a goat and moves aside for one that's high on the bridge.
+// A thought bubble floats above a goat, and moves aside for one that's high on the bridge.
+pub fn bubble_center(thinker: Point) -> Point {
+  aside = 60.0 + max(260.0 - thinker.y, 0.0)
+  Point((thinker.x - aside).clamp(110.0, layout.width - 110.0), max(thinker.y - 160.0, 100.0))
+}
+
 pub fn draw_thought(chalk: Chalk, goat: Goat, pose: Pose) {
   (color, thinker) = (coats[goat.id], pose.middle())
-  aside = 60.0 + max(260.0 - thinker.y, 0.0)
-  center =
-    Point((thinker.x - aside).clamp(110.0, layout.width - 110.0), max(thinker.y - 160.0, 100.0))
+  center = bubble_center(thinker)
   chalk.ring(thinker, 46.0 * pose.scale, color, strength: 0.6)
   chalk.ring(thinker.toward(center, 0.38), 6.0, color)
   chalk.at(center, () => {

@@ -1,7 +1,9 @@
 // The trolls' sums and theories, which they write in the top corners of the slate at night.
 import ../rules/calendar { Time }
 import ../rules/reckoning { Reckoning }
+import ./area { Area }
 import ./chalk { Chalk, Color }
+import ./layout
 import ./lettering
 import ./point { Point, progress }
 import ./sky
@@ -11,6 +13,12 @@ const letter_size = 1.4
 const sums_start = Point(36.0, 42.0)
 const theory_start = Point(1040.0, 42.0)
 const theory_width = 330.0
+
+// All the room that the sums and the graph ever take, and all that a theory does.
+pub const areas: List<Area> = [
+  Area { left: 0.0, top: 0.0, right: 428.0, bottom: 302.0 },
+  Area { left: 1034.0, top: 0.0, right: layout.width, bottom: 170.0 },
+]
 
 // Each of these draws as much as has been written so far, and returns where the chalk has got to.
 

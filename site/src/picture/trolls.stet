@@ -1,6 +1,7 @@
 // The two trolls. By day the big one steadies the piers, and the small one hangs under the deck to
 // wedge the takings in. At night each hops to a hilltop with a very long piece of chalk.
 import ../rules/calendar { Time }
+import ./area { Area }
 import ./chalk { Chalk }
 import ./point { Point }
 import ./sky
@@ -10,6 +11,12 @@ pub table Troll | size: F64 | hilltop: Point       | facing: F64 {
   big           | 1.0       | Point(165.0, 448.0)  | 1.0
   small         | 0.68      | Point(1200.0, 446.0) | -1.0
 }
+
+// The room that each takes on its hilltop, with its chalk reaching up to its writing.
+pub const areas: List<Area> = [
+  Area { left: 80.0, top: 300.0, right: 296.0, bottom: 454.0 },
+  Area { left: 1040.0, top: 168.0, right: 1380.0, bottom: 452.0 },
+]
 
 // Each is drawn facing east, with its feet at the origin.
 const body = "M-26 -8Q-42 -34 -24 -62Q-16 -84 4 -84Q24 -82 27 -58Q42 -30 26 -8Q0 0 -26 -8Z"
