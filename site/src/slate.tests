@@ -8,6 +8,7 @@ import ./picture/structure { Structure }
 import ./rules/land { Spot }
 import ./picture/sky
 import ./picture/target
+import ./picture/callouts
 
 with test_tabs
 
@@ -229,10 +230,14 @@ test "nothing in the sky shows in front of a tall bridge's sign, by day or night
   expect valley.river.toll > 20
 }
 
+fn bubble_of(stage: Stage, goat: Int) -> Point {
+  callouts.bubble_center(stage.poses[goat].middle())
+}
+
 test "a goat's thought bubble gives its hunger, price and depth" {
   tab = open_valley()
   tab.resize(2000, 1200)
-  first_row = Stage(known_valley()).poses[1].middle() + Point(-12.0, -180.0)
+  first_row = bubble_of(Stage(known_valley()), 1) + Point(48.0, -20.0)
   expect not has_digits(tab, "26", first_row, 1.1)
   tab.click("Biscuit")
   for row, figure in ["26", "11", "5"] {
@@ -251,7 +256,7 @@ test "a goat's thought bubble doesn't call the flood 3 deep" {
 
   var valley = known_valley()
   for _ in 0..7350 { valley.step() }
-  first_row = Stage(valley).poses[2].middle() + Point(-12.0, -180.0)
+  first_row = bubble_of(Stage(valley), 2) + Point(48.0, -20.0)
   expect valley.goats[2].sum.water == :flood and has_digits(tab, "26", first_row, 1.1)
   expect not has_digits(tab, "3", first_row + Point(0.0, 48.0), 1.1)
 }
@@ -268,7 +273,7 @@ test "a bubble says pay the toll until its goat is off the bridge, and then paid
   ] {
     page.amble(frames)
     expect text_of(page.tab, ".doing") == doing
-    center = page.stage.poses[0].middle() + Point(-60.0, -160.0)
+    center = bubble_of(page.stage, 0)
     for words in ["pay the toll", "paid the toll"] {
       expect has_words(page.tab, words, center + Point(0.0, 60.0), 1.25) == (words == said)
     }

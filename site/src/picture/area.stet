@@ -1,4 +1,5 @@
 // Upright rectangles of the slate, for keeping things out of each other's way.
+import ./layout
 import ./point { Point }
 
 pub data Area { left: F64, top: F64, right: F64, bottom: F64 }
@@ -15,4 +16,54 @@ pub fn Area.around(center: Point, reach: Point) -> Area {
 
 pub fn Area.overlaps(self, other: Area) -> Bool {
   @left < other.right and other.left < @right and @top < other.bottom and other.top < @bottom
+}
+
+pub fn Area.center(self) -> Point { Point(@left + @right, @top + @bottom) * 0.5 }
+
+fn Area.moved_to(self, center: Point) -> Area {
+  Area.around(center, Point(@right - @left, @bottom - @top) * 0.5)
+}
+
+fn Area.is_free(self, taken: [Area]) -> Bool {
+  is_on_slate = @left >= 0.0 and @top >= 0.0 and @right <= layout.width and @bottom <= layout.height
+  is_on_slate and not taken.any(other => @overlaps(other))
+}
+
+// Gives `usual` if that's free. Otherwise it tries ever wider circles round `anchor`, and takes the
+// place that's most like `usual` on the first circle that has room.
+pub fn find_room(
+  usual: Area,
+  taken: [Area],
+  anchor: Point,
+  nearest: Int = 0,
+  furthest: Int = 700,
+) -> Area? {
+  // What it finds is on the slate, and has no point inside anything that's taken.
+  claim if result is some(found) {
+    0.0 <= found.left and found.right <= 1400.0 and 0.0 <= found.top and found.bottom <= 900.0
+  }
+
+  claim if result is some(found) {
+    every other in taken {
+      every point: Point { not (is_inside(point, found) and is_inside(point, other)) }
+    }
+  }
+
+  if usual.is_free(taken) { return usual }
+  for radius in nearest..=furthest by 5 {
+    circle = List.filled_by(360, degrees => {
+      usual.moved_to(anchor + Point(F64(radius), 0.0).turned(F64(degrees).to_radians()))
+    })
+
+    free = circle.filter(place => place.is_free(taken))
+    if free.min_by(place => place.center().distance_to(usual.center())) is some(best) {
+      return best
+    }
+  }
+
+  none
+}
+
+spec fn is_inside(point: Point, area: Area) -> Bool {
+  area.left < point.x < area.right and area.top < point.y < area.bottom
 }

@@ -42,3 +42,7 @@ test "so is the bubble of a goat anywhere on the ground, or anywhere that a brid
     }
   }
 }
+
+test "a bubble with nothing in its way is above its goat" {
+  expect bubble_center(Point(700.0, 700.0)) == Point(640.0, 540.0)
+}
