@@ -366,6 +366,30 @@ test "the piers are bright, and last year's bridge is faint" {
   expect solid > faint + 20 and faint > empty + 10
 }
 
+// Whether a ghost's faint label is centered on a point, at the slant of its deck.
+fn has_label(tab: BrowserTab, text: Str, center: Point, ghost: Structure) -> Bool {
+  strokes = letters_of(text, Point(0.0, 5.0), 1.0)
+    .flat_map(it => it)
+    .map(at => center + at.turned(ghost.tilt()) * ghost.scale())
+  shows(tab, strokes, nearby, pixel => pixel.r > 75, pits: 1)
+}
+
+test "in year 7's autumn, the newest ghost's label is out of the way of the trolls' sums" {
+  set_time_limit(180s)
+  var page = Mirror(11)
+
+  // Just before dusk the sums have faded, so any chalk here is a label's.
+  page.gallop(379)
+  page.amble(2)
+  page.tab.resize(2000, 1200)
+  wait(250ms)
+  expect text_of(page.tab, ".date") == "Year 7, autumn, day 1 of 2"
+  ghost = Structure.of_ghost(page.valley.river.ghosts[5])
+  over_deck =
+    ghost.point(0.0, ghost.height()) + Point(0.0, -53.0).turned(ghost.tilt()) * ghost.scale()
+  expect over_deck.x < 470.0 and not has_label(page.tab, "year 6: 24 goats", over_deck, ghost)
+}
+
 test "the stones in the ford and in a mouth are drawn" {
   tab = open_valley()
   valley = known_valley()
