@@ -70,11 +70,14 @@ pub fn draw_sign(chalk: Chalk, structure: Structure, toll: Int) {
   })
 }
 
+// The ghosts that still show, oldest first, and how strongly each one does.
+pub fn lingerers(ghosts: [Ghost]) -> List<(Ghost, F64)> {
+  shown = ghosts[max(ghosts.size - lingering, 0)..]
+  List.filled_by(shown.size, i => (shown[i], 0.3 * 0.68.powi(shown.size - 1 - i)))
+}
+
 pub fn draw_ghosts(chalk: Chalk, ghosts: [Ghost]) {
-  for i in max(ghosts.size - lingering, 0)..ghosts.size {
-    age = ghosts.size - 1 - i
-    draw_ghost(chalk, ghosts[i], 0.3 * 0.68.powi(age))
-  }
+  for (ghost, strength) in lingerers(ghosts) { draw_ghost(chalk, ghost, strength) }
 }
 
 fn draw_ghost(chalk: Chalk, ghost: Ghost, strength: F64) {
@@ -95,8 +98,4 @@ fn draw_ghost(chalk: Chalk, ghost: Ghost, strength: F64) {
   }
 
   draw_woodwork(chalk, structure, :white, 0.6 * strength)
-  epitaph = "year {ghost.year}: {ghost.crossings.with_noun("goat", "goats")}"
-  on_deck(chalk, structure, () => {
-    lettering.write_centered(chalk, epitaph, Point(0.0, -48.0), :white, strength: 1.4 * strength)
-  })
 }

@@ -10,6 +10,7 @@ import ./callouts
 import ./cast
 import ./chalk { Chalk, chalk_for, grain, spare_canvas }
 import ./clover
+import ./epitaphs
 import ./layout { height, width }
 import ./margins
 import ./point { Point, progress }
@@ -130,6 +131,7 @@ fn new_backdrop(like: HTMLCanvasElement, valley: Valley) -> Backdrop {
   scenery.draw(chalk, valley.time.season())
   scenery.draw_dust(chalk)
   bridge.draw_ghosts(chalk, valley.river.ghosts)
+  for epitaph in epitaphs.place(valley.river.ghosts) { epitaph.draw(chalk) }
   Backdrop {
     canvas,
     season: valley.time.season(),
