@@ -9,6 +9,7 @@ import ./rules/land { Spot }
 import ./picture/sky
 import ./picture/target
 import ./picture/callouts
+import ./picture/epitaphs
 
 with test_tabs
 
@@ -388,6 +389,9 @@ test "in year 7's autumn, the newest ghost's label is out of the way of the trol
   over_deck =
     ghost.point(0.0, ghost.height()) + Point(0.0, -53.0).turned(ghost.tilt()) * ghost.scale()
   expect over_deck.x < 470.0 and not has_label(page.tab, "year 6: 24 goats", over_deck, ghost)
+  moved = epitaphs.place(page.valley.river.ghosts)[0].center
+  expect moved.distance_to(over_deck) < 60.0
+    and has_label(page.tab, "year 6: 24 goats", moved, ghost)
 }
 
 test "the stones in the ford and in a mouth are drawn" {

@@ -29,6 +29,9 @@ fn Area.is_free(self, taken: [Area]) -> Bool {
   is_on_slate and not taken.any(other => @overlaps(other))
 }
 
+// No two points of the slate are further apart than this.
+pub const anywhere = 1700
+
 // Gives `usual` if that's free. Otherwise it tries ever wider circles round `anchor`, and takes the
 // place that's most like `usual` on the first circle that has room.
 pub fn find_room(
@@ -36,7 +39,7 @@ pub fn find_room(
   taken: [Area],
   anchor: Point,
   nearest: Int = 0,
-  furthest: Int = 700,
+  furthest: Int = anywhere,
 ) -> Area? {
   // What it finds is on the slate, and has no point inside anything that's taken.
   claim if result is some(found) {

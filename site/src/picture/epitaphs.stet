@@ -1,10 +1,15 @@
 // The ghosts' labels.
 import ../rules/river { Ghost }
+import ./area { Area, find_room }
 import ./bridge
 import ./chalk { Chalk }
 import ./lettering
+import ./margins
 import ./point { Point }
 import ./structure { Structure }
+
+// Any further from its place than this, and a faint label would seem to be another ghost's.
+const furthest_move = 70
 
 pub data Epitaph { text: Text, center: Point, scale: F64, turn: F64, strength: F64 }
 
@@ -20,8 +25,24 @@ fn over_deck(ghost: Ghost, strength: F64) -> Epitaph {
   }
 }
 
+fn Epitaph.area(self) -> Area {
+  corner = Point(lettering.width_of(@text) / 2.0 + 4.0, 13.0) * @scale
+  (cos, sin) = (@turn.cos(), @turn.sin().abs())
+  Area.around(@center, Point(corner.x * cos + corner.y * sin, corner.x * sin + corner.y * cos))
+}
+
+// Newer ghosts have first choice, and the newest one's label goes as far as it has to.
 pub fn place(ghosts: [Ghost]) -> List<Epitaph> {
-  bridge.lingerers(ghosts).map(((ghost, strength)) => over_deck(ghost, strength))
+  var placed = List<Epitaph>(), taken = margins.areas
+  for (ghost, strength) in bridge.lingerers(ghosts).reversed() {
+    usual = over_deck(ghost, strength)
+    furthest = if placed.is_empty() { area.anywhere } else { furthest_move }
+    room = find_room(usual.area(), taken, usual.center, furthest: furthest) else continue
+    placed.push(Epitaph { ..usual, center: room.center() })
+    taken.push(room)
+  }
+
+  placed
 }
 
 pub fn Epitaph.draw(self, chalk: Chalk) {

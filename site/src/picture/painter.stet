@@ -10,7 +10,7 @@ import ./callouts
 import ./cast
 import ./chalk { Chalk, chalk_for, grain, spare_canvas }
 import ./clover
-import ./epitaphs
+import ./epitaphs { Epitaph }
 import ./layout { height, width }
 import ./margins
 import ./point { Point, progress }
@@ -21,7 +21,13 @@ import ./trolls
 import ./water
 
 // The parts that seldom change are drawn once and kept.
-data Backdrop { canvas: HTMLCanvasElement, season: Season, ghosts: Int, made_at: F64 }
+data Backdrop {
+  canvas: HTMLCanvasElement,
+  season: Season,
+  ghosts: Int,
+  labels: List<Epitaph>,
+  made_at: F64,
+}
 
 // All that can make one frame differ from the last. Everything else changes only with the time.
 data Frame {
@@ -122,6 +128,9 @@ fn Painter.paint_backdrop(edit self, chalk: Chalk, valley: Valley) {
     chalk.pen.global_alpha = 1.0 - faded
     chalk.pen.draw_image(earlier.canvas, 0, 0, width, height)
   }
+
+  // These aren't on the backdrop's canvas, or an old label would fade out on top of a new one.
+  for label in backdrop.labels { label.draw(chalk) }
 }
 
 fn new_backdrop(like: HTMLCanvasElement, valley: Valley) -> Backdrop {
@@ -131,11 +140,11 @@ fn new_backdrop(like: HTMLCanvasElement, valley: Valley) -> Backdrop {
   scenery.draw(chalk, valley.time.season())
   scenery.draw_dust(chalk)
   bridge.draw_ghosts(chalk, valley.river.ghosts)
-  for epitaph in epitaphs.place(valley.river.ghosts) { epitaph.draw(chalk) }
   Backdrop {
     canvas,
     season: valley.time.season(),
     ghosts: valley.river.ghosts.size,
+    labels: epitaphs.place(valley.river.ghosts),
     made_at: valley.time.seconds(),
   }
 }
