@@ -1,4 +1,4 @@
-import test_tabs { becomes_true, css, wait }
+import test_tabs { BrowserTab, becomes_true, css, wait }
 import ../helpers { color_near, known_valley, open_valley, text_of, touch }
 import ../picture/stage { Stage }
 
@@ -19,6 +19,23 @@ test "the trolls' page has last night's sums, and gains a row when a bridge fall
   paid = (text_of(tab, ".toll dd").to_int() else 0) - 1
   wait(1s)
   expect text_of(tab, "tbody :is(th, td)") == "2|{paid}|{paid * (paid + 1) / 2}|1|19|190"
+}
+
+fn bottom_of(tab: BrowserTab, selector: Str) -> F64 {
+  box = tab.bounding_box(css(selector))
+  box.y + box.height
+}
+
+test "in year 7's autumn, all six fallen bridges show" {
+  set_time_limit(180s)
+  tab = open_valley(seed: 11)
+  tab.click("Gallop")
+  wait(94s)
+  tab.click("Trolls")
+  expect text_of(tab, ".date") == "Year 7, autumn, day 1 of 2"
+  expect text_of(tab, "tbody :is(th, td)")
+    == "6|24|300|5|24|300|4|22|253|3|23|276|2|24|300|1|20|210"
+  expect bottom_of(tab, ".losses table") <= bottom_of(tab, ".losses") < bottom_of(tab, "aside")
 }
 
 test "a stone can be followed from a mouth to a pier, and back to the river" {
