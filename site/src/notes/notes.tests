@@ -38,6 +38,30 @@ test "in year 7's autumn, all six fallen bridges show" {
   expect bottom_of(tab, ".losses table") <= bottom_of(tab, ".losses") < bottom_of(tab, "aside")
 }
 
+test "on any screen, the list of fallen bridges scrolls only once it has filled the panel" {
+  set_time_limit(240s)
+  tab = open_valley()
+  tab.click("Trolls")
+  for years in [0, 4, 4, 6] {
+    tab.press("3")
+    wait(18s * years)
+    tab.press("p")
+    for (width, height) in [(1440, 900), (2000, 1200), (1100, 520), (800, 390), (390, 800)] {
+      tab.resize(width, height)
+      tab.scroll_by(css(".losses"), 0.0, -5000.0)
+
+      // The panel's own padding and border take 18 pixels.
+      is_cut = bottom_of(tab, ".losses table") > bottom_of(tab, ".losses") + 1.0
+      expect not is_cut or bottom_of(tab, ".losses") > bottom_of(tab, "aside") - 20.0
+      expect not is_cut or tab.bounding_box(css(".losses")).height > 100.0
+
+      tab.scroll_by(css(".losses"), 0.0, 5000.0)
+      expect bottom_of(tab, ".losses table") < bottom_of(tab, ".losses") + 1.0
+      expect text_of(tab, "tbody :is(th, td)").ends_with("1|19|190")
+    }
+  }
+}
+
 test "a stone can be followed from a mouth to a pier, and back to the river" {
   tab = open_valley()
   tab.click("Stones")
