@@ -102,12 +102,19 @@ aside [role="tabpanel"] { margin: 0; padding: 0; }
 .sums li { margin: 0; }
 .theory, .found { font-style: italic; color: var(--pink); }
 .finder { margin-top: 0.7rem; }
-.losses { max-height: 14rem; margin-top: 0.3rem; }
+
+/* The list of fallen bridges gets the rest of the panel, and scrolls within that. */
+aside:has(.losses), [role="tabpanel"]:has(.losses) { display: flex; flex: 1 0 auto; flex-direction: column; }
+aside > * { flex: none; }
+aside:has(.losses) h2:first-child { margin-top: 0.2rem; }
+.losses { contain: size; flex: 1 0 7rem; margin-top: 0.3rem; }
+.losses tbody :is(th, td) { height: auto; padding-block: 0.3rem; }
 .losses, .losses :is(table, thead, tr, th, td) { background: var(--slate); border-color: var(--rule); }
 
 @media (max-width: 60rem) {
   main { grid-template-columns: minmax(0, 1fr); align-content: start; padding: 0.6rem; }
   aside { contain: none; min-height: 34rem; }
+  .losses { contain: none; flex: none; max-height: 80dvh; }
 }
 
 /* On a phone the slate scrolls sideways, so that the goats stay big enough to touch. */
