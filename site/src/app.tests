@@ -1,4 +1,4 @@
-import test_tabs { css, wait }
+import test_tabs { BrowserTab, css, wait }
 import ./helpers { color_near, known_valley, on_screen, open_phone, open_valley, text_of }
 import ./picture/point { Point }
 import ./picture/stage { Stage }
@@ -111,6 +111,32 @@ test "on a phone the page fits, and the slate scrolls to its middle and then to 
   expect canvas.x + gruff.x < 60.0
   tab.click("Gruff")
   expect (tab.bounding_box(css("canvas")).x + gruff.x).is_near(195.0, 2.0)
+}
+
+// How many pixels of the slate are out of sight on one side.
+fn hidden(tab: BrowserTab, side: Bank) -> F64 {
+  (canvas, frame) = (tab.bounding_box(css("canvas")), tab.bounding_box(css(".slate")))
+  if side == :west { frame.x - canvas.x } else { canvas.x + canvas.width - frame.x - frame.width }
+}
+
+test "on a phone, tapping the west mark shows the troll and its sums, and draws nothing" {
+  set_time_limit(120s)
+  (tab, untouched) = (open_phone(seed: 11), open_phone(seed: 11))
+  expect tab.is_visible("Scroll west") and tab.is_visible("Scroll east")
+  tab.tap("Scroll west")
+  wait(250ms)
+  expect hidden(tab, :west) == 0.0
+  expect not tab.is_visible("Scroll west") and tab.is_visible("Scroll east")
+
+  // Clover would show in the notes at once, and a cloud would by night.
+  for each_tab in [tab, untouched] { each_tab.press("3") }
+  wait(1250ms)
+  expect text_of(tab, ".date") == "Year 2, summer, night 2 of 3"
+  expect text_of(tab, "aside") == text_of(untouched, "aside")
+  tab.press("p")
+  troll = color_near(tab, Point(165.0, 430.0))
+  expect troll.g > troll.b + 15
+  expect on_screen(tab, Point(430.0, 0.0)).x < tab.bounding_box(css(".slate")).width
 }
 
 test "nothing that a visitor does at random breaks the page" {

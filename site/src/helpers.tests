@@ -16,8 +16,8 @@ pub fn open_valley(seed: Int = 2) -> BrowserTab {
 }
 
 // The same on a phone, where only the middle of the slate shows at first.
-pub fn open_phone() -> BrowserTab {
-  tab = open_valley()
+pub fn open_phone(seed: Int = 2) -> BrowserTab {
+  tab = open_valley(seed: seed)
   tab.resize(390, 800)
   tab.reload()
   wait(1s)
