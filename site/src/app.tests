@@ -139,6 +139,46 @@ test "on a phone, tapping the west mark shows the troll and its sums, and draws 
   expect on_screen(tab, Point(430.0, 0.0)).x < tab.bounding_box(css(".slate")).width
 }
 
+fn expect_true_marks(tab: BrowserTab) {
+  wait(250ms)
+  for side in Bank.all {
+    expect tab.is_visible("Scroll {side.name}") == (hidden(tab, side) >= 1.0)
+  }
+}
+
+test "a side has a mark just when there's more slate beyond it, however that came about" {
+  set_time_limit(120s)
+  tab = open_phone()
+  for (width, height) in [(320, 640), (800, 390), (390, 800), (1440, 900), (639, 800), (641, 800)] {
+    tab.resize(width, height)
+    expect_true_marks(tab)
+    for distance in [20.0, 1000.0, -20.0, -1000.0] {
+      tab.scroll_by(css(".slate"), distance, 0.0)
+      expect_true_marks(tab)
+    }
+
+    tab.click("Duchess")
+    expect_true_marks(tab)
+  }
+}
+
+test "the keyboard works the marks, and can go on from one that has gone to the other" {
+  tab = open_phone()
+  tab.press_in("Scroll west", "enter")
+  expect_true_marks(tab)
+  expect hidden(tab, :west) == 0.0
+  tab.press("tab")
+  expect tab.is_focused("Scroll east")
+  tab.press("space")
+  expect_true_marks(tab)
+  expect hidden(tab, :west) > 100.0 and hidden(tab, :east) > 100.0
+  tab.press("enter")
+  expect_true_marks(tab)
+  expect hidden(tab, :east) < 1.0
+  tab.press("tab")
+  expect tab.is_focused("Scroll west")
+}
+
 test "nothing that a visitor does at random breaks the page" {
   set_time_limit(120s)
   tab = open_valley()
