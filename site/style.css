@@ -48,6 +48,13 @@ canvas { display: block; width: 100%; aspect-ratio: 14 / 9; background: var(--sl
 .can-draw { cursor: crosshair; }
 .can-touch { cursor: pointer; }
 
+/* A mark is level with the mountains, below the trolls' writing and above the meadow. */
+.marked { position: relative; outline: none; }
+.mark { --tint: var(--yellow); position: absolute; top: 37%; z-index: 1; width: 2.25rem; height: 3rem; padding: 0; background: #151b1cb3; border: 1px solid var(--rule); }
+.mark svg { width: 1.6rem; height: 1.6rem; }
+.mark-west { left: 0; border-radius: 0 0.7rem 0.7rem 0; }
+.mark-east { right: 0; border-radius: 0.7rem 0 0 0.7rem; }
+
 .tray, .tray .group { display: flex; flex-wrap: wrap; gap: 0.35rem; }
 .tray { container-type: inline-size; justify-content: space-between; padding: 0.6rem 0; }
 button { color: var(--tint, var(--chalk)); }

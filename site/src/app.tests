@@ -119,21 +119,27 @@ fn hidden(tab: BrowserTab, side: Bank) -> F64 {
   if side == :west { frame.x - canvas.x } else { canvas.x + canvas.width - frame.x - frame.width }
 }
 
+fn notes_at_night(tab: BrowserTab) -> Text {
+  tab.press("3")
+  wait(1250ms)
+  tab.press("p")
+  expect text_of(tab, ".date") == "Year 2, summer, night 2 of 3"
+  text_of(tab, "aside")
+}
+
 test "on a phone, tapping the west mark shows the troll and its sums, and draws nothing" {
   set_time_limit(120s)
-  (tab, untouched) = (open_phone(seed: 11), open_phone(seed: 11))
+  untouched = notes_at_night(open_phone(seed: 11))
+  tab = open_phone(seed: 11)
   expect tab.is_visible("Scroll west") and tab.is_visible("Scroll east")
+  under_mark = color_near(tab, Point(365.0, 385.0))
   tab.tap("Scroll west")
   wait(250ms)
   expect hidden(tab, :west) == 0.0
   expect not tab.is_visible("Scroll west") and tab.is_visible("Scroll east")
 
-  // Clover would show in the notes at once, and a cloud would by night.
-  for each_tab in [tab, untouched] { each_tab.press("3") }
-  wait(1250ms)
-  expect text_of(tab, ".date") == "Year 2, summer, night 2 of 3"
-  expect text_of(tab, "aside") == text_of(untouched, "aside")
-  tab.press("p")
+  expect color_near(tab, Point(365.0, 385.0)) == under_mark
+  expect notes_at_night(tab) == untouched
   troll = color_near(tab, Point(165.0, 430.0))
   expect troll.g > troll.b + 15
   expect on_screen(tab, Point(430.0, 0.0)).x < tab.bounding_box(css(".slate")).width

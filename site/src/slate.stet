@@ -1,8 +1,10 @@
 // The canvas.
 import browser
+import icons { Icon }
 import ./hand
 import ./picture/layout
 import ./picture/painter { Painter }
+import ./rules/land { Bank }
 import ./visit
 
 fn animate(canvas: HTMLCanvasElement) {
@@ -37,8 +39,40 @@ task show_the_goat {
   if visit.watched is some(goat) { bring_into_view(visit.stage.poses[goat].feet.x) }
 }
 
+// The sides on which some of the slate is out of sight.
+var hidden_sides: List<Bank> = []
+
+fn find_hidden_sides() {
+  frame = document.element("div.slate")
+  (west, both) = (frame.scroll_left, F64(frame.scroll_width - frame.client_width))
+
+  // Widths are rounded to whole pixels, and a scroll isn't.
+  @hidden_sides = Bank.all.filter(side => (if side == :west { west } else { both - west }) > 1.0)
+}
+
+fn scroll_toward(side: Bank) {
+  frame = document.element("div.slate")
+  frame.scroll_left += layout.side(side) * 0.5 * F64(frame.client_width)
+}
+
 pub view Slate() {
-  <div class="slate">
+  // This takes the focus from a mark that goes, so that Tab finds the other.
+  <div class="marked" tabindex="-1">
+    for side in @hidden_sides {
+      <button class="mark mark-{side.name}" aria-label="Scroll {side.name}" on.click={scroll_toward(side)}>
+        <Icon name={if side == :west { icons.chevron_left } else { icons.chevron_right }}/>
+      </button>
+    }
+    <Canvas/>
+  </div>
+}
+
+view Canvas() {
+  <div
+    class="slate"
+    on.scroll={find_hidden_sides()}
+    on.mount={ResizeObserver(_ => find_hidden_sides()).observe(element)}
+  >
     <canvas
       role="img"
       aria-label="The valley, drawn in chalk"
