@@ -59,7 +59,11 @@ pub view Slate() {
   // This takes the focus from a mark that goes, so that Tab finds the other.
   <div class="marked" tabindex="-1">
     for side in @hidden_sides {
-      <button class="mark mark-{side.name}" aria-label="Scroll {side.name}" on.click={scroll_toward(side)}>
+      <button
+        class="mark mark-{side.name}"
+        aria-label="Scroll {side.name}"
+        on.click={scroll_toward(side)}
+      >
         <Icon name={if side == :west { icons.chevron_left } else { icons.chevron_right }}/>
       </button>
     }

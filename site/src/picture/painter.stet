@@ -115,7 +115,7 @@ fn Painter.fit_to_screen(edit self) {
 
 fn Painter.paint_backdrop(edit self, chalk: Chalk, valley: Valley) {
   if @backdrop?.season != valley.time.season() or @backdrop?.ghosts != valley.river.ghosts.size {
-    @fading = @backdrop
+    @fading = @backdrop.take()
     @backdrop = new_backdrop(@canvas, valley)
   }
 
