@@ -333,5 +333,15 @@ fn grow_clover(edit meadow: Meadow, bank: Bank, weather: Weather, season: Season
 
 // These are all that a visitor can do to the valley.
 pub fn Valley.smudge_cloud(edit self, across: F64, down: F64) { @weather.smudge(across, down) }
-pub fn Valley.aim_cloud(edit self, bank: Bank) { @weather.gather_cloud(bank, edit @rng) }
+
+pub fn Valley.aim_cloud(edit self, bank: Bank) {
+  // The four newest puffs are aimed at that bank, and have all their rain.
+  claim @weather.puffs.size >= 4 and every back in 1..=4 {
+    puff = @weather.puffs[@weather.puffs.size - back]
+    puff.origin == :aimed(bank) and puff.rain == weather.puff_life
+  }
+
+  @weather.gather_cloud(bank, edit @rng)
+}
+
 pub fn Valley.sketch_clover(edit self, bank: Bank, spot: Spot) { @meadow.sketch(bank, spot) }
