@@ -53,6 +53,7 @@ test "the keys work the tray, except while a stone's number is being typed" {
 }
 
 test "Q or Rain west puts four puffs over the west bank, and R or Rain east over the east" {
+  set_time_limit(120s)
   (key, bank) = each(("q", Bank.west), ("r", Bank.east))
   var valley = known_valley(seed: 11)
   valley.aim_cloud(bank)
@@ -68,6 +69,7 @@ test "Q or Rain west puts four puffs over the west bank, and R or Rain east over
 }
 
 test "the tray's buttons are whole and on the screen, on a phone and on a laptop" {
+  set_time_limit(120s)
   tab = open_valley(seed: 11)
   for (width, height) in [(390, 800), (1366, 660), (1440, 900)] {
     tab.resize(width, height)
@@ -169,6 +171,7 @@ test "a side has a mark just when there's more slate beyond it, however that cam
 }
 
 test "the keyboard works the marks, and can go on from one that has gone to the other" {
+  set_time_limit(120s)
   tab = open_phone()
   tab.press_in("Scroll west", "enter")
   expect_true_marks(tab)

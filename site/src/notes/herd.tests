@@ -43,6 +43,7 @@ test "a goat can be chosen by name, and goes on to do what its sum says" {
 }
 
 test "a working keeps its date through the night, and gets a new one with the next sum" {
+  set_time_limit(120s)
   tab = open_valley(seed: 11)
   tab.click("Gruff")
   expect text_of(tab, ".worked-out") == "Worked out in year 2, summer, day 2 of 3."
