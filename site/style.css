@@ -99,8 +99,9 @@ aside h2 { margin: 0.9rem 0 0; font-size: 1.3rem; }
 .in-mouths { --tint: var(--pink); }
 .census-bar { display: flex; height: 0.6rem; margin-top: 0.5rem; }
 .census-bar span { background: repeating-linear-gradient(115deg, var(--tint) 0 2px, #0000 3px 4px, var(--tint) 5px); }
-aside .census { margin: 0.3rem 0 0.6rem; font-size: 0.86rem; color: var(--dim); }
+aside .census { margin: 0.3rem 0 0; font-size: 0.86rem; color: var(--dim); }
 .census span { color: var(--tint); }
+aside .strain { margin: 0.1rem 0 0.2rem; font-size: 0.84rem; color: var(--orange); }
 
 aside [role="tablist"] { margin: 0 0 0.7rem; }
 aside [role="tab"] { flex: 1; font-size: 1.05rem; }

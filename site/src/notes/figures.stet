@@ -1,5 +1,7 @@
 // The valley's figures as they stand.
 import ../chalked { Chalked }
+import ../rules/strain { most_borne }
+import ../rules/valley { Valley }
 import ../visit
 
 pub view Figures() {
@@ -21,6 +23,17 @@ pub view Figures() {
     />
   </dl>
   <Census/>
+  <p class="strain">"Strain: {strain_working(visit.valley)}"</p>
+}
+
+fn strain_working(valley: Valley) -> Text {
+  load = valley.strain()
+  match valley.time.water() {
+    :frozen => "not counted in winter"
+    :flood => "not counted in the flood"
+    :open => "{load.tolls.with_noun("toll", "tolls")} + {load.goats} for goats"
+      + " + {load.rain} for rain = {load.total()} of {most_borne}"
+  }
 }
 
 view Figure(label: Str, text: Str, ...div) {

@@ -1,4 +1,4 @@
-import test_tabs { wait }
+import test_tabs { css, wait }
 import ../helpers { open_valley, text_of }
 
 with test_tabs
@@ -22,4 +22,20 @@ test "the toll holds through the winter, and starts over when the flood topples 
   wait(250ms)
   expect text_of(tab, ".toll dd") == "1"
   expect text_of(tab, ".census") == "river 300 + mouth 0 + pier 0 = 300 stones"
+}
+
+test "the notes give the strain's working on every page, or else say that it's winter or the flood" {
+  set_time_limit(120s)
+  tab = open_valley(seed: 11)
+  expect tab.has_text(css("aside"), "Goats and rain strain the bridge")
+  for topic in ["Goats", "Trolls", "Stones"] {
+    tab.click(topic)
+    expect text_of(tab, ".strain") == "Strain: 12 tolls + 0 for goats + 1 for rain = 13 of 30"
+  }
+
+  tab.click("Gallop")
+  wait(8s)
+  expect text_of(tab, ".strain") == "Strain: not counted in winter"
+  wait(4s)
+  expect text_of(tab, ".strain") == "Strain: not counted in the flood"
 }

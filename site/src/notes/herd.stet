@@ -27,7 +27,8 @@ pub view Herd() {
 view Welcome() {
   <p>
     "Each goat that crosses pays one stone more than the last, and the trolls wedge the takings "
-    "under their bridge. Nobody has asked where the stones come from."
+    "under their bridge. Nobody has asked where the stones come from. Goats and rain strain the "
+    "bridge, and too much brings it down."
   </p>
   <ul class="hints">
     <li><Chalked text="Touch any goat"/>" to see its working."</li>

@@ -9,6 +9,7 @@ import ./queue
 import ./reckoning { Reckoning, reckon }
 import ./river { River, ghost_of, still_stands }
 import ./stones { GoatId, goat_count, stone_count }
+import ./strain { Strain }
 import ./sum { Sum }
 import ./tick
 import ./turn { Scene }
@@ -110,6 +111,8 @@ pub fn Valley.depth(self) -> Int {
 }
 
 fn depth_of(river: River, weather: Weather) -> Int { river.dry_depth() + weather.swell() }
+
+pub fn Valley.strain(self) -> Strain { Strain(@river, @goats, @weather) }
 
 // The sum that a goat would write if it did one now.
 fn sum_for(
