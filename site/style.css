@@ -116,6 +116,9 @@ aside:has(.losses), [role="tabpanel"]:has(.losses) { display: flex; flex: 1 0 au
 aside > * { flex: none; }
 aside:has(.losses) h2:first-child { margin-top: 0.2rem; }
 .losses { contain: size; flex: 1 0 7rem; margin-top: 0.3rem; }
+.losses thead button { margin-inline: -0.25rem; padding-inline: 0.25rem; font-size: 0.9rem; }
+.losses :is(th, td) { padding-inline: 0.25rem; }
+.losses :is(th, td):last-child { padding-inline-start: 0.7rem; }
 .losses tbody :is(th, td) { height: auto; padding-block: 0.3rem; }
 .losses, .losses :is(table, thead, tr, th, td) { background: var(--slate); border-color: var(--rule); }
 

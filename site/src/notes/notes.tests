@@ -13,12 +13,13 @@ test "the trolls' page has last night's sums, and gains a row when a bridge fall
     "Counted at dusk:", "1 + 2 + … + 8 = 36 stones", "2 new goats in a day.",
     "So in 100 days: 21,736", "And in the end: ∞",
   ]
-  expect text_of(tab, "tbody :is(th, td)") == "1|19|190"
+  expect text_of(tab, "tbody :is(th, td)") == "1|19|190|flood"
   tab.click("Gallop")
   wait(12s)
   paid = (text_of(tab, ".toll dd").to_int() else 0) - 1
   wait(1s)
-  expect text_of(tab, "tbody :is(th, td)") == "2|{paid}|{paid * (paid + 1) / 2}|1|19|190"
+  expect text_of(tab, "tbody :is(th, td)")
+    == "2|{paid}|{paid * (paid + 1) / 2}|flood|1|19|190|flood"
 }
 
 fn bottom_of(tab: BrowserTab, selector: Str) -> F64 {
@@ -34,7 +35,7 @@ test "in year 7's autumn, all six fallen bridges show" {
   tab.click("Trolls")
   expect text_of(tab, ".date") == "Year 7, autumn, day 1 of 2"
   expect text_of(tab, "tbody :is(th, td)")
-    == "6|24|300|5|24|300|4|22|253|3|23|276|2|24|300|1|20|210"
+    == "6|24|300|flood|5|24|300|flood|4|22|253|flood|3|23|276|flood|2|24|300|flood|1|20|210|flood"
   expect bottom_of(tab, ".losses table") <= bottom_of(tab, ".losses") < bottom_of(tab, "aside")
 }
 
@@ -57,7 +58,24 @@ test "on any screen, the list of fallen bridges scrolls only once it has filled 
 
       tab.scroll_by(css(".losses"), 0.0, 5000.0)
       expect bottom_of(tab, ".losses table") < bottom_of(tab, ".losses") + 1.0
-      expect text_of(tab, "tbody :is(th, td)").ends_with("1|19|190")
+      expect text_of(tab, "tbody :is(th, td)").ends_with("1|19|190|flood")
+    }
+  }
+}
+
+test "all four of the list's columns can be read on a phone and on a laptop, however it's sorted" {
+  set_time_limit(120s)
+  tab = open_valley(seed: 1)
+  tab.click("Trolls")
+  headings: List<Text> = ["Year", "Tolls", "Takings", "Fell to"]
+  expect tab.texts(css("thead th")) == headings
+  for (width, height) in [(390, 800), (360, 640), (1440, 900)] {
+    tab.resize(width, height)
+    for i, heading in headings {
+      tab.click(heading)
+      expect not tab.overflows_horizontally(css(".losses"))
+      expect not tab.overflows_horizontally(css("thead th:nth-child({i + 1})"))
+      expect not tab.overflows_horizontally(css("td", text: "flood"))
     }
   }
 }

@@ -44,10 +44,12 @@ test "no label is on another or on the trolls' writing, and the newest ghost has
   expect_readable(List.filled_by(falls.size, i => {
     (reach, crossings) = (falls[i].0, 24 - falls[i].1)
     Ghost {
+      number: 1 + Int(first_year) + i,
       year: 1 + Int(first_year) + i,
       reach,
       crossings,
       stones: crossings * (crossings + 1) / 2,
+      fell_to: :flood,
     }
   }))
 }
@@ -61,7 +63,8 @@ test "the labels can be read in each of a valley's first twelve years" {
 test "labels that have room are all kept" {
   ghosts = List.filled_by(5, i => {
     crossings = 8 + 3 * i
-    Ghost { year: i + 1, reach: 2, crossings, stones: crossings * (crossings + 1) / 2 }
+    stones = crossings * (crossings + 1) / 2
+    Ghost { number: i + 1, year: i + 1, reach: 2, crossings, stones, fell_to: :flood }
   })
 
   expect place(ghosts).size == 5

@@ -3,7 +3,7 @@ import ../rules/land { Spot }
 import ../rules/river { River }
 import ../rules/sum { Sum, Way }
 
-const bridge = Structure { along: 500.0, courses: 20.0, year: 1, lean: 0.0 }
+const bridge = Structure { along: 500.0, courses: 20.0, number: 1, lean: 0.0 }
 
 fn crossing(way: Way, price: Int, depth: Int, percent: Int) -> Pose {
   sum = Sum {

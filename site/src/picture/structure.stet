@@ -15,8 +15,8 @@ pub data Structure {
   along: F64,
   // How many courses of stone the deck has been lifted by.
   courses: F64,
-  // Each year's bridge is crooked in its own way.
-  year: Int,
+  // Each bridge is crooked in its own way.
+  number: Int,
   lean: F64,
   // How far the deck has spun, if the flood has it.
   tumble: F64? = none,
@@ -51,22 +51,22 @@ expect [0, 1, 4, 5, 6, 7, 300].map(courses_for) == [0.0, 1.0, 1.0, 2.0, 2.0, 3.0
 
 // A ghost is caught just as it began to go over.
 pub fn Structure.of_ghost(ghost: Ghost) -> Structure {
-  lean = last_lean(ghost.year)
+  lean = last_lean(ghost.number)
   Structure {
     along: land.along(ghost.reach),
     courses: courses_for(ghost.stones),
-    year: ghost.year,
+    number: ghost.number,
     lean,
   }
 }
 
-fn last_lean(year: Int) -> F64 {
-  if year % 2 == 0 { -75.0 } else { 75.0 }
+fn last_lean(number: Int) -> F64 {
+  if number % 2 == 0 { -75.0 } else { 75.0 }
 }
 
 pub fn Structure.of_valley(valley: Valley, courses: F64) -> Structure {
   (now, seconds) = (valley.time.of_year(), valley.time.seconds())
-  (along, year) = (land.along(valley.river.bridge), valley.river.ghosts.size + 1)
+  (along, number) = (land.along(valley.river.bridge), valley.river.ghosts.size + 1)
   if flood_crest <= now < flood_length and valley.river.ghosts.last() is some(ghost) {
     return adrift(Structure.of_ghost(ghost), along, F64(now - flood_crest))
   }
@@ -76,8 +76,8 @@ pub fn Structure.of_valley(valley: Valley, courses: F64) -> Structure {
   Structure {
     along,
     courses,
-    year,
-    lean: sway + doom * (last_lean(year) - sway + 9.0 * (14.0 * seconds).sin()),
+    number,
+    lean: sway + doom * (last_lean(number) - sway + 9.0 * (14.0 * seconds).sin()),
   }
 }
 
@@ -100,7 +100,7 @@ pub fn Structure.half_span(self) -> F64 { layout.half_width(@along) / @scale() +
 
 // The point that's `across` from the middle and `up` from the water.
 pub fn Structure.point(self, across: F64, up: F64) -> Point {
-  crook = 10.0 * ((up / 47.0 + F64(@year)).sin() - F64(@year).sin())
+  crook = 10.0 * ((up / 47.0 + F64(@number)).sin() - F64(@number).sin())
   bend = crook + @lean * (up / 400.0).powi(2)
   layout.midstream(@along) + Point(across + bend, across * @tilt_at(up) - up) * @scale()
 }

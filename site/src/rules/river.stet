@@ -10,8 +10,17 @@ pub type Reach = Int where 0 <= it < reach_count
 const shallowest = 3
 const stones_per_hoof = 14
 
-// What's remembered of a bridge that fell.
-pub data Ghost { key year: Int, reach: Reach, crossings: Int, stones: Int }
+pub type Cause = strain | flood
+
+// What's remembered of a bridge that fell. Bridges are numbered from 1, in the order they're built.
+pub data Ghost {
+  key number: Int,
+  year: Int,
+  reach: Reach,
+  crossings: Int,
+  stones: Int,
+  fell_to: Cause,
+}
 
 pub type River {
   pub readonly stones: Stones,
@@ -61,8 +70,20 @@ pub fn River.take_toll(edit self, goat: GoatId) -> Bool {
   true
 }
 
-pub spec fn ghost_of(river: River, year: Int) -> Ghost {
-  Ghost { year, reach: river.bridge, crossings: river.toll - 1, stones: river.stones.piers.size }
+pub spec fn ghost_of(river: River, year: Int, fell_to: Cause) -> Ghost {
+  Ghost {
+    number: river.ghosts.size + 1,
+    year,
+    reach: river.bridge,
+    crossings: river.toll - 1,
+    stones: river.stones.piers.size,
+    fell_to,
+  }
+}
+
+fn River.likeness(self, year: Int, fell_to: Cause) -> Ghost {
+  (crossings, stones) = (@toll - 1, @stones.piers.size)
+  Ghost { number: @ghosts.size + 1, year, reach: @bridge, crossings, stones, fell_to }
 }
 
 // The flood sweeps the piers into a new ford, and the trolls start again somewhere else. `luck`
@@ -73,12 +94,12 @@ pub fn River.topple(edit self, year: Int, luck: Size) {
   claim @ford != old @ford and @bridge != old @bridge and @ford != old @bridge
 
   // It leaves a true likeness, and the earlier ghosts stay as they were.
-  claim @ghosts == old @ghosts + [ghost_of(old self, year)]
+  claim @ghosts == old @ghosts + [ghost_of(old self, year, :flood)]
 
   // Wherever the bridge and the ford were, there's somewhere new to put them.
   claim never panics
 
-  @ghosts.push(Ghost { year, reach: @bridge, crossings: @toll - 1, stones: @stones.piers.size })
+  @ghosts.push(@likeness(year, :flood))
   choices =
     layouts.filter(((bridge, ford)) => bridge != @bridge and ford != @ford and ford != @bridge)
   (@bridge, @ford) = choices[luck % choices.size]

@@ -20,7 +20,8 @@ test "a fall leaves a ghost, and puts the stones back in the river" {
   var river = River()
   for count in 1..=4 { expect pay(edit river, 0, count) }
   river.topple(1, 0)
-  expect river.ghosts == [Ghost { year: 1, reach: 3, crossings: 4, stones: 10 }]
+  expect river.ghosts
+    == [Ghost { number: 1, year: 1, reach: 3, crossings: 4, stones: 10, fell_to: :flood }]
   expect river.toll == 1 and river.stones.bed.size == 300
 }
 

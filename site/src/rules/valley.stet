@@ -177,7 +177,7 @@ pub fn Valley.step(edit self) {
   claim if @time.is_flood_crest() {
     @river.toll == 1
       and @river.stones.piers.is_empty()
-      and @river.ghosts == old @river.ghosts + [ghost_of(old @river, @time.year() - 1)]
+      and @river.ghosts == old @river.ghosts + [ghost_of(old @river, @time.year() - 1, :flood)]
       and @river.bridge != old @river.bridge
       and @river.ford != old @river.ford
   } else {
