@@ -39,7 +39,7 @@ fn signed(number: Int) -> Text {
 fn price(sum: Sum) -> Text {
   stones = sum.price.with_noun("stone", "stones")
   if sum.cost(:bridge) is some(cost) { return "{stones} × {sum.temperament.thrift} = {cost}" }
-  if sum.water == :flood {
+  if sum.water == :flood or sum.is_shut {
     "{stones}, but it's shut"
   } else {
     "{stones}, but {sum.spare_stones} to be had"

@@ -9,6 +9,7 @@ const peckish = Sum {
   spare_stones: 100,
   depth: 5,
   water: :open,
+  is_shut: false,
 }
 
 fn read_out(shown: Sum) -> List<Text> {
@@ -35,6 +36,7 @@ test "the working says why a way is closed" {
   ]
   expect read_out(Sum { ..peckish, water: :flood })[3..5]
     == ["Price 7 stones, but it's shut", "Depth in flood"]
+  expect read_out(Sum { ..peckish, price: 1, is_shut: true })[3] == "Price 1 stone, but it's shut"
   expect read_out(Sum { ..peckish, water: :frozen })[4..]
     == ["Depth 5 hooves, but frozen = 0", "14 beats 0, so stroll over"]
 }

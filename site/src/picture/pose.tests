@@ -15,6 +15,7 @@ fn crossing(way: Way, price: Int, depth: Int, percent: Int) -> Pose {
     spare_stones: 99,
     depth,
     water: :open,
+    is_shut: false,
   }
 
   var goat = Goat(0, :west, Spot { out: land.ladder_foot, along: 500.0 }, sum)
@@ -48,6 +49,7 @@ test "the last goat in the longest queue is still on the slate" (bank: land.Bank
     spare_stones: 272,
     depth: 3,
     water: :open,
+    is_shut: false,
   }
 
   var goat = Goat(0, bank, Spot { out: 200.0, along: 500.0 }, sum)

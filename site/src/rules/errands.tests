@@ -9,6 +9,7 @@ const for_bridge = Sum {
   spare_stones: 300,
   depth: 3,
   water: :open,
+  is_shut: false,
 }
 
 const for_ford = Sum { ..for_bridge, price: 30 }

@@ -33,3 +33,15 @@ test "there is always somewhere new to put the ford" (lucks: List<u8>) {
     expect river.ford != ford and river.ford != bridge
   }
 }
+
+test "a collapse returns every stone, moves nothing, and shuts the bridge for 360 ticks" {
+  var river = River()
+  for count in 1..=4 { expect pay(edit river, 0, count) }
+  for goat in [2, 2, 7] { river.give_stone(goat) }
+  expect not river.is_shut(Time { tick: 17_000 })
+  river.collapse(Time { tick: 17_000 })
+  expect river.ghosts
+    == [Ghost { number: 1, year: 2, reach: 3, crossings: 4, stones: 10, fell_to: :strain }]
+  expect river.toll == 1 and river.stones.bed.size == 300 and (river.bridge, river.ford) == (3, 1)
+  expect [17_000, 17_359, 17_360].map(tick => river.is_shut(Time { tick })) == [true, true, false]
+}

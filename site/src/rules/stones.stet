@@ -71,3 +71,11 @@ pub fn Stones.topple(edit self) {
   @bed.extend(@piers)
   @piers.clear()
 }
+
+pub fn Stones.return_all(edit self) {
+  claim @bed.size == stone_count and @piers.is_empty()
+  claim every mouth in @mouths { mouth.is_empty() }
+
+  for goat in 0..goat_count { @spit_out(goat) }
+  @topple()
+}

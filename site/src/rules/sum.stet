@@ -35,6 +35,8 @@ pub data Sum {
   spare_stones: Int,
   depth: Size,
   water: Water,
+  // Whether the trolls are rebuilding after a collapse.
+  is_shut: Bool,
 }
 
 pub fn Sum.wish(self) -> Int { @hunger * @temperament.appetite + @greener }
@@ -42,7 +44,8 @@ pub fn Sum.wish(self) -> Int { @hunger * @temperament.appetite + @greener }
 // What a way over would cost the goat, or none if it can't go that way.
 pub fn Sum.cost(self, way: Way) -> Int? {
   match way {
-    :bridge if @water != :flood and @price <= @spare_stones => @price * @temperament.thrift
+    :bridge if @water != :flood and not @is_shut and @price <= @spare_stones =>
+      @price * @temperament.thrift
     :ford if @water == :open and @depth <= deepest_wade => @depth * @temperament.dread
     :ice if @water == :frozen => 0
     else => none
@@ -60,18 +63,19 @@ pub fn Sum.decision(self) -> Decision {
     }
   }
 
-  // No goat drowns, walks on water, pays for what the ice gives free, or runs up a debt.
+  // No goat drowns, walks on water, pays for what the ice gives free, runs up a debt, or makes for
+  // a bridge that's shut.
   claim if @water == :flood { result == :stay }
   claim if result == :cross(:ford) { @water == :open and @depth <= deepest_wade }
   claim if result == :cross(:ice) { @water == :frozen }
   claim if @water == :frozen and @price > 0 { result != :cross(:bridge) }
-  claim if result == :cross(:bridge) { @price <= @spare_stones }
+  claim if result == :cross(:bridge) { @price <= @spare_stones and not @is_shut }
 
   // These spell the weights out, so that a slip in `wish` or `cost` can't agree with them.
   spec wish = @hunger * @temperament.appetite + @greener
   spec paying = @price * @temperament.thrift
   spec wading = @depth * @temperament.dread
-  spec would_pay = @water == :open and @price <= @spare_stones and paying < wish
+  spec would_pay = @water == :open and not @is_shut and @price <= @spare_stones and paying < wish
   spec would_wade = @water == :open and @depth <= 14 and wading < wish
   claim (result == :cross(:ford)) == (would_wade and not (would_pay and paying < wading))
   claim if @water == :open { (result == :stay) == not (would_pay or would_wade) }

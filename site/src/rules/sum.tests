@@ -8,6 +8,7 @@ const sum = Sum {
   spare_stones: 100,
   depth: 5,
   water: :open,
+  is_shut: false,
 }
 
 test "a goat takes the cheaper way, and the free one in a tie" {
@@ -39,4 +40,11 @@ test "the faintest wish is enough for the ice, and none is enough for the flood"
   expect Sum { ..sum, water: :frozen, hunger: 1, greener: 0 }.decision() == :cross(:ice)
   expect Sum { ..sum, water: :frozen, hunger: 0, greener: 0 }.decision() == :stay
   expect Sum { ..sum, water: :flood, hunger: 1000 }.decision() == :stay
+}
+
+test "no sum chooses a bridge that's shut, and the ford and the ice work as usual" {
+  shut = Sum { ..sum, price: 1, is_shut: true }
+  expect shut.decision() == :cross(:ford)
+  expect Sum { ..shut, hunger: 99, depth: 15 }.decision() == :stay
+  expect Sum { ..shut, water: :frozen }.decision() == :cross(:ice)
 }

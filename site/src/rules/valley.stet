@@ -71,6 +71,7 @@ spec fn has_true_first_sum(goat: Goat, meadow: Meadow, time: Time) -> Bool {
     and goat.sum.spare_stones == stone_count
     and goat.sum.depth == 3
     and goat.sum.water == :flood
+    and not goat.sum.is_shut
 }
 
 // A valley begins in the last tick of a flood, with every goat at home and every stone in the ford.
@@ -95,6 +96,7 @@ pub fn Valley.new(seed: Int) -> Valley {
       spare_stones: river.stones.bed.size,
       depth: river.dry_depth(),
       water: time.water(),
+      is_shut: false,
     }
 
     goats.push(Goat(id, :west, spot, sum))
@@ -159,6 +161,7 @@ fn sum_for(
     spare_stones: river.stones.bed.size - spoken_for,
     depth: depth_of(river, weather),
     water,
+    is_shut: river.is_shut(time),
   }
 }
 
