@@ -19,13 +19,16 @@ test "whatever the trolls write is within the room that's kept for it" {
   }
 
   for crossings in 0..=24 {
-    for today in 0..=crossings {
+    // After a collapse, the day's goats include those on the bridge before.
+    for today in 0..=crossings + 24 {
       takings = crossings * (crossings + 1) / 2
       night = Reckoning {
         time: Time { tick: 800 },
         crossings,
         takings,
         today,
+        fallen: 0,
+        has_collapsed: false,
         depth: 3,
         is_raining: false,
       }

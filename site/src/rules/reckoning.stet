@@ -11,8 +11,11 @@ pub data Reckoning {
   // The goats that have paid since the bridge last fell, and what they paid in all.
   crossings: Size,
   takings: Int,
-  // The goats that have paid since the last reckoning.
+  // The goats that have paid since the last reckoning, on any bridge.
   today: Int,
+  // The bridges that have ever fallen, and whether one has collapsed since the last reckoning.
+  fallen: Size,
+  has_collapsed: Bool,
   depth: Int,
   is_raining: Bool,
 }
@@ -25,17 +28,15 @@ pub fn reckon(
   last: Reckoning?,
 ) -> Reckoning {
   crossings = river.toll - 1
-  counted = if last is some(night) and night.time.year() == time.year() {
-    night.crossings
-  } else {
-    0
-  }
-
+  (counted, known) = (last?.crossings else 0, last?.fallen else 0)
+  lost = river.ghosts[known..]
   Reckoning {
     time,
     crossings,
     takings: river.stones.piers.size,
-    today: crossings - counted,
+    today: lost.sum(ghost => ghost.crossings) + crossings - counted,
+    fallen: river.ghosts.size,
+    has_collapsed: lost.any(ghost => ghost.fell_to == :strain),
     depth,
     is_raining,
   }
@@ -75,6 +76,7 @@ pub fn Reckoning.theory(self) -> Text {
 }
 
 pub type Plight =
+  | collapsed
   | flooded_out
   | frozen_out
   | out_of_stones
@@ -84,6 +86,7 @@ pub type Plight =
   | thriving
 
 fn Reckoning.plight(self) -> Plight {
+  if @has_collapsed { return :collapsed }
   if @time.season() == :winter { return :frozen_out }
   if @time.of_year() < day_length { return :flooded_out }
   if @takings == stones.stone_count { return :out_of_stones }
@@ -94,6 +97,15 @@ fn Reckoning.plight(self) -> Plight {
 
 pub fn theories(plight: Plight) -> List<Text> {
   match plight {
+    :collapsed => [
+      "It did not collapse. It was lowered, briskly.",
+      "The bridge was fine. The goats were too heavy.",
+      "That was a test of the river. It passed.",
+      "We now offer swimming, at no extra charge.",
+      "It only creaked because it was happy.",
+      "Too much weight on top. Next time, no top.",
+      "Nobody told us that rain weighs anything.",
+    ]
     :flooded_out => [
       "A once in a lifetime flood. Just like last year's.",
       "It fell because it was not tall enough.",

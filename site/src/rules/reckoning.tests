@@ -1,15 +1,20 @@
-fn river_after(crossings: Int) -> River {
-  var river = River()
+fn take_tolls(edit river: River, crossings: Int) {
   for toll in 1..=crossings {
     for _ in 0..toll { river.give_stone(0) }
     _ = river.take_toll(0)
   }
+}
 
+fn river_after(crossings: Int) -> River {
+  var river = River()
+  take_tolls(edit river, crossings)
   river
 }
 
+fn dusk(day: Size) -> Time { Time { tick: 1200 * day + 800 } }
+
 fn night(day: Size, crossings: Int, last: Reckoning? = none) -> Reckoning {
-  reckon(Time { tick: 1200 * day + 800 }, river_after(crossings), 5, false, last)
+  reckon(dusk(day), river_after(crossings), 5, false, last)
 }
 
 test "the trolls add up correctly, and then get carried away" {
@@ -29,8 +34,36 @@ test "a day without goats doesn't dent the forecast" {
 }
 
 test "the count starts again after the flood" {
-  expect night(9, 1, last: night(8, 20)).sums()[1..3]
-    == ["Takings = 1 stone", "1 new goat in a day."]
+  var river = river_after(20)
+  river.topple(1, 0)
+  take_tolls(edit river, 1)
+  spring = reckon(dusk(9), river, 5, false, night(8, 20))
+  expect spring.sums()[1..3] == ["Takings = 1 stone", "1 new goat in a day."]
+  expect spring.plight() == :flooded_out
+}
+
+test "the takings are the standing bridge's, and the new goats are those on any bridge" {
+  var river = river_after(22)
+  for tolls in [9, 2] {
+    river.collapse(Time { tick: 6500 })
+    take_tolls(edit river, tolls)
+  }
+
+  // Four more crossed the first bridge, nine the second and two the third.
+  expect reckon(dusk(5), river, 5, false, night(4, 18)).sums()[1..3]
+    == ["1 + 2 = 3 stones", "15 new goats in a day."]
+}
+
+test "a collapse is excused at the first dusk after it, even in winter, and not at the next" {
+  var river = river_after(22)
+  river.collapse(Time { tick: 8399 })
+  first = reckon(dusk(7), river, 5, false, night(6, 22))
+  expect first.plight() == :collapsed
+  expect reckon(dusk(8), river, 5, false, first).plight() == :frozen_out
+
+  // The same day of another year gets another excuse.
+  excuses = List.filled_by(7, year => Reckoning { ..first, time: dusk(9 * year + 6) }.theory())
+  expect Set.of(excuses).size == 7
 }
 
 test "the theory fits the plight" {

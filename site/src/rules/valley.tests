@@ -210,6 +210,8 @@ test "the trolls reckon at each nightfall and at no other time, with the valley'
       crossings: paid,
       takings: paid * (paid + 1) / 2,
       today: paid - counted,
+      fallen: after.river.ghosts.size,
+      has_collapsed: false,
       depth: after.depth(),
       is_raining: after.weather.puffs.size > 0,
     }
