@@ -75,7 +75,7 @@ pub fn thought_verdict(goat: Goat) -> Str {
   }
 
   match goat.task {
-    :feasting(:bridge) => "paid the toll"
+    :feasting(:bridge | :swim) => "paid the toll"
     :feasting(:ford) => "waded"
     :feasting(:ice) => "strolled over"
     else => verdict(goat.sum.decision())
@@ -104,9 +104,11 @@ pub fn doing(goat: Goat, river: River, time: Time) -> Text {
     :approaching(:ford) => "Heading for the ford."
     :approaching(:ice) => "Heading for the ice."
     :crossing(:bridge, _) => "Paid {goat.sum.price}, and isn't looking down."
+    :crossing(:swim, _) => "Paid {goat.sum.price}, and is swimming for it."
     :crossing(:ford, _) => "Wading, with dignity."
     :crossing(:ice, _) => "Strolling over for nothing."
     :feasting(:bridge) => "Paid {goat.sum.price}, and reached the {goat.bank.name} bank."
+    :feasting(:swim) => "Paid {goat.sum.price}, and swam to the {goat.bank.name} bank."
     :feasting(:ford) => "Waded to the {goat.bank.name} bank."
     :feasting(:ice) => "Strolled to the {goat.bank.name} bank."
   }

@@ -66,13 +66,13 @@ pub fn pose_of(goat: Goat, earlier: Pose?, structure: Structure, time: Time) -> 
     facing: -layout.side(goat.bank),
   }
 
-  :crossing(way, length) = goat.task else return on_land(goat, pose, earlier else pose, time)
+  :crossing(passage, length) = goat.task else return on_land(goat, pose, earlier else pose, time)
   share = F64(goat.ticks_at_task) / F64(length)
   feet = pose.feet.toward(layout.point_of(goat.bank.other(), goat.spot), share)
-  match way {
+  match passage {
     :bridge => on_bridge(goat, pose, structure, share)
     :ice => Pose { ..pose, feet, gait: if 0.35 < share < 0.75 { :sliding } else { :walking } }
-    :ford => {
+    :ford | :swim => {
       // At the deepest that a goat will wade, only its head shows.
       sunk = 42.0 * F64(goat.sum.depth) / F64(deepest_wade) * min(1.6 * (share * pi).sin(), 1.0)
       Pose { ..pose, feet, sunk }

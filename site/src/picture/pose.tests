@@ -1,11 +1,12 @@
 import ../rules/errands
+import ../rules/goat { Passage }
 import ../rules/land { Spot }
 import ../rules/river { River }
-import ../rules/sum { Sum, Way }
+import ../rules/sum { Sum }
 
 const bridge = Structure { along: 500.0, courses: 20.0, number: 1, lean: 0.0 }
 
-fn crossing(way: Way, price: Int, depth: Int, percent: Int) -> Pose {
+fn crossing(passage: Passage, price: Int, depth: Int, percent: Int) -> Pose {
   sum = Sum {
     time: Time { tick: 3000 },
     temperament: :sensible,
@@ -20,8 +21,8 @@ fn crossing(way: Way, price: Int, depth: Int, percent: Int) -> Pose {
 
   var goat = Goat(0, :west, Spot { out: land.ladder_foot, along: 500.0 }, sum)
   if goat.task == :fetching { goat.join_queue() }
-  if goat.task != :approaching(way) { panic("the goat chose another way") }
-  goat.set_off(way, 100)
+  if goat.task != :approaching(passage.way) { panic("the goat chose another way") }
+  goat.set_off(passage, 100)
   goat.ticks_at_task = percent
   pose_of(goat, none, bridge, Time { tick: 3000 })
 }

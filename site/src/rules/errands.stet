@@ -80,7 +80,7 @@ pub fn act(edit goat: Goat, edit river: River, fresh: Sum, time: Time) {
     :approaching(:bridge) => queue(edit goat, edit river)
     :approaching(:ford) => go_to_ford(edit goat, river, fresh)
     :approaching(:ice) => go_to_ice(edit goat)
-    :crossing(way, length) => if goat.ticks_at_task >= length { goat.arrive(way) }
+    :crossing(passage, length) => if goat.ticks_at_task >= length { goat.arrive(passage) }
   }
 }
 

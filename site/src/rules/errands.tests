@@ -37,6 +37,21 @@ test "a goat fetches its price, waits for those ahead, pays and crosses" {
   expect river.toll == 3 and river.stones.piers.size == 3 and river.stones.bed.size == 297
 }
 
+test "a goat that loses its footing keeps its sum, and lands when it would have" {
+  var river = River(), walker = goat_with(for_bridge)
+  while walker.task is not :crossing(_, _) { act(edit walker, edit river, for_bridge, noon) }
+  for _ in 0..each(0, 100, 190) { act(edit walker, edit river, for_bridge, noon) }
+  var swimmer = copy walker
+  swimmer.lose_footing()
+  while walker.bank == :west {
+    expect swimmer.task == :crossing(:swim, 191) and swimmer.bank == :west
+    act(edit walker, edit river, for_ford, noon)
+    act(edit swimmer, edit river, for_ford, noon)
+  }
+
+  expect swimmer.task == :feasting(:swim) and swimmer.bank == :east and swimmer.sum == for_bridge
+}
+
 test "wading costs no stones" {
   var river = River(), goat = goat_with(for_ford)
   run_errand(edit goat, edit river, for_ford)

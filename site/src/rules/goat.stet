@@ -22,22 +22,31 @@ pub const characters = [
   Character { name: "Pip", temperament: :nervous },
 ]
 
+// How a goat gets over, and the way that its sum chose. It swims if the bridge collapses under it.
+pub table Passage | way: Way {
+  bridge          | :bridge
+  swim            | :bridge
+  ford            | :ford
+  ice             | :ice
+}
+
 pub type Task =
   | grazing
   // Going to the ford for stones, or picking them up.
   | fetching
   | approaching(Way)
   // `length` is how many ticks the crossing takes.
-  | crossing(way: Way, length: Int)
+  | crossing(passage: Passage, length: Int)
   // Over, and eating what it came for.
-  | feasting(Way)
+  | feasting(Passage)
 
 // The decision that a task carries out.
 pub fn Task.purpose(self) -> Decision {
   match self {
     :grazing => :stay
     :fetching => :cross(:bridge)
-    :approaching(way) | :crossing(way, _) | :feasting(way) => :cross(way)
+    :approaching(way) => :cross(way)
+    :crossing(passage, _) | :feasting(passage) => :cross(passage.way)
   }
 }
 
@@ -104,14 +113,19 @@ pub fn Goat.join_queue(edit self) {
   (@task, @ticks_at_task) = (:approaching(:bridge), 0)
 }
 
-pub fn Goat.set_off(edit self, way: Way, length: Int) {
-  proved require @task == :approaching(way)
+pub fn Goat.set_off(edit self, passage: Passage, length: Int) {
+  proved require @task == :approaching(passage.way) and passage != :swim
 
-  (@task, @ticks_at_task) = (:crossing(way, length), 0)
+  (@task, @ticks_at_task) = (:crossing(passage, length), 0)
 }
 
-pub fn Goat.arrive(edit self, way: Way) {
-  proved require @task is :crossing(crossed_by, _) and crossed_by == way
+// If it's on the bridge, it swims the rest of the way in the time that's left.
+pub fn Goat.lose_footing(edit self) {
+  if @task is :crossing(:bridge, length) { @task = :crossing(:swim, length) }
+}
 
-  (@bank, @task, @ticks_at_task) = (@bank.other(), :feasting(way), 0)
+pub fn Goat.arrive(edit self, passage: Passage) {
+  proved require @task is :crossing(crossed_by, _) and crossed_by == passage
+
+  (@bank, @task, @ticks_at_task) = (@bank.other(), :feasting(passage), 0)
 }

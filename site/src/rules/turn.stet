@@ -41,8 +41,8 @@ pub spec fn keeps_to_its_sum(before: Goat, after: Goat) -> Bool {
   if after.task == before.task { return after.ticks_at_task == before.ticks_at_task + 1 }
   after.ticks_at_task == 0 and match before.task {
     :fetching => after.task == :approaching(:bridge)
-    :approaching(way) => after.task is :crossing(taken, _) and taken == way
-    :crossing(way, _) => after.task == :feasting(way)
+    :approaching(way) => after.task is :crossing(taken, _) and taken.way == way and taken != :swim
+    :crossing(passage, _) => after.task == :feasting(passage)
     :grazing | :feasting(_) => false
   }
 }

@@ -171,9 +171,9 @@ test "a goat walks to the ford to fetch or wade, to the ladder to pay, and to th
         pickups += 1
       }
 
-      :crossing(way, _) = goat.task else continue
-      ways.add(way)
-      expect match way {
+      :crossing(passage, _) = goat.task else continue
+      ways.add(passage.way)
+      expect match passage.way {
         :ford => is_at_ford
         :bridge => goat.spot == Spot { out: land.ladder_foot, along: bridge }
         :ice => goat.spot.out == 14.0
