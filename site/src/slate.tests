@@ -155,10 +155,12 @@ test "the ford's sign can be read as Duchess passes, and she can be seen and tou
 
 test "the ford's sign can be read while a goat sleeps by it" {
   set_time_limit(180s)
-  var page = Mirror(11)
-  page.gallop(374)
+  var page = Mirror(1)
+  page.gallop(30)
   page.tab.resize(2000, 1200)
-  expect text_of(page.tab, ".date") == "Year 7, summer, night 3 of 3"
+  expect text_of(page.tab, ".date") == "Year 2, autumn, night 2 of 2"
+  board = sign_of(page).0 - Point(0.0, 70.0)
+  expect page.stage.poses.any(it => it.gait == :sleeping and it.middle().distance_to(board) < 40.0)
   expect can_read_sign(page, "24 deep")
 }
 
@@ -187,28 +189,32 @@ test "whatever comes by the ford's sign, in any season, its words can be read" {
 }
 
 test "the moon passes behind the toll" {
-  tab = open_valley(seed: 1)
+  set_time_limit(120s)
+  tab = open_valley(seed: 28)
   tab.click("Gallop")
-  wait(3s)
+  wait(5s)
   tab.click("Pause")
 
-  // The moon is a bright, bluish white, and here it's level with the 23 of "Toll 23".
-  expect color_near(tab, Point(622.0, 70.0)).b < 100
+  // The moon is a bright, bluish white. It's in the open here, and then level with "Toll 25".
+  expect color_near(tab, Point(622.0, 70.0)).b > 100
   tab.click("Gallop")
   wait(250ms)
   tab.click("Pause")
-  expect color_near(tab, Point(713.0, 58.0)).b > 100
+  expect color_near(tab, Point(713.0, 58.0)).b < 100
 }
 
 test "nothing in the sky shows in front of a tall bridge's sign, by day or night" {
   set_time_limit(120s)
-  tab = open_valley(seed: 1)
-  var valley = known_valley(seed: 1), stage = Stage(valley)
+  tab = open_valley(seed: 28)
+  var valley = known_valley(seed: 28), stage = Stage(valley)
   tab.click("Gallop")
   for _ in 0..24 {
     wait(250ms)
     for _ in 0..150 { valley.step() }
     stage.follow(valley)
+
+    // The clouds bring it down in the end.
+    if valley.river.toll == 1 { break }
     bridge = stage.structure
     across = [-45.0, -22.0, 0.0, 22.0, 45.0].map(x => {
       bridge.point(0.0, bridge.height()) + Point(x, -100.0).turned(bridge.tilt()) * bridge.scale()
@@ -228,7 +234,8 @@ test "nothing in the sky shows in front of a tall bridge's sign, by day or night
     }
   }
 
-  expect valley.river.toll > 20
+  expect valley.river.ghosts.last()?.fell_to == :strain
+    and valley.river.ghosts.any(it => it.year == 2 and it.crossings >= 20)
 }
 
 fn bubble_of(stage: Stage, goat: Int) -> Point {
@@ -375,23 +382,23 @@ fn has_label(tab: BrowserTab, text: Str, center: Point, ghost: Structure) -> Boo
   shows(tab, strokes, nearby, pixel => pixel.r > 75, pits: 1)
 }
 
-test "in year 7's autumn, the newest ghost's label is out of the way of the trolls' sums" {
+test "in year 4's autumn, the newest ghost's label is out of the way of the trolls' sums" {
   set_time_limit(180s)
-  var page = Mirror(11)
+  var page = Mirror(12)
 
   // Just before dusk the sums have faded, so any chalk here is a label's.
-  page.gallop(379)
+  page.gallop(163)
   page.amble(2)
   page.tab.resize(2000, 1200)
   wait(250ms)
-  expect text_of(page.tab, ".date") == "Year 7, autumn, day 1 of 2"
-  ghost = Structure.of_ghost(page.valley.river.ghosts[5])
+  expect text_of(page.tab, ".date") == "Year 4, autumn, day 1 of 2"
+  ghost = Structure.of_ghost(page.valley.river.ghosts[3])
   over_deck =
     ghost.point(0.0, ghost.height()) + Point(0.0, -53.0).turned(ghost.tilt()) * ghost.scale()
-  expect over_deck.x < 470.0 and not has_label(page.tab, "year 6: 24 goats", over_deck, ghost)
+  expect over_deck.x < 470.0 and not has_label(page.tab, "year 3: 24 goats", over_deck, ghost)
   moved = epitaphs.place(page.valley.river.ghosts)[0].center
   expect moved.distance_to(over_deck) < 60.0
-    and has_label(page.tab, "year 6: 24 goats", moved, ghost)
+    and has_label(page.tab, "year 3: 24 goats", moved, ghost)
 }
 
 test "the stones in the ford and in a mouth are drawn" {

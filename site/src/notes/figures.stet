@@ -27,8 +27,10 @@ pub view Figures() {
 }
 
 fn strain_working(valley: Valley) -> Text {
-  load = valley.strain()
+  (load, is_shut) = (valley.strain(), valley.river.is_shut(valley.time))
   match valley.time.water() {
+    :frozen if is_shut => "not counted in winter, and the bridge is shut"
+    :open if is_shut => "not counted while the bridge is shut"
     :frozen => "not counted in winter"
     :flood => "not counted in the flood"
     :open => "{load.tolls.with_noun("toll", "tolls")} + {load.goats} for goats"

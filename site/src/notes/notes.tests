@@ -27,15 +27,15 @@ fn bottom_of(tab: BrowserTab, selector: Str) -> F64 {
   box.y + box.height
 }
 
-test "in year 7's autumn, all six fallen bridges show" {
+test "in year 5's autumn, all six fallen bridges show" {
   set_time_limit(180s)
   tab = open_valley(seed: 11)
   tab.click("Gallop")
-  wait(94s)
+  wait(58s)
   tab.click("Trolls")
-  expect text_of(tab, ".date") == "Year 7, autumn, day 1 of 2"
+  expect text_of(tab, ".date") == "Year 5, autumn, day 1 of 2"
   expect text_of(tab, "tbody :is(th, td)")
-    == "6|24|300|flood|5|24|300|flood|4|22|253|flood|3|23|276|flood|2|24|300|flood|1|20|210|flood"
+    == "4|0|0|flood|4|23|276|strain|3|24|300|flood|2|0|0|flood|2|24|300|strain|1|20|210|flood"
   expect bottom_of(tab, ".losses table") <= bottom_of(tab, ".losses") < bottom_of(tab, "aside")
 }
 

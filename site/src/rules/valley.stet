@@ -9,7 +9,7 @@ import ./queue
 import ./reckoning { Reckoning, reckon }
 import ./river { River, ghost_of, still_stands }
 import ./stones { GoatId, goat_count, stone_count }
-import ./strain { Strain }
+import ./strain { Strain, most_borne }
 import ./sum { Sum }
 import ./tick
 import ./turn { Scene }
@@ -151,7 +151,19 @@ fn sum_for(
     }
   }
 
-  spoken_for = dues - river.stones.in_mouths()
+  sum_behind(ahead, dues - river.stones.in_mouths(), goat, river, meadow, weather, time)
+}
+
+// `ahead` goats will pay first, and `spoken_for` of the ford's stones are theirs.
+fn sum_behind(
+  ahead: Int,
+  spoken_for: Int,
+  goat: Goat,
+  river: River,
+  meadow: Meadow,
+  weather: Weather,
+  time: Time,
+) -> Sum {
   Sum {
     time,
     temperament: characters[goat.id].temperament,
@@ -160,7 +172,7 @@ fn sum_for(
     price: river.toll + ahead,
     spare_stones: river.stones.bed.size - spoken_for,
     depth: depth_of(river, weather),
-    water,
+    water: time.water(),
     is_shut: river.is_shut(time),
   }
 }
@@ -170,6 +182,31 @@ spec fn Valley.scene(self) -> Scene {
 }
 
 pub fn Valley.step(edit self) {
+  @advance()
+  if @time.water() == :open and @strain().total() > most_borne { @collapse() }
+  if @time.of_day() == calendar.nightfall {
+    @reckoning = reckon(@time, @river, @depth(), not @weather.puffs.is_empty(), @reckoning)
+  }
+}
+
+fn Valley.collapse(edit self) {
+  @river.collapse(@time)
+  for edit goat in @goats {
+    goat.lose_footing()
+    if goat.task.needs_stones() {
+      goat.rethink(sum_behind(0, 0, goat, @river, @meadow, @weather, @time))
+    }
+  }
+}
+
+// The valley as `advance` would leave it, for claims and tests to look at.
+fn advanced(take valley: Valley) -> Valley {
+  valley.advance()
+  valley
+}
+
+// All that happens in a tick before the strain is weighed.
+fn Valley.advance(edit self) {
   spec before = old @scene()
   claim @time.tick == old @time.tick + 1
 
@@ -249,9 +286,6 @@ pub fn Valley.step(edit self) {
 
   if @time.is_flood_crest() { @river.topple(@time.year() - 1, @rng.below(1000)) }
   proof queue.is_orderly_when_empty(@goats, @river)
-  if @time.of_day() == calendar.nightfall {
-    @reckoning = reckon(@time, @river, @depth(), not @weather.puffs.is_empty(), @reckoning)
-  }
 }
 
 fn tend_herd(

@@ -29,22 +29,74 @@ fn meddle(edit valley: Valley, meddling: Meddling) {
   }
 }
 
+// A goat is in the river already if the bridge gave way as it stepped on.
+fn has_stepped_on(walker: Goat) -> Bool {
+  walker.task is :crossing(:bridge | :swim, _) and walker.ticks_at_task == 0
+}
+
+fn has_just_collapsed(valley: Valley) -> Bool { valley.river.collapsed_at == valley.time }
+
 test "each goat on the bridge paid one more than the last, until it fell" (
   seed: u16,
   meddlings: List<Meddling>,
 ) {
   var last_paid = 0
   live_through(seed, meddlings, (before, after) => {
+    for id, goat in after.goats {
+      if not has_stepped_on(goat) { continue }
+      last_paid += 1
+      expect before.river.stones.mouths[id].size == last_paid and goat.sum.price == last_paid
+    }
+
     if after.river.ghosts.size > before.river.ghosts.size {
       expect after.river.ghosts.last()?.crossings == last_paid
       expect not after.goats.any(goat => goat.task is :crossing(:bridge, _))
       last_paid = 0
     }
+  })
+}
 
+// This keeps its own books, from nothing but who steps on, the rain and the calendar.
+test "the bridge collapses, shuts and reopens just when a plain tally says" (
+  seed: u16,
+  meddlings: List<Meddling>,
+) {
+  var tolls = 0, reopens = 0, falls = 0
+  var lands_at = List.filled(8, 0), is_on_bridge = List.filled(8, false)
+  live_through(seed, meddlings, (before, after) => {
+    now = after.time.tick
     for id, goat in after.goats {
-      if goat.task is not :crossing(:bridge, _) or goat.ticks_at_task > 0 { continue }
-      last_paid += 1
-      expect before.river.stones.mouths[id].size == last_paid and goat.sum.price == last_paid
+      if has_stepped_on(goat) {
+        expect now >= reopens
+        tolls += 1
+        (lands_at[id], is_on_bridge[id]) = (now + 190 + tolls * (tolls + 1) / 2, true)
+      }
+
+      if now <= lands_at[id] {
+        expect goat.sum == before.goats[id].sum
+        expect (goat.bank != before.goats[id].bank) == (now == lands_at[id])
+      }
+
+      if now == lands_at[id] { is_on_bridge[id] = false }
+    }
+
+    strain = tolls + 2 * is_on_bridge.count(it => it) + after.weather.swell()
+    collapses = strain > 30 and 660 <= now % 10_800 < 8400
+    if collapses {
+      reopens = now + 360
+      is_on_bridge.fill(false)
+      expect after.river.stones.bed.size == 300
+      for id, goat in before.goats {
+        if not goat.task.needs_stones() or now < lands_at[id] { continue }
+        expect after.goats[id].sum.time == after.time
+      }
+    }
+
+    if collapses or now % 10_800 == 300 { (tolls, falls) = (0, falls + 1) }
+    expect after.river.toll == tolls + 1 and after.river.ghosts.size == falls
+    expect after.river.is_shut(after.time) == (now < reopens)
+    for id, goat in after.goats {
+      expect (goat.task is :crossing(:swim, _)) == (now < lands_at[id] and not is_on_bridge[id])
     }
   })
 }
@@ -63,13 +115,32 @@ test "the queue holds each price once, can be paid for, and never sticks" (
 }
 
 test "a new sum has the valley's true figures" (seed: u16, meddlings: List<Meddling>) {
-  live_through(seed, meddlings, (before, after) => {
+  live_through(seed, meddlings, (before, settled) => {
+    after = if has_just_collapsed(settled) { advanced(before) } else { copy settled }
+    for id, goat in settled.goats {
+      if goat.sum == after.goats[id].sum { continue }
+
+      // This sum was done after a collapse, once every goat had had its turn.
+      expect goat.sum == Sum {
+        time: settled.time,
+        temperament: characters[id].temperament,
+        hunger: goat.hunger,
+        greener: settled.meadow.clover(goat.bank.other()) - settled.meadow.clover(goat.bank),
+        price: 1,
+        spare_stones: 300,
+        depth: 3 + settled.weather.swell(),
+        water: :open,
+        is_shut: true,
+      }
+    }
+
     for id, goat in after.goats {
       if goat.sum == before.goats[id].sum { continue }
       expect goat.sum.time == after.time
       expect goat.sum.hunger == before.goats[id].hunger
       expect goat.sum.temperament == characters[id].temperament
       expect goat.sum.water == after.time.water()
+      expect goat.sum.is_shut == after.river.is_shut(after.time)
 
       // The goats take turns. Those before this one had moved their stones, and the rest hadn't.
       paid =
@@ -196,10 +267,12 @@ test "hunger grows by 12 a day up to 30, and only a bite by day takes it down, b
 }
 
 test "the trolls reckon at each nightfall and at no other time, with the valley's true figures" {
-  var paid = 0, counted = 0
-  live_through(each(1, 2), [:wait, :wait, :storm(50)], (before, after) => {
-    if after.time.is_flood_crest() { (paid, counted) = (0, 0) }
-    paid += after.goats.count(it => it.task is :crossing(:bridge, _) and it.ticks_at_task == 0)
+  var paid = 0, today = 0, has_collapsed = false
+  live_through(each(1, 2, 5, 11), [:wait, :wait, :storm(50)], (before, after) => {
+    paid += after.goats.count(has_stepped_on)
+    today += after.goats.count(has_stepped_on)
+    if after.time.is_flood_crest() { paid = 0 }
+    if has_just_collapsed(after) { (paid, has_collapsed) = (0, true) }
     if after.time.of_day() != 800 {
       expect after.reckoning == before.reckoning
       return
@@ -209,14 +282,14 @@ test "the trolls reckon at each nightfall and at no other time, with the valley'
       time: after.time,
       crossings: paid,
       takings: paid * (paid + 1) / 2,
-      today: paid - counted,
+      today,
       fallen: after.river.ghosts.size,
-      has_collapsed: false,
+      has_collapsed,
       depth: after.depth(),
       is_raining: after.weather.puffs.size > 0,
     }
 
-    counted = paid
+    (today, has_collapsed) = (0, false)
   })
 }
 
@@ -289,10 +362,10 @@ test "at the freeze, the stones that the queue drops are there to be had" {
   for goat in valley.goats[..2] { expect goat.sum.price == 23 and goat.sum.spare_stones == 47 }
 }
 
-// A digest of all that the notes could say in seven years, and of where each goat and cloud was.
-fn story_of(seed: Int) -> Int {
+// A digest of all that the notes could say before `end`, and of where each goat and cloud was.
+fn story_of(seed: Int, end: Int) -> Int {
   var valley = Valley(seed), digest = 0
-  while valley.time.year() <= 7 {
+  while valley.time.tick + 1 < end {
     valley.step()
     if valley.time.tick % 20 != 0 { continue }
     var figures: List<Int> = [
@@ -313,7 +386,25 @@ fn story_of(seed: Int) -> Int {
   digest
 }
 
-test "a valley that's left alone tells the story that it always has" {
-  (seed, story) = each((1, 550_579_600), (2, 284_662_928), (11, 684_131_766))
-  expect story_of(seed) == story
+// These ticks and digests are from the program as it was before bridges could collapse.
+test "until its first collapse, a valley that's left alone tells the story that it always has" {
+  (seed, collapse, story) = each(
+    (1, 7193, 916_706_938),
+    (2, 49_881, 922_641_443),
+    (3, 39_745, 906_493_906),
+    (5, 17_737, 343_927_266),
+    (10, 49_776, 133_216_440),
+    (11, 18_651, 692_570_798),
+    (20, 40_629, 603_521_208),
+  )
+  expect story_of(seed, collapse) == story
+
+  var valley = Valley(seed)
+  while valley.river.collapsed_at is none { valley.step() }
+  expect valley.time.tick == collapse
+}
+
+test "a valley that's left alone tells the same story for seven years, collapses and all" {
+  (seed, story) = each((1, 778_621_723), (2, 840_450_035), (11, 905_871_928))
+  expect story_of(seed, 7 * calendar.year_length + 1) == story
 }
