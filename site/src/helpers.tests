@@ -43,6 +43,12 @@ pub fn Mirror.new(seed: Int) -> Mirror {
 pub fn Mirror.amble(edit self, frames: Int) { @run("1", frames, 15) }
 pub fn Mirror.gallop(edit self, frames: Int) { @run("3", frames, 150) }
 
+// Goes on to the first frame that's at or after a tick.
+pub fn Mirror.run_to(edit self, tick: Int) {
+  @gallop((tick - @valley.time.tick) / 150)
+  @amble((tick - @valley.time.tick).ceil_div(15))
+}
+
 fn Mirror.run(edit self, key: Str, frames: Int, ticks: Int) {
   @tab.press(key)
   wait(250ms * frames)

@@ -1,5 +1,5 @@
 import test_tabs { css, wait }
-import ../helpers { open_valley, text_of }
+import ../helpers { Mirror, open_valley, text_of }
 
 with test_tabs
 
@@ -38,4 +38,30 @@ test "the notes give the strain's working on every page, or else say that it's w
   expect text_of(tab, ".strain") == "Strain: not counted in winter"
   wait(4s)
   expect text_of(tab, ".strain") == "Strain: not counted in the flood"
+}
+
+test "the notes follow the strain up to a collapse, through the closure and on to a new bridge" {
+  set_time_limit(120s)
+  var page = Mirror(11)
+  page.run_to(18_645)
+  expect text_of(page.tab, ".strain") == "Strain: 23 tolls + 0 for goats + 5 for rain = 28 of 30"
+  page.amble(1)
+  expect text_of(page.tab, ".strain") == "Strain: not counted while the bridge is shut"
+  expect text_of(page.tab, ".toll dd, .ford dd") == "1|8 deep"
+  expect text_of(page.tab, ".census") == "river 300 + mouth 0 + pier 0 = 300 stones"
+  page.run_to(18_651 + 360)
+  page.tab.click("Euclid")
+  expect text_of(page.tab, ".doing") == "Paid 24, and is swimming for it."
+  expect text_of(page.tab, ".strain").starts_with("Strain: 0 tolls + 0 for goats + ")
+}
+
+test "the notes say both if the river freezes while the bridge is shut" {
+  // Valley 2's bridge has all 300 stones by then, so a downpour is enough.
+  var valley = Valley(2)
+  while valley.time.tick < 29_800 { valley.step() }
+  for _ in 0..12 { valley.aim_cloud(:west) }
+  while valley.time.water() == :open { valley.step() }
+  expect strain_working(valley) == "not counted in winter, and the bridge is shut"
+  while valley.river.is_shut(valley.time) { valley.step() }
+  expect strain_working(valley) == "not counted in winter"
 }

@@ -1,5 +1,5 @@
 import test_tabs { becomes_true, css, wait }
-import ../helpers { known_valley, open_valley, text_of, touch }
+import ../helpers { Mirror, known_valley, open_valley, text_of, touch }
 import ../picture/point { Point }
 import ../picture/stage { Stage }
 
@@ -56,4 +56,28 @@ test "a working keeps its date through the night, and gets a new one with the ne
   figures = tab.texts(css(".working dd")).map(it => Text(it.cut(' ').0))
   expect figures[0] == "4" and figures[3..] == ["20", "17"]
   expect text_of(tab, ".worked-out") == "Worked out in year 2, summer, day 3 of 3."
+}
+
+test "after a collapse by night, a swimmer keeps its sum, and the queue has new ones" {
+  set_time_limit(120s)
+  var page = Mirror(5)
+  page.run_to(17_730)
+  tab = page.tab
+  expect text_of(tab, ".strain") == "Strain: 22 tolls + 6 for goats + 2 for rain = 30 of 30"
+  tab.click("Duchess")
+  paid_by = text_of(tab, ".working dd, .decision, .worked-out")
+  page.amble(1)
+  expect text_of(tab, ".doing") == "Paid 22, and is swimming for it."
+  expect text_of(tab, ".working dd, .decision, .worked-out") == paid_by
+  for name in ["Euclid", "Wobble"] {
+    tab.click(name)
+    figures = tab.texts(css(".working dd"))
+    expect figures[3] == "1 stone, but it's shut" and figures[4].starts_with("6 hooves")
+    expect text_of(tab, ".decision strong") == "wade"
+    expect text_of(tab, ".worked-out") == "Worked out in year 2, autumn, night 1 of 2."
+  }
+
+  tab.click("Duchess")
+  page.gallop(3)
+  expect text_of(tab, ".doing") == "Paid 22, and swam to the west bank."
 }

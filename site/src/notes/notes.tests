@@ -1,6 +1,7 @@
 import test_tabs { BrowserTab, becomes_true, css, wait }
-import ../helpers { color_near, known_valley, open_valley, text_of, touch }
+import ../helpers { Mirror, color_near, known_valley, open_valley, text_of, touch }
 import ../picture/stage { Stage }
+import ../rules/reckoning { theories }
 
 with test_tabs
 
@@ -20,6 +21,43 @@ test "the trolls' page has last night's sums, and gains a row when a bridge fall
   wait(1s)
   expect text_of(tab, "tbody :is(th, td)")
     == "2|{paid}|{paid * (paid + 1) / 2}|flood|1|19|190|flood"
+}
+
+fn rows_of(tab: BrowserTab) -> List<Text> {
+  tab.texts(css("tbody :is(th, td)")).chunks(4).map(cells => cells.join(" "))
+}
+
+test "a collapse gets an excuse at dusk, and a row of its own" {
+  set_time_limit(120s)
+  var page = Mirror(11)
+  page.tab.click("Trolls")
+  expect rows_of(page.tab) == ["1 20 210 flood"]
+  page.run_to(18_800)
+  expect page.tab.texts(css(".sums li"))[1..4]
+    == ["Takings = 0 stones", "3 new goats in a day.", "So in 100 days: 45,150"]
+  expect theories(:collapsed).has(text_of(page.tab, ".theory"))
+  page.run_to(21_900)
+  expect rows_of(page.tab) == ["2 0 0 flood", "2 24 300 strain", "1 20 210 flood"]
+  page.tab.click("Year")
+  expect rows_of(page.tab) == ["1 20 210 flood", "2 24 300 strain", "2 0 0 flood"]
+}
+
+test "a bridge that collapsed before the page opened is listed" {
+  tab = open_valley(seed: 1)
+  tab.click("Trolls")
+  expect rows_of(tab) == ["1 0 0 flood", "1 22 253 strain"]
+}
+
+test "four presses of Q bring down a full bridge in autumn, but not in the flood" {
+  set_time_limit(180s)
+  (tick, later, fall) =
+    each((28_800, 29_400, "3 24 300 strain"), (32_400, 33_300, "3 24 300 flood"))
+  var page = Mirror(2)
+  page.run_to(tick)
+  for _ in 0..4 { page.tab.press("q") }
+  page.run_to(later)
+  page.tab.click("Trolls")
+  expect rows_of(page.tab) == [fall, "2 17 153 flood", "1 19 190 flood"]
 }
 
 fn bottom_of(tab: BrowserTab, selector: Str) -> F64 {
@@ -75,7 +113,9 @@ test "all four of the list's columns can be read on a phone and on a laptop, how
       tab.click(heading)
       expect not tab.overflows_horizontally(css(".losses"))
       expect not tab.overflows_horizontally(css("thead th:nth-child({i + 1})"))
-      expect not tab.overflows_horizontally(css("td", text: "flood"))
+      for cause in ["flood", "strain"] {
+        expect not tab.overflows_horizontally(css("td", text: cause))
+      }
     }
   }
 }
