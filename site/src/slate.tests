@@ -1,6 +1,7 @@
 // These read the picture back from the canvas's own pixels.
 import test_tabs { BrowserTab, TestColor, css, wait }
 import ./helpers { Mirror, color_near, known_valley, on_screen, open_valley, text_of, touch }
+import ./picture/bridge
 import ./picture/lettering
 import ./picture/point { Point }
 import ./picture/stage { Stage }
@@ -112,6 +113,23 @@ test "the signs give the toll and the depth" {
   wait(2500ms)
   tab.click("Pause")
   expect [6, 7, 9].filter(depth => has_digits(tab, "{depth} deep", gauge, 1.25 * scale)) == [9]
+}
+
+fn is_creak_shown(page: Mirror) -> Bool {
+  has_words(page.tab, "creak!", bridge.creak_center(page.stage.structure), 1.8)
+}
+
+test "the bridge creaks from a strain of 27, until it collapses" {
+  set_time_limit(180s)
+  var page = Mirror(11)
+  page.tab.resize(2000, 1200)
+  expect not is_creak_shown(page)
+  for (tick, strain, creaks) in [
+    (16_410, 26, false), (16_485, 27, true), (18_645, 28, true), (18_660, 5, false),
+  ] {
+    page.run_to(tick)
+    expect page.valley.strain().total() == strain and is_creak_shown(page) == creaks
+  }
 }
 
 // The foot of the ford's sign, and its scale.

@@ -2,6 +2,7 @@
 import ../rules/land { Bank }
 import ../rules/river { Ghost }
 import ./chalk { Chalk, Color }
+import ./layout
 import ./lettering
 import ./point { Point, noise, wobble }
 import ./structure { Structure }
@@ -68,6 +69,16 @@ pub fn draw_sign(chalk: Chalk, structure: Structure, toll: Int) {
     chalk.solid("M-62 -71L-61 -110L63 -113L62 -73Z", :yellow, tint: 0.1)
     lettering.write_centered(chalk, "Toll {toll}", Point(0.0, -80.0), :yellow, size: 1.45)
   })
+}
+
+// It's on the side toward the middle of the slate, which a phone shows and the trolls leave free.
+pub fn creak_center(structure: Structure) -> Point {
+  side = if structure.point(0.0, 0.0).x < layout.width / 2.0 { 1.0 } else { -1.0 }
+  structure.point(side * (structure.half_span() + 110.0), 0.5 * structure.height() + 90.0)
+}
+
+pub fn draw_creak(chalk: Chalk, structure: Structure) {
+  lettering.write_over(chalk, "creak!", creak_center(structure), :yellow, 1.8)
 }
 
 // The ghosts that still show, oldest first, and how strongly each one does.

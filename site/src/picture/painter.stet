@@ -76,6 +76,7 @@ pub fn Painter.paint(edit self, valley: Valley, stage: Stage, watched: GoatId?, 
   cast.draw(chalk, valley, stage)
   water.draw_wave(chalk, valley)
   paint_night(chalk, valley.time)
+  if valley.is_creaking() { bridge.draw_creak(chalk, stage.structure) }
   paint_reckoning(chalk, valley, stage)
   if followed is some(stone) { callouts.draw_tag(chalk, stone, stage.stone(stone).at) }
   if watched is some(id) {

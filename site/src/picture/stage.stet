@@ -23,19 +23,30 @@ pub type Stage {
   pub readonly ford_sign: FordSign,
   // In order of their numbers.
   stones: List<ShownStone>,
+  // This eases toward the valley's strain, so that the bridge doesn't jump as a goat steps on.
+  strain: F64,
   tick: Int,
   ford: Reach,
 }
 
 pub fn Stage.new(valley: Valley) -> Stage {
-  structure = Structure.of_valley(valley, courses_for(valley.river.stones.piers.size))
+  strain = F64(valley.strain().total())
+  structure = Structure.of_valley(valley, courses_for(valley.river.stones.piers.size), strain)
   poses = valley.goats.map(goat => pose_of(goat, none, structure, valley.time))
   stones = berths(valley, structure, poses).sorted_by(berth => berth.stone).map(berth => {
     ShownStone { place: berth.place, at: berth.at, scale: berth.scale, took_off: berth.at }
   })
 
   ford_sign = FordSign(valley.river, poses)
-  Stage { structure, poses, ford_sign, stones, tick: valley.time.tick, ford: valley.river.ford }
+  Stage {
+    structure,
+    poses,
+    ford_sign,
+    stones,
+    strain,
+    tick: valley.time.tick,
+    ford: valley.river.ford,
+  }
 }
 
 pub fn Stage.stone(self, stone: Stone) -> ShownStone { @stones[stone - 1] }
@@ -77,7 +88,9 @@ pub fn Stage.follow(edit self, valley: Valley) {
   // The deck is lifted as the stones arrive under it.
   arrived = @stones.count(shown => shown.place == :pier and shown.flown > 0.75)
   shortfall = courses_for(arrived) - @structure.courses
-  @structure = Structure.of_valley(valley, @structure.courses + shortfall * min(ticks / 12.0, 1.0))
+  @strain += (F64(valley.strain().total()) - @strain) * min(ticks / 30.0, 1.0)
+  @structure =
+    Structure.of_valley(valley, @structure.courses + shortfall * min(ticks / 12.0, 1.0), @strain)
   @poses = valley.goats.map(goat => pose_of(goat, @poses[goat.id], @structure, valley.time))
   @ford_sign.follow(valley.river, @poses, min(ticks / 12.0, 1.0))
   for berth in berths(valley, @structure, @poses) {

@@ -44,3 +44,18 @@ test "by midwinter the deck has settled on top of all that was paid" {
   // Each pier has 95 stones: 44 in the first 29 courses, 32 in the next 13, and 19 in six more.
   expect valley.river.stones.piers.size == 190 and stage.structure.courses.is_near(48.0, 0.01)
 }
+
+test "the same bridge leans further under rain" {
+  var dry = Valley(2)
+  while dry.time.tick < 14_640 { dry.step() }
+  var wet = copy dry, stage = Stage(dry)
+  for _ in 0..12 { wet.aim_cloud(:west) }
+  for _ in 0..200 {
+    dry.step()
+    wet.step()
+    stage.follow(wet)
+  }
+
+  expect wet.river.stones.piers == dry.river.stones.piers
+  expect stage.structure.lean.abs() > 1.15 * Stage(dry).structure.lean.abs()
+}

@@ -4,6 +4,7 @@ import ../rules/calendar { flood_crest, flood_length }
 import ../rules/land { Bank, Spot }
 import ../rules/river { Ghost }
 import ../rules/stones { stone_count }
+import ../rules/strain { most_borne }
 import ../rules/valley { Valley }
 import ./layout
 import ./point { Point, progress, wobble }
@@ -64,14 +65,22 @@ fn last_lean(number: Int) -> F64 {
   if number % 2 == 0 { -75.0 } else { 75.0 }
 }
 
-pub fn Structure.of_valley(valley: Valley, courses: F64) -> Structure {
+// The lean of a bridge that's standing.
+fn sway_at(seconds: F64, strain: F64) -> F64 {
+  share = progress(strain, 0.0, F64(most_borne))
+  swing = 24.0 * (0.9 * seconds).sin() + 8.0 * (2.3 * seconds).sin()
+  shudder = 2.5 * (15.0 * seconds).sin()
+  swing * (0.4 + share.powi(2)) + shudder * share.powi(8)
+}
+
+pub fn Structure.of_valley(valley: Valley, courses: F64, strain: F64) -> Structure {
   (now, seconds) = (valley.time.of_year(), valley.time.seconds())
   (along, number) = (land.along(valley.river.bridge), valley.river.ghosts.size + 1)
   if flood_crest <= now < flood_length and valley.river.ghosts.last() is some(ghost) {
     return adrift(Structure.of_ghost(ghost), along, F64(now - flood_crest))
   }
 
-  sway = 24.0 * (0.9 * seconds).sin() + 8.0 * (2.3 * seconds).sin()
+  sway = sway_at(seconds, strain)
   doom = if now < flood_crest { (F64(now) / F64(flood_crest)).powi(4) } else { 0.0 }
   Structure {
     along,

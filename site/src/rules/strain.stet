@@ -4,6 +4,7 @@ import ./river { River }
 import ./weather { Weather }
 
 pub const most_borne = 30
+pub const creaks_from = 27
 const per_goat = 2
 
 // Its three parts. `goats` is what those on the bridge add, and not how many they are.

@@ -9,7 +9,7 @@ import ./queue
 import ./reckoning { Reckoning, reckon }
 import ./river { River, ghost_of, still_stands }
 import ./stones { GoatId, goat_count, stone_count }
-import ./strain { Strain, most_borne }
+import ./strain { Strain, creaks_from, most_borne }
 import ./sum { Sum }
 import ./tick
 import ./turn { Scene }
@@ -115,6 +115,10 @@ pub fn Valley.depth(self) -> Int {
 fn depth_of(river: River, weather: Weather) -> Int { river.dry_depth() + weather.swell() }
 
 pub fn Valley.strain(self) -> Strain { Strain(@river, @goats, @weather) }
+
+pub fn Valley.is_creaking(self) -> Bool {
+  @time.water() == :open and @strain().total() >= creaks_from
+}
 
 // The sum that a goat would write if it did one now.
 fn sum_for(

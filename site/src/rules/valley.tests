@@ -57,7 +57,7 @@ test "each goat on the bridge paid one more than the last, until it fell" (
 }
 
 // This keeps its own books, from nothing but who steps on, the rain and the calendar.
-test "the bridge collapses, shuts and reopens just when a plain tally says" (
+test "the bridge creaks, collapses, shuts and reopens just when a plain tally says" (
   seed: u16,
   meddlings: List<Meddling>,
 ) {
@@ -81,7 +81,9 @@ test "the bridge collapses, shuts and reopens just when a plain tally says" (
     }
 
     strain = tolls + 2 * is_on_bridge.count(it => it) + after.weather.swell()
-    collapses = strain > 30 and 660 <= now % 10_800 < 8400
+    is_open = 660 <= now % 10_800 < 8400
+    collapses = strain > 30 and is_open
+    expect after.is_creaking() == (27 <= strain <= 30 and is_open)
     if collapses {
       reopens = now + 360
       is_on_bridge.fill(false)
