@@ -115,6 +115,27 @@ test "the signs give the toll and the depth" {
   expect [6, 7, 9].filter(depth => has_digits(tab, "{depth} deep", gauge, 1.25 * scale)) == [9]
 }
 
+test "the toll's sign reads Shut from a collapse until the bridge reopens" {
+  set_time_limit(180s)
+  var page = Mirror(11)
+  page.run_to(18_645)
+  page.tab.resize(2000, 1200)
+  for (tick, said) in [
+    (18_645, "Toll 24"), (18_660, "Shut"), (19_005, "Shut"), (19_020, "Toll 1"),
+  ] {
+    page.run_to(tick)
+    wait(250ms)
+    (deck, light) = (page.stage.structure, 1.0 - 0.36 * sky.darkness(page.valley.time))
+    for words in ["Toll 24", "Shut", "Toll 1"] {
+      strokes = letters_of(words, Point(0.0, -80.0), 1.45)
+        .flat_map(it => it)
+        .map(at => deck.point(0.0, deck.height()) + at.turned(deck.tilt()) * deck.scale())
+      expect shows(page.tab, strokes, nearby, pixel => F64(pixel.r) > 140.0 * light, pits: 1)
+        == (words == said)
+    }
+  }
+}
+
 fn is_creak_shown(page: Mirror) -> Bool {
   has_words(page.tab, "creak!", bridge.creak_center(page.stage.structure), 1.8)
 }

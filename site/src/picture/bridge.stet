@@ -1,6 +1,7 @@
 // The bridge's woodwork, its stones, and the ghosts of the bridges before it.
+import ../rules/calendar { Time }
 import ../rules/land { Bank }
-import ../rules/river { Ghost }
+import ../rules/river { Ghost, River }
 import ./chalk { Chalk, Color }
 import ./layout
 import ./lettering
@@ -63,11 +64,12 @@ fn draw_ladder(chalk: Chalk, foot: Point, top: Point, color: Color, strength: F6
   chalk.dashes(rungs + rails, color, width: 1.9, strength: 0.85 * strength)
 }
 
-pub fn draw_sign(chalk: Chalk, structure: Structure, toll: Int) {
+pub fn draw_sign(chalk: Chalk, structure: Structure, river: River, time: Time) {
+  (words, color): (Text, Color) = if river.is_shut(time) { ("Shut", :pink) } else { ("Toll {river.toll}", :yellow) }
   on_deck(chalk, structure, () => {
     chalk.sketch("M-40 -10L-42 -72M40 -10L41 -74", :orange)
-    chalk.solid("M-62 -71L-61 -110L63 -113L62 -73Z", :yellow, tint: 0.1)
-    lettering.write_centered(chalk, "Toll {toll}", Point(0.0, -80.0), :yellow, size: 1.45)
+    chalk.solid("M-62 -71L-61 -110L63 -113L62 -73Z", color, tint: 0.1)
+    lettering.write_centered(chalk, words, Point(0.0, -80.0), color, size: 1.45)
   })
 }
 

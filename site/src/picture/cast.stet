@@ -6,6 +6,7 @@ import ./chalk { Chalk }
 import ./goats
 import ./stage { Stage }
 import ./trolls
+import ./water
 
 pub fn draw(chalk: Chalk, valley: Valley, stage: Stage) {
   draw_pile(chalk, stage, valley.river.stones.bed)
@@ -43,7 +44,11 @@ fn draw_goat(chalk: Chalk, valley: Valley, stage: Stage, id: GoatId) {
 
 fn draw_bridge(chalk: Chalk, valley: Valley, stage: Stage) {
   draw_pile(chalk, stage, valley.river.stones.piers)
-  bridge.draw_sign(chalk, stage.structure, valley.river.toll)
+  bridge.draw_sign(chalk, stage.structure, valley.river, valley.time)
   bridge.draw_woodwork(chalk, stage.structure, :orange, 1.0)
   trolls.draw_under_bridge(chalk, stage.structure, valley.time)
+  if stage.wreck is some(wreck) {
+    middle = wreck.stood.point(0.0, 0.0)
+    water.draw_splash(chalk, middle, 2.2 * wreck.stood.scale(), wreck.splash(valley.time))
+  }
 }

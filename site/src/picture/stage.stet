@@ -10,6 +10,7 @@ import ./layout
 import ./point { Point, noise, wobble }
 import ./pose { Pose, pose_of }
 import ./structure { Structure, courses_for }
+import ./wreck { Wreck }
 
 // Where a stone belongs.
 data Berth { stone: Stone, place: Place, at: Point, scale: F64 }
@@ -19,6 +20,7 @@ pub data ShownStone { place: Place, at: Point, scale: F64, took_off: Point, flow
 
 pub type Stage {
   pub readonly structure: Structure,
+  pub readonly wreck: Wreck?,
   pub readonly poses: List<Pose>,
   pub readonly ford_sign: FordSign,
   // In order of their numbers.
@@ -31,7 +33,9 @@ pub type Stage {
 
 pub fn Stage.new(valley: Valley) -> Stage {
   strain = F64(valley.strain().total())
-  structure = Structure.of_valley(valley, courses_for(valley.river.stones.piers.size), strain)
+  wreck = Wreck.recall(valley.river)
+  structure = wreck?.deck(valley.time)
+    else Structure.of_valley(valley, courses_for(valley.river.stones.piers.size), strain)
   poses = valley.goats.map(goat => pose_of(goat, none, structure, valley.time))
   stones = berths(valley, structure, poses).sorted_by(berth => berth.stone).map(berth => {
     ShownStone { place: berth.place, at: berth.at, scale: berth.scale, took_off: berth.at }
@@ -40,6 +44,7 @@ pub fn Stage.new(valley: Valley) -> Stage {
   ford_sign = FordSign(valley.river, poses)
   Stage {
     structure,
+    wreck,
     poses,
     ford_sign,
     stones,
@@ -85,12 +90,16 @@ pub fn Stage.follow(edit self, valley: Valley) {
   ticks = F64(valley.time.tick - @tick)
   if ticks == 0.0 { return }
 
+  if valley.river.collapsed_at is some(time) and @wreck?.time != time {
+    @wreck = Wreck { stood: @structure, time }
+  }
+
   // The deck is lifted as the stones arrive under it.
   arrived = @stones.count(shown => shown.place == :pier and shown.flown > 0.75)
   shortfall = courses_for(arrived) - @structure.courses
   @strain += (F64(valley.strain().total()) - @strain) * min(ticks / 30.0, 1.0)
-  @structure =
-    Structure.of_valley(valley, @structure.courses + shortfall * min(ticks / 12.0, 1.0), @strain)
+  courses = @structure.courses + shortfall * min(ticks / 12.0, 1.0)
+  @structure = @wreck?.deck(valley.time) else Structure.of_valley(valley, courses, @strain)
   @poses = valley.goats.map(goat => pose_of(goat, @poses[goat.id], @structure, valley.time))
   @ford_sign.follow(valley.river, @poses, min(ticks / 12.0, 1.0))
   for berth in berths(valley, @structure, @poses) {

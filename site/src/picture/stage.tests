@@ -59,3 +59,26 @@ test "the same bridge leans further under rain" {
   expect wet.river.stones.piers == dry.river.stones.piers
   expect stage.structure.lean.abs() > 1.15 * Stage(dry).structure.lean.abs()
 }
+
+test "at a collapse the deck drops without a jump, and the stones fly to the ford" {
+  var valley = Valley(each(1, 5, 11)), stage = Stage(valley)
+  while valley.river.collapsed_at is none {
+    stage.follow(valley)
+    valley.step()
+  }
+
+  var deck = stage.structure.point(0.0, stage.structure.height())
+  lost = List.filled_by(300, i => i + 1).filter(stone => stage.stone(stone).place != :river)
+  for age in 0..360 {
+    stage.follow(valley)
+    now = stage.structure.point(0.0, stage.structure.height())
+    expect deck.y <= now.y + 0.001 and deck.distance_to(now) < 30.0
+    if age >= 60 { expect stage.structure.height() < 0.001 }
+    if age < 10 { expect lost.all(stone => stage.stone(stone).flown < 1.0) }
+    deck = now
+    valley.step()
+  }
+
+  expect lost.size > 250 and stage.structure.tumble is none
+  expect stage.stones.all(shown => shown.flown == 1.0 and shown.place == :river)
+}

@@ -19,7 +19,7 @@ pub data Structure {
   // Each bridge is crooked in its own way.
   number: Int,
   lean: F64,
-  // How far the deck has spun, if the flood has it.
+  // How far the deck has spun, if it has fallen.
   tumble: F64? = none,
 }
 

@@ -57,7 +57,7 @@ pub fn draw_under_bridge(chalk: Chalk, bridge: Structure, time: Time) {
     for troll in Troll.all {
       var stance = at_work(troll, bridge, time.seconds())
       if bridge.tumble is not none { stance.hands = waving(stance.feet, stance.scale, time) }
-      draw_figure(chalk, troll, stance, time.water() != :open)
+      draw_figure(chalk, troll, stance, time.water() != :open or bridge.tumble is not none)
     }
   })
 }

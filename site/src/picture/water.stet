@@ -117,3 +117,15 @@ pub fn draw_wave(chalk: Chalk, valley: Valley) {
     }
   }, scale: half_width(along) / 122.0)
 }
+
+// The spray from something that has fallen in. It shows while `share` is between 0 and 1.
+pub fn draw_splash(chalk: Chalk, at: Point, scale: F64, share: F64) {
+  if not (0.0 < share < 1.0) { return }
+  for i in 0..36 {
+    outward = Point(wobble(i, 77), 0.0) * scale
+    (from, to) = (at + outward * 30.0, at + outward * 75.0)
+    height = (25.0 + 55.0 * noise(i, 78)) * scale
+    streak = [0.8 * share, share].map(flown => from.leap(to, flown, height))
+    chalk.line(streak, :ice, width: 3.0, strength: 2.0 * (1.0 - share))
+  }
+}
