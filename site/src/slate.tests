@@ -136,6 +136,20 @@ test "the toll's sign reads Shut from a collapse until the bridge reopens" {
   }
 }
 
+test "a swimmer is drawn in the river, and can be touched" {
+  set_time_limit(120s)
+  var page = Mirror(11)
+  page.run_to(18_960)
+  page.tab.resize(2000, 1200)
+  euclid = page.stage.poses[6]
+  expect layout.spot_at(euclid.feet) is none and euclid.sunk > 0.0
+  head = euclid.feet + Point(27.0 * euclid.facing, euclid.sunk - 44.0) * euclid.scale
+  color = color_near(page.tab, head)
+  expect color.r > color.b + 15
+  touch(page.tab, head)
+  expect text_of(page.tab, ".doing") == "Paid 24, and is swimming for it."
+}
+
 fn is_creak_shown(page: Mirror) -> Bool {
   has_words(page.tab, "creak!", bridge.creak_center(page.stage.structure), 1.8)
 }

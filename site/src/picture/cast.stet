@@ -12,8 +12,8 @@ pub fn draw(chalk: Chalk, valley: Valley, stage: Stage) {
   draw_pile(chalk, stage, valley.river.stones.bed)
   stage.ford_sign.draw_board(chalk, valley)
 
-  herd = valley.goats.sorted_by(goat => goat.spot.along)
-  behind = herd.count(goat => goat.spot.along < stage.structure.along)
+  herd = valley.goats.sorted_by(goat => stage.poses[goat.id].along)
+  behind = herd.count(goat => stage.poses[goat.id].along < stage.structure.along)
   for goat in herd[..behind] { draw_goat(chalk, valley, stage, goat.id) }
   draw_bridge(chalk, valley, stage)
   for goat in herd[behind..] { draw_goat(chalk, valley, stage, goat.id) }

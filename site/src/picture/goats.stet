@@ -5,6 +5,7 @@ import ./chalk { Chalk, Color }
 import ./lettering
 import ./point { Point }
 import ./pose { Pose, neck }
+import ./water
 
 pub const coats: List<Color> = [:white, :yellow, :pink, :gray, :violet, :blue, :orange, :ice]
 
@@ -26,6 +27,7 @@ pub fn draw(chalk: Chalk, id: GoatId, pose: Pose, seconds: F64) {
     turn: pose.tilt,
     facing: pose.facing,
   )
+  water.draw_splash(chalk, pose.feet, pose.scale, pose.splash)
   if pose.gait == :sleeping {
     risen = (0.5 * beat).floor_mod(1.0)
     snore = pose.middle() + Point(8.0, -28.0) * (0.6 + risen)

@@ -2,11 +2,13 @@
 import math { pi }
 import ../rules/calendar { Time }
 import ../rules/goat { Goat }
+import ../rules/land { Spot, ladder_foot }
 import ../rules/sum { deepest_wade }
 import ./area { Area }
 import ./layout
-import ./point { Point }
+import ./point { Point, progress }
 import ./structure { Structure }
+import ./wreck { Wreck, drop_length, splash_length }
 
 // `nod` is how far the head is bowed.
 pub table Gait | nod: F64 {
@@ -28,6 +30,8 @@ pub data Pose {
   tilt: F64 = 0.0,
   // How much of it is under water, before scaling.
   sunk: F64 = 0.0,
+  // Runs from 0 to 1 as its splash rises and falls, if it has dropped into the river.
+  splash: F64 = 0.0,
 }
 
 // Gruff is the biggest, and Pip is a kid.
@@ -57,7 +61,13 @@ pub fn Pose.covers(self, point: Point) -> Bool {
 }
 
 // `earlier` is the goat's last pose, which tells whether it's moving and which way.
-pub fn pose_of(goat: Goat, earlier: Pose?, structure: Structure, time: Time) -> Pose {
+pub fn pose_of(
+  goat: Goat,
+  earlier: Pose?,
+  structure: Structure,
+  wreck: Wreck?,
+  time: Time,
+) -> Pose {
   pose = Pose {
     feet: layout.point_of(goat.bank, goat.spot),
     along: goat.spot.along,
@@ -72,7 +82,11 @@ pub fn pose_of(goat: Goat, earlier: Pose?, structure: Structure, time: Time) -> 
   match passage {
     :bridge => on_bridge(goat, pose, structure, share)
     :ice => Pose { ..pose, feet, gait: if 0.35 < share < 0.75 { :sliding } else { :walking } }
-    :ford | :swim => {
+    :swim => {
+      collapse = wreck else panic("a goat only swims after a collapse")
+      overboard(goat, pose, collapse, collapse.age(time), F64(length))
+    }
+    :ford => {
       // At the deepest that a goat will wade, only its head shows.
       sunk = 42.0 * F64(goat.sum.depth) / F64(deepest_wade) * min(1.6 * (share * pi).sin(), 1.0)
       Pose { ..pose, feet, sunk }
@@ -117,4 +131,42 @@ fn on_bridge(goat: Goat, pose: Pose, structure: Structure, share: F64) -> Pose {
   }
 
   Pose { ..pose, feet: structure.ladder_foot(far) }
+}
+
+// It drops from where it was, `age` ticks ago. Then it swims, a little downstream of the deck, and
+// climbs out in time to land where it would have. One that was all but over drops on to the bank.
+fn overboard(goat: Goat, pose: Pose, wreck: Wreck, age: F64, length: F64) -> Pose {
+  (far, left) = (goat.bank.other(), length - F64(goat.ticks_at_task))
+  start = on_bridge(goat, pose, wreck.stood, 1.0 - (age + left) / length)
+  drop = min(drop_length, 0.4 * (age + left))
+
+  // These are measured from the far bank, so the river is where `out` is negative.
+  scale = layout.scale_at(pose.along)
+  below = (layout.edge(far, pose.along).x - start.feet.x) * -pose.facing / scale
+  dropped_in = below.clamp(35.0 - 2.0 * layout.half_width(pose.along) / scale, -35.0)
+  swim_length = age + left - drop
+
+  // It trots up the bank, or bolts if it's short of time.
+  (to_go, pace) = (min(left, swim_length), (200.0 / swim_length).clamp(2.7, 9.0))
+  out = max(dropped_in * to_go / swim_length, ladder_foot - pace * to_go)
+  lane = min(50.0 + 7.0 * F64(goat.id), swim_length)
+  along = pose.along + lane * progress(out, ladder_foot, -20.0)
+  feet = layout.point_of(far, Spot { out, along })
+  if age < drop { return falling(Pose { ..start, along }, feet, age, drop) }
+
+  splash = progress(age, drop, drop + splash_length)
+  sunk = (26.0 + 16.0 * (pi * splash).sin()) * progress(out, 5.0, -10.0)
+  Pose { ..pose, feet, along, sunk, splash: if sunk > 0.0 { splash } else { 0.0 } }
+}
+
+// A goat that's over dry land is thrown sideways.
+fn falling(start: Pose, end: Point, age: F64, drop: F64) -> Pose {
+  (way, share) = (end - start.feet, age / drop)
+  hop = min(0.4 * way.x.abs(), drop) * (pi * share).sin()
+  Pose {
+    ..start,
+    feet: start.feet + Point(way.x * share, way.y * share * share - hop),
+    gait: :sliding,
+    tilt: start.tilt * (1.0 - share) + 0.6 * start.facing * (pi * share).sin(),
+  }
 }

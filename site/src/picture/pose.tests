@@ -1,30 +1,32 @@
 import ../rules/errands
 import ../rules/goat { Passage }
 import ../rules/land { Spot }
-import ../rules/river { River }
+import ../rules/river { Reach, River }
+import ../rules/stones { GoatId }
 import ../rules/sum { Sum }
 
 const bridge = Structure { along: 500.0, courses: 20.0, number: 1, lean: 0.0 }
 
-fn crossing(passage: Passage, price: Int, depth: Int, percent: Int) -> Pose {
-  sum = Sum {
-    time: Time { tick: 3000 },
-    temperament: :sensible,
-    hunger: 99,
-    greener: 0,
-    price,
-    spare_stones: 99,
-    depth,
-    water: :open,
-    is_shut: false,
-  }
+const eager = Sum {
+  time: Time { tick: 3000 },
+  temperament: :sensible,
+  hunger: 99,
+  greener: 0,
+  price: 1,
+  spare_stones: 99,
+  depth: 29,
+  water: :open,
+  is_shut: false,
+}
 
+fn crossing(passage: Passage, price: Int, depth: Int, percent: Int) -> Pose {
+  sum = Sum { ..eager, price, depth }
   var goat = Goat(0, :west, Spot { out: land.ladder_foot, along: 500.0 }, sum)
   if goat.task == :fetching { goat.join_queue() }
   if goat.task != :approaching(passage.way) { panic("the goat chose another way") }
   goat.set_off(passage, 100)
   goat.ticks_at_task = percent
-  pose_of(goat, none, bridge, Time { tick: 3000 })
+  pose_of(goat, none, bridge, none, Time { tick: 3000 })
 }
 
 test "a goat starts at the foot of the ladder, and is on the deck halfway over" {
@@ -36,6 +38,53 @@ test "a goat starts at the foot of the ladder, and is on the deck halfway over" 
 test "a wading goat sinks by the depth in its sum" {
   expect crossing(:ford, 99, 7, 50).sunk == 21.0 and crossing(:ford, 99, 14, 50).sunk == 42.0
   expect crossing(:ford, 99, 14, 0).sunk == 0.0
+}
+
+// Each pose of a goat, from the tick on which the tallest bridge collapses under it until it lands.
+fn after_collapse(id: GoatId, bank: land.Bank, stood: Structure, walked: Int) -> List<Pose> {
+  sum = eager
+  var goat = Goat(id, bank, Spot { out: land.ladder_foot, along: stood.along }, sum)
+  goat.join_queue()
+  goat.set_off(:bridge, 490)
+  goat.ticks_at_task = walked
+  var poses: List<Pose> = [pose_of(goat, none, stood, none, sum.time)]
+  goat.lose_footing()
+  for age in 0..490 - walked {
+    now = Time { tick: sum.time.tick + age }
+    poses.push(pose_of(goat, none, stood, Wreck { stood, time: sum.time }, now))
+    goat.count_tick()
+  }
+
+  poses
+}
+
+test "from anywhere on any bridge, a goat drops, swims in the river and climbs out, without a jump" (
+  id: GoatId,
+  bank: land.Bank,
+  reach: Reach,
+) {
+  stood = Structure { along: land.along(reach), courses: 62.0, number: id, lean: each(-45.0, 45.0) }
+  for walked in List.filled_by(70, i => 7 * i) + [488, 489] {
+    poses = after_collapse(id, bank, stood, walked)
+    expect poses[1].feet.distance_to(poses[0].feet) < 0.001
+
+    // The longest drop ends at about 30 a tick.
+    for i in 1..poses.size { expect poses[i].feet.distance_to(poses[i - 1].feet) < 35.0 }
+    expect poses[poses.size - 1].feet.distance_to(stood.ladder_foot(bank.other())) < 12.0
+
+    // Within a second it's down, and then it's wet whenever it's well out in the river.
+    for pose in poses[min(60, poses.size)..] {
+      expect pose.feet.y.is_near(layout.y_at(pose.along), 0.001) and pose.feet.y < layout.height
+      is_ashore = [-12.0, 12.0].any(x => layout.spot_at(pose.feet + Point(x, 0.0)) is not none)
+      expect is_ashore or pose.sunk >= 26.0
+      expect pose.sunk == 0.0
+        or [-6.0, 6.0].any(x => layout.spot_at(pose.feet + Point(x, 0.0)) is none)
+    }
+
+    if walked < 465 {
+      expect poses.any(pose => pose.sunk >= 26.0 and 0.0 < pose.splash < 1.0)
+    }
+  }
 }
 
 test "the last goat in the longest queue is still on the slate" (bank: land.Bank, luck: u8) {
@@ -56,5 +105,5 @@ test "the last goat in the longest queue is still on the slate" (bank: land.Bank
   var goat = Goat(0, bank, Spot { out: 200.0, along: 500.0 }, sum)
   for _ in 0..1000 { errands.act(edit goat, edit river, sum, Time { tick: 3000 }) }
   expect goat.task == :approaching(:bridge)
-  expect 20.0 < pose_of(goat, none, bridge, Time { tick: 3000 }).feet.x < 1380.0
+  expect 20.0 < pose_of(goat, none, bridge, none, Time { tick: 3000 }).feet.x < 1380.0
 }

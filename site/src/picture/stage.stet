@@ -36,7 +36,7 @@ pub fn Stage.new(valley: Valley) -> Stage {
   wreck = Wreck.recall(valley.river)
   structure = wreck?.deck(valley.time)
     else Structure.of_valley(valley, courses_for(valley.river.stones.piers.size), strain)
-  poses = valley.goats.map(goat => pose_of(goat, none, structure, valley.time))
+  poses = valley.goats.map(goat => pose_of(goat, none, structure, wreck, valley.time))
   stones = berths(valley, structure, poses).sorted_by(berth => berth.stone).map(berth => {
     ShownStone { place: berth.place, at: berth.at, scale: berth.scale, took_off: berth.at }
   })
@@ -100,7 +100,7 @@ pub fn Stage.follow(edit self, valley: Valley) {
   @strain += (F64(valley.strain().total()) - @strain) * min(ticks / 30.0, 1.0)
   courses = @structure.courses + shortfall * min(ticks / 12.0, 1.0)
   @structure = @wreck?.deck(valley.time) else Structure.of_valley(valley, courses, @strain)
-  @poses = valley.goats.map(goat => pose_of(goat, @poses[goat.id], @structure, valley.time))
+  @poses = valley.goats.map(goat => pose_of(goat, @poses[goat.id], @structure, @wreck, valley.time))
   @ford_sign.follow(valley.river, @poses, min(ticks / 12.0, 1.0))
   for berth in berths(valley, @structure, @poses) {
     edit shown = @stones[berth.stone - 1]

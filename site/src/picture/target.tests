@@ -106,7 +106,7 @@ test "a touch on any part of a goat finds that goat, or one that's in front of i
     for id, pose in stage.poses {
       for point in features(pose) {
         expect target_at(stage, point) is some(:goat(found))
-          and valley.goats[found].spot.along >= valley.goats[id].spot.along
+          and stage.poses[found].along >= pose.along
           and features(stage.poses[found]).any(near => near.distance_to(point) < 35.0)
       }
     }
