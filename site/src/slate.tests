@@ -449,9 +449,24 @@ test "in year 4's autumn, the newest ghost's label is out of the way of the trol
   over_deck =
     ghost.point(0.0, ghost.height()) + Point(0.0, -53.0).turned(ghost.tilt()) * ghost.scale()
   expect over_deck.x < 470.0 and not has_label(page.tab, "year 3: 24 goats", over_deck, ghost)
-  moved = epitaphs.place(page.valley.river.ghosts)[0].center
+  moved = epitaphs.place(page.valley.river.ghosts, page.valley.river.ford)[0].center
   expect moved.distance_to(over_deck) < 60.0
     and has_label(page.tab, "year 3: 24 goats", moved, ghost)
+}
+
+test "two ghosts of one year each have a label, even the one whose deck is in the river" {
+  tab = open_valley(seed: 1)
+  tab.resize(2000, 1200)
+  wait(250ms)
+  river = known_valley(seed: 1).river
+  labels = epitaphs.place(river.ghosts, river.ford)
+  expect labels.map(label => label.text) == ["year 1: 0 goats", "year 1: 22 goats"]
+  expect labels[0].center.y - labels[1].center.y > 30.0
+  for i, label in labels {
+    ghost = Structure.of_ghost(river.ghosts[1 - i])
+    expect has_label(tab, label.text, label.center, ghost)
+    expect not has_label(tab, label.text, label.center - Point(0.0, 30.0), ghost)
+  }
 }
 
 test "the stones in the ford and in a mouth are drawn" {

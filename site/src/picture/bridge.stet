@@ -110,5 +110,17 @@ fn draw_ghost(chalk: Chalk, ghost: Ghost, strength: F64) {
     )
   }
 
-  draw_woodwork(chalk, structure, :white, 0.6 * strength)
+  if not is_low(structure) { draw_woodwork(chalk, structure, :white, 0.6 * strength) }
+}
+
+// A bridge that took few tolls has its deck in front of the river, and not the sky.
+fn is_low(structure: Structure) -> Bool {
+  structure.point(0.0, structure.height()).y > layout.horizon
+}
+
+pub fn draw_low_decks(chalk: Chalk, ghosts: [Ghost]) {
+  for (ghost, strength) in lingerers(ghosts) {
+    structure = Structure.of_ghost(ghost)
+    if is_low(structure) { draw_woodwork(chalk, structure, :white, strength) }
+  }
 }

@@ -1,8 +1,10 @@
 // The ghosts' labels.
-import ../rules/river { Ghost }
+import ../rules/land
+import ../rules/river { Ghost, Reach }
 import ./area { Area, find_room }
 import ./bridge
 import ./chalk { Chalk }
+import ./layout
 import ./lettering
 import ./margins
 import ./point { Point }
@@ -31,9 +33,15 @@ fn Epitaph.area(self) -> Area {
   Area.around(@center, Point(corner.x * cos + corner.y * sin, corner.x * sin + corner.y * cos))
 }
 
+// All of the ford's stones, which would hide the label of a low ghost.
+fn area_of_ford(ford: Reach) -> Area {
+  along = land.along(ford)
+  Area.around(layout.midstream(along), Point(layout.half_width(along) + 70.0, 36.0))
+}
+
 // Newer ghosts have first choice, and the newest one's label goes as far as it has to.
-pub fn place(ghosts: [Ghost]) -> List<Epitaph> {
-  var placed = List<Epitaph>(), taken = margins.areas
+pub fn place(ghosts: [Ghost], ford: Reach) -> List<Epitaph> {
+  var placed = List<Epitaph>(), taken = margins.areas + [area_of_ford(ford)]
   for (ghost, strength) in bridge.lingerers(ghosts).reversed() {
     usual = over_deck(ghost, strength)
     furthest = if placed.is_empty() { area.anywhere } else { furthest_move }

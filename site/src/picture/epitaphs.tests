@@ -15,49 +15,63 @@ fn is_on(point: Point, label: Epitaph) -> Bool {
   upright.x.abs() < lettering.width_of(label.text) / 2.0 + 1.0 and upright.y.abs() < 12.0
 }
 
-fn expect_readable(ghosts: [Ghost]) {
-  labels = place(ghosts)
+fn expect_readable(ghosts: [Ghost], ford: Reach) {
+  labels = place(ghosts, ford)
   for label in labels {
     for at in ink(label) {
       expect 0.0 < at.x < 1400.0 and 0.0 < at.y < 900.0
-      expect not labels.any(other => other.text != label.text and is_on(at, other))
+      expect not labels.any(other => other.strength != label.strength and is_on(at, other))
       expect not margins.areas.any(it => it.left < at.x < it.right and it.top < at.y < it.bottom)
+
+      // The ford's stones lie in the river, up to 85 above and below its reach.
+      expect layout.spot_at(at) is not none
+        or (layout.along_at(at.y) - land.along(ford)).abs() > 85.0
     }
 
-    ghost = ghosts.first_where(it => label.text.starts_with("year {it.year}: {it.crossings} goat"))
-    structure = Structure.of_ghost(ghost else panic("that label is no ghost's"))
+    // Two labels can have the same words, but each is as faint as its own ghost.
+    (ghost, _) = bridge.lingerers(ghosts).first_where(((_, faint)) => label.strength == 1.4 * faint)
+      else panic("that label is no ghost's")
+    expect label.text.starts_with("year {ghost.year}: {ghost.crossings} goat")
+    structure = Structure.of_ghost(ghost)
     expect label.center.distance_to(structure.point(0.0, structure.height())) < 150.0
   }
 
   if ghosts.last() is some(newest) {
-    expect labels.any(label => label.text.starts_with("year {newest.year}:"))
+    expect labels[0].text.starts_with("year {newest.year}: {newest.crossings} goat")
   }
 }
 
 // Most bridges fall a few tolls short of 24, so that their labels are level with the trolls' sums.
 type Shortfall = Int where 0 <= it <= 24
 
-test "no label is on another or on the trolls' writing, and the newest ghost has one" (
+test "no label is on another, the ford or the trolls' writing, and the newest ghost has one" (
   first_year: u16,
   falls: List<(Reach, Shortfall)>,
+  ford: Reach,
 ) {
-  expect_readable(List.filled_by(falls.size, i => {
-    (reach, crossings) = (falls[i].0, 24 - falls[i].1)
-    Ghost {
-      number: 1 + Int(first_year) + i,
-      year: 1 + Int(first_year) + i,
-      reach,
-      crossings,
-      stones: crossings * (crossings + 1) / 2,
-      fell_to: :flood,
-    }
-  }))
+  expect_readable(
+    List.filled_by(falls.size, i => {
+      (reach, crossings) = (falls[i].0, 24 - falls[i].1)
+      Ghost {
+        number: 1 + Int(first_year) + i,
+        year: 1 + Int(first_year) + i / 2,
+        reach,
+        crossings,
+        stones: crossings * (crossings + 1) / 2,
+        fell_to: :flood,
+      }
+    }),
+    ford,
+  )
 }
 
 test "the labels can be read in each of a valley's first twelve years" {
   var valley = Valley(11)
-  while valley.time.year() <= 12 { valley.step() }
-  for count in 0..=11 { expect_readable(valley.river.ghosts[..count]) }
+  while valley.time.year() <= 12 {
+    known = valley.river.ghosts.size
+    valley.step()
+    if valley.river.ghosts.size > known { expect_readable(valley.river.ghosts, valley.river.ford) }
+  }
 }
 
 test "labels that have room are all kept" {
@@ -67,5 +81,5 @@ test "labels that have room are all kept" {
     Ghost { number: i + 1, year: i + 1, reach: 2, crossings, stones, fell_to: :flood }
   })
 
-  expect place(ghosts).size == 5
+  expect place(ghosts, 4).size == 5
 }

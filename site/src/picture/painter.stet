@@ -68,9 +68,10 @@ pub fn Painter.paint(edit self, valley: Valley, stage: Stage, watched: GoatId?, 
 
   chalk = slate_chalk(@canvas)
   @paint_backdrop(chalk, valley)
+  water.draw(chalk, valley)
+  @paint_over_water(chalk, valley)
   sky.draw_sun(chalk, valley.time)
   sky.draw_moon_and_stars(chalk, valley.time)
-  water.draw(chalk, valley)
   for patch in valley.meadow.patches { clover.draw(chalk, patch, valley.time.seconds()) }
   sky.draw_clouds(chalk, valley.weather.puffs, valley.time)
   cast.draw(chalk, valley, stage)
@@ -129,8 +130,13 @@ fn Painter.paint_backdrop(edit self, chalk: Chalk, valley: Valley) {
     chalk.pen.global_alpha = 1.0 - faded
     chalk.pen.draw_image(earlier.canvas, 0, 0, width, height)
   }
+}
 
-  // These aren't on the backdrop's canvas, or an old label would fade out on top of a new one.
+// These aren't on the backdrop's canvas, where the river would hide the low ones, and an old label
+// would fade out on top of a new one.
+fn Painter.paint_over_water(self, chalk: Chalk, valley: Valley) {
+  bridge.draw_low_decks(chalk, valley.river.ghosts)
+  backdrop = @backdrop else return
   for label in backdrop.labels { label.draw(chalk) }
 }
 
@@ -145,7 +151,7 @@ fn new_backdrop(like: HTMLCanvasElement, valley: Valley) -> Backdrop {
     canvas,
     season: valley.time.season(),
     ghosts: valley.river.ghosts.size,
-    labels: epitaphs.place(valley.river.ghosts),
+    labels: epitaphs.place(valley.river.ghosts, valley.river.ford),
     made_at: valley.time.seconds(),
   }
 }
