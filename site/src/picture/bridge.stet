@@ -65,7 +65,12 @@ fn draw_ladder(chalk: Chalk, foot: Point, top: Point, color: Color, strength: F6
 }
 
 pub fn draw_sign(chalk: Chalk, structure: Structure, river: River, time: Time) {
-  (words, color): (Text, Color) = if river.is_shut(time) { ("Shut", :pink) } else { ("Toll {river.toll}", :yellow) }
+  (words, color): (Text, Color) = if river.is_shut(time) {
+    ("Shut", :pink)
+  } else {
+    ("Toll {river.toll}", :yellow)
+  }
+
   on_deck(chalk, structure, () => {
     chalk.sketch("M-40 -10L-42 -72M40 -10L41 -74", :orange)
     chalk.solid("M-62 -71L-61 -110L63 -113L62 -73Z", color, tint: 0.1)

@@ -60,7 +60,7 @@ pub fn act(edit goat: Goat, edit river: River, fresh: Sum, time: Time) {
 
   claim if goat.bank != old goat.bank { old goat.task is :crossing(_, _) }
   claim goat.id == old goat.id and (goat.sum == old goat.sum or goat.sum == fresh)
-  claim river.ghosts == old river.ghosts
+  claim river.ghosts == old river.ghosts and river.collapsed_at == old river.collapsed_at
   claim if has_fair_mouthful(old goat, old river) { has_fair_mouthful(goat, river) }
   claim every other: GoatId {
     other == goat.id or river.stones.mouths[other] == old river.stones.mouths[other]

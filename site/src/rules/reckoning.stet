@@ -29,12 +29,12 @@ pub fn reckon(
 ) -> Reckoning {
   crossings = river.toll - 1
   (counted, known) = (last?.crossings else 0, last?.fallen else 0)
-  lost = river.ghosts[known..]
+  lost = river.ghosts.filter(ghost => ghost.number > known)
   Reckoning {
     time,
     crossings,
     takings: river.stones.piers.size,
-    today: lost.sum(ghost => ghost.crossings) + crossings - counted,
+    today: lost.sum(ghost => Int(ghost.crossings)) + crossings - counted,
     fallen: river.ghosts.size,
     has_collapsed: lost.any(ghost => ghost.fell_to == :strain),
     depth,

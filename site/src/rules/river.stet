@@ -14,6 +14,9 @@ const stones_per_hoof = 14
 // The ticks that the trolls take to rebuild after a collapse.
 pub const shut_length = 6 * calendar.ticks_per_second
 
+// 1 + 2 + … + 24 is all of the stones.
+pub type Tolls = Int where 0 <= it <= 24
+
 pub type Cause = strain | flood
 
 // What's remembered of a bridge that fell. Bridges are numbered from 1, in the order they're built.
@@ -21,7 +24,7 @@ pub data Ghost {
   key number: Int,
   year: Int,
   reach: Reach,
-  crossings: Int,
+  crossings: Tolls,
   stones: Int,
   fell_to: Cause,
 }
@@ -64,6 +67,8 @@ pub fn River.dry_depth(self) -> Int {
 }
 
 pub fn River.is_shut(self, time: Time) -> Bool {
+  claim result == (@collapsed_at is some(fell) and time.tick < fell.tick + 360)
+
   @collapsed_at is some(then) and time.tick - then.tick < shut_length
 }
 

@@ -46,6 +46,7 @@ spec fn is_true_of(goat: Goat, scene: Scene, id: GoatId) -> Bool {
     and goat.sum.temperament == characters[id].temperament
     and goat.sum.hunger == scene.goats[id].hunger
     and goat.sum.water == scene.time.water()
+    and goat.sum.is_shut == scene.river.is_shut(scene.time)
     and goat.sum.depth == depth(scene)
     and goat.sum.price == scene.river.toll + ahead
     and turn.has_true_spare_stones(goat.sum)

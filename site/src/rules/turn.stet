@@ -42,9 +42,22 @@ pub spec fn keeps_to_its_sum(before: Goat, after: Goat) -> Bool {
   after.ticks_at_task == 0 and match before.task {
     :fetching => after.task == :approaching(:bridge)
     :approaching(way) => after.task is :crossing(taken, _) and taken.way == way and taken != :swim
-    :crossing(passage, _) => after.task == :feasting(passage)
+    :crossing(passage, length) =>
+      after.task == :feasting(passage) and before.ticks_at_task + 1 >= length
     :grazing | :feasting(_) => false
   }
+}
+
+// A goat that has set off keeps its sum, and is on the far bank just when its time is up.
+pub spec fn gets_across(before: Goat, after: Goat) -> Bool {
+  :crossing(passage, length) = before.task else return true
+  if after.sum != before.sum { return false }
+  if before.ticks_at_task + 1 >= length { return after.bank != before.bank }
+  after.bank == before.bank
+    and after.ticks_at_task == before.ticks_at_task + 1
+    and after.task is :crossing(now, still)
+    and now.way == passage.way
+    and still == length
 }
 
 // A crossing takes at most 490 ticks, which is the time to climb a bridge of every stone.
@@ -133,6 +146,7 @@ pub spec fn has_true_figures(before: Scene, after: Scene, id: GoatId) -> Bool {
     and sum.temperament == characters[id].temperament
     and sum.hunger == before.goats[id].hunger
     and sum.water == after.time.water()
+    and sum.is_shut == before.river.is_shut(after.time)
     and sum.depth == depth_met(before, after, id)
     and sum.price == toll_met(before, after, id) + queue_met(before, after, id)
     and has_true_spare_stones(sum)

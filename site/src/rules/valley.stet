@@ -1,6 +1,7 @@
 // The whole valley, which moves on one tick at a time. The same seed gives the same story.
 import random { Rng }
 import ./calendar { Season, Time }
+import ./collapse
 import ./errands
 import ./goat { Goat, characters }
 import ./land { Bank, Spot }
@@ -37,10 +38,18 @@ pub type Valley {
         < calendar.year_length - (length - goat.ticks_at_task)
     }
   }
+  // A bridge that's shut has had no toll, and has nobody on it or making for it.
+  claim if @river.is_shut(@time) {
+    @river.toll == 1 and every goat in @goats {
+      not goat.task.needs_stones() and goat.task is not :crossing(:bridge, _)
+    }
+  }
   // No visitor can move a stone, change the toll, push a goat about or skip a flood.
   claim every pub method except [step] {
     identical(@river, old @river) and identical(@goats, old @goats) and @time == old @time
   }
+  // Nor does a cloud strain the bridge until time has passed.
+  claim every pub method except [step] { @weather.swell() == old @weather.swell() }
 
 // Every goat is there, with no stones but its toll, and only chose the bridge over open water.
 spec fn is_fair_herd(goats: [Goat], river: River) -> Bool {
@@ -114,9 +123,16 @@ pub fn Valley.depth(self) -> Int {
 
 fn depth_of(river: River, weather: Weather) -> Int { river.dry_depth() + weather.swell() }
 
-pub fn Valley.strain(self) -> Strain { Strain(@river, @goats, @weather) }
+pub fn Valley.strain(self) -> Strain {
+  claim result.tolls == @river.toll - 1 and result.rain == @weather.swell()
+  claim result.total() == collapse.strain_in(@scene())
+
+  Strain(@river, @goats, @weather)
+}
 
 pub fn Valley.is_creaking(self) -> Bool {
+  claim result == (@time.water() == :open and collapse.strain_in(@scene()) >= 27)
+
   @time.water() == :open and @strain().total() >= creaks_from
 }
 
@@ -185,7 +201,33 @@ spec fn Valley.scene(self) -> Scene {
   Scene { time: @time, river: @river, goats: @goats, meadow: @meadow, weather: @weather }
 }
 
+// A tick is `advance`, which has claims of its own, and then perhaps a collapse.
 pub fn Valley.step(edit self) {
+  spec weighed = advanced(old self).scene()
+  claim @time.tick == old @time.tick + 1
+
+  // The two counts of ticks would overflow after millions of years at a gallop.
+  claim never panics except [Time.next, Goat.count_tick]
+
+  // The bridge collapses exactly when its strain is over 30 on open water.
+  claim if collapse.is_due(weighed) {
+    collapse.leads_to(weighed, @scene())
+  } else {
+    identical(@scene(), weighed)
+  }
+
+  // No bridge is left standing with more than it can bear, and none falls twice in a tick.
+  claim not collapse.is_due(@scene())
+  claim @river.ghosts.size
+    == old @river.ghosts.size + Int(@time.is_flood_crest() or collapse.is_due(weighed))
+
+  // The toll starts over only when the bridge falls.
+  claim @river.toll >= old @river.toll or @river.ghosts.size > old @river.ghosts.size
+
+  // Whatever becomes of the bridge, a goat that has paid gets over, and on time.
+  claim every id: GoatId { turn.gets_across(old @goats[id], @goats[id]) }
+  claim every id: GoatId { turn.lands_in_time(@goats[id]) }
+
   @advance()
   if @time.water() == :open and @strain().total() > most_borne { @collapse() }
   if @time.of_day() == calendar.nightfall {
@@ -194,13 +236,27 @@ pub fn Valley.step(edit self) {
 }
 
 fn Valley.collapse(edit self) {
+  proved require @time.water() == :open
+  claim collapse.leads_to(old @scene(), @scene())
+
   @river.collapse(@time)
-  for edit goat in @goats {
+  spec was = @goats
+  spec ruin = Scene { time: @time, river: @river, goats: was, meadow: @meadow, weather: @weather }
+  for id in 0..goat_count {
+    invariant @goats.size == goat_count
+    invariant every done in 0..id { collapse.befalls(was[done], @goats[done], ruin) }
+    invariant every later in id..goat_count { identical(@goats[later], was[later]) }
+
+    edit goat = @goats[id]
     goat.lose_footing()
     if goat.task.needs_stones() {
       goat.rethink(sum_behind(0, 0, goat, @river, @meadow, @weather, @time))
     }
   }
+
+  // No new sum chooses a bridge that's shut.
+  prove every goat in @goats { not goat.task.needs_stones() }
+  proof queue.is_orderly_when_empty(@goats, @river)
 }
 
 // The valley as `advance` would leave it, for claims and tests to look at.
@@ -214,16 +270,16 @@ fn Valley.advance(edit self) {
   spec before = old @scene()
   claim @time.tick == old @time.tick + 1
 
-  // The two counts of ticks would overflow after millions of years at a gallop.
   claim never panics except [Time.next, Goat.count_tick]
 
-  // The bridge falls at the crest of each flood and at no other time. Only then does the toll drop.
+  // The flood takes the bridge at each crest and at no other time. Only then does the toll drop.
   claim if @time.is_flood_crest() {
     @river.toll == 1
       and @river.stones.piers.is_empty()
       and @river.ghosts == old @river.ghosts + [ghost_of(old @river, @time.year() - 1, :flood)]
       and @river.bridge != old @river.bridge
       and @river.ford != old @river.ford
+      and @river.collapsed_at == old @river.collapsed_at
   } else {
     @river.toll >= old @river.toll and still_stands(old @river, @river)
   }
