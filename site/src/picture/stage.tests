@@ -82,3 +82,18 @@ test "at a collapse the deck drops without a jump, and the stones fly to the for
   expect lost.size > 250 and stage.structure.tumble is none
   expect stage.stones.all(shown => shown.flown == 1.0 and shown.place == :river)
 }
+
+test "a page that opens a second after a collapse has the deck and the swimmers down in the river" {
+  var valley = Valley(each(1, 5, 11))
+  while valley.river.collapsed_at is none { valley.step() }
+  for age in 0..500 {
+    opened = Stage(valley)
+    for id, goat in valley.goats {
+      if age < 60 or goat.task is not :crossing(:swim, _) { continue }
+      expect opened.poses[id].feet.y.is_near(layout.y_at(opened.poses[id].along), 0.001)
+    }
+
+    if 60 <= age < 360 { expect opened.structure.height() < 0.001 }
+    valley.step()
+  }
+}

@@ -85,7 +85,7 @@ pub fn act(edit goat: Goat, edit river: River, fresh: Sum, time: Time) {
 }
 
 // An idle goat thinks again every so often, by daylight and between mouthfuls. One on an errand
-// only does so here if the river freezes or floods.
+// only does so if the river freezes or floods. `Valley.collapse` sees to those that lose a bridge.
 fn is_due_a_sum(goat: Goat, fresh: Sum, time: Time) -> Bool {
   // Each goat has its own moment, so that they don't all wake and leave together.
   is_its_turn = not time.is_night() and goat.chewing == 0 and time.tick % 120 == goat.id * 15
