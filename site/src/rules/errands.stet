@@ -67,7 +67,7 @@ pub fn act(edit goat: Goat, edit river: River, fresh: Sum, time: Time) {
   }
 
   goat.count_tick()
-  if is_due_a_sum(goat, fresh, time) {
+  if is_due_a_sum(goat, fresh, time) or (goat.is_nudged and is_free_to_think(goat)) {
     river.take_back(goat.id)
     goat.rethink(fresh)
     return
@@ -95,6 +95,11 @@ fn is_due_a_sum(goat: Goat, fresh: Sum, time: Time) -> Bool {
     :fetching | :approaching(_) => goat.sum.water != fresh.water
     :crossing(_, _) => false
   }
+}
+
+// A nudge has to wait for a goat that's in midstream, or whose toll other goats may be counting on.
+fn is_free_to_think(goat: Goat) -> Bool {
+  goat.task is not :crossing(_, _) and not goat.task.needs_stones()
 }
 
 // Returns whether the goat has got there.

@@ -59,6 +59,8 @@ pub type Goat {
   // The bank on which it did that sum.
   pub readonly summed_on: Bank,
   pub readonly task: Task,
+  // Whether a visitor is waiting for its next sum.
+  pub readonly is_nudged: Bool,
   pub ticks_at_task: Size,
   pub hunger: Size,
   // The ticks until it has swallowed its last bite.
@@ -80,6 +82,7 @@ pub fn Goat.new(id: GoatId, bank: Bank, spot: Spot, sum: Sum) -> Goat {
     sum,
     summed_on: bank,
     task,
+    is_nudged: false,
     ticks_at_task: 0,
     hunger: sum.hunger,
     chewing: 0,
@@ -100,11 +103,16 @@ pub fn Goat.name(self) -> Text { characters[@id].name }
 
 pub fn Goat.count_tick(edit self) { @ticks_at_task += 1 }
 
-// Rubs out the old sum, and starts on what the new one says.
+pub fn Goat.nudge(edit self) { @is_nudged = true }
+
+pub spec fn nudged(goat: Goat) -> Goat { Goat { ..goat, is_nudged: true } }
+
+// Rubs out the old sum, and starts on what the new one says. Any new sum answers a nudge.
 pub fn Goat.rethink(edit self, sum: Sum) {
   proved require @task is not :crossing(_, _)
 
   (@sum, @summed_on, @task, @ticks_at_task) = (sum, @bank, first_task(sum.decision()), 0)
+  @is_nudged = false
 }
 
 pub fn Goat.join_queue(edit self) {

@@ -3,7 +3,7 @@ import random { Rng }
 import ./calendar { Season, Time }
 import ./collapse
 import ./errands
-import ./goat { Goat, characters }
+import ./goat { Goat, characters, nudged }
 import ./land { Bank, Spot }
 import ./meadow { Meadow, tufts_on }
 import ./queue
@@ -45,9 +45,8 @@ pub type Valley {
     }
   }
   // No visitor can move a stone, change the toll, push a goat about or skip a flood.
-  claim every pub method except [step] {
-    identical(@river, old @river) and identical(@goats, old @goats) and @time == old @time
-  }
+  claim every pub method except [step] { identical(@river, old @river) and @time == old @time }
+  claim every pub method except [step, nudge] { identical(@goats, old @goats) }
   // Nor does a cloud strain the bridge until time has passed.
   claim every pub method except [step] { @weather.swell() == old @weather.swell() }
 
@@ -445,3 +444,11 @@ pub fn Valley.aim_cloud(edit self, bank: Bank) {
 }
 
 pub fn Valley.sketch_clover(edit self, bank: Bank, spot: Spot) { @meadow.sketch(bank, spot) }
+
+pub fn Valley.nudge(edit self, id: GoatId) {
+  // It marks that goat, and changes nothing else at all.
+  claim identical(@goats[id], nudged(old @goats[id]))
+  claim identical(self, Valley { ..old self, goats: (old @goats).with_item_at(id, @goats[id]) })
+
+  @goats[id].nudge()
+}

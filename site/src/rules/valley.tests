@@ -1,6 +1,6 @@
 // These watch whole years from outside, while a visitor meddles at random.
 
-type Meddling = wait | storm(u8) | clover(Bank, u8, u8)
+type Meddling = wait | storm(u8) | clover(Bank, u8, u8) | nudge(List<GoatId>)
 
 // Runs through two floods, and shows `watch` the valley before and after each tick.
 fn live_through<E>(seed: u16, meddlings: [Meddling], watch: fn(Valley, Valley) fails E) {
@@ -26,6 +26,7 @@ fn meddle(edit valley: Valley, meddling: Meddling) {
         along: 3.0 * F64(along) + F64(i),
       })
     }
+    :nudge(ids) => for id in ids { valley.nudge(id) }
   }
 }
 
