@@ -67,8 +67,9 @@ pub fn act(edit goat: Goat, edit river: River, fresh: Sum, time: Time) {
   }
 
   goat.count_tick()
-  if is_due_a_sum(goat, fresh, time) or (goat.is_nudged and is_free_to_think(goat)) {
-    river.take_back(goat.id)
+  if is_due_a_sum(goat, fresh, time) or (goat.is_nudged and is_free_to_think(goat, fresh)) {
+    keeps_its_place = fresh.decision() == :cross(:bridge) and fresh.price == goat.sum.price
+    if not keeps_its_place { river.take_back(goat.id) }
     goat.rethink(fresh)
     return
   }
@@ -97,9 +98,11 @@ fn is_due_a_sum(goat: Goat, fresh: Sum, time: Time) -> Bool {
   }
 }
 
-// A nudge has to wait for a goat that's in midstream, or whose toll other goats may be counting on.
-fn is_free_to_think(goat: Goat) -> Bool {
-  goat.task is not :crossing(_, _) and not goat.task.needs_stones()
+// A nudge has to wait for a goat that's in midstream, or whose toll others are counting on. A fresh
+// price is the one at the back of the queue, so it's the goat's own only if nobody is behind it.
+fn is_free_to_think(goat: Goat, fresh: Sum) -> Bool {
+  if goat.task.needs_stones() { return fresh.price == goat.sum.price }
+  goat.task is not :crossing(_, _)
 }
 
 // Returns whether the goat has got there.
@@ -115,11 +118,11 @@ fn place_at_ford(goat: Goat, river: River) -> Spot {
 fn fetch(edit goat: Goat, edit river: River) {
   proved require goat.task == :fetching
 
-  if not walk(edit goat, place_at_ford(goat, river), trot) { return }
+  // One that kept its stones through a nudge needn't go back to the ford.
   if river.stones.mouths[goat.id].size >= goat.sum.price {
     goat.join_queue()
-  } else if goat.ticks_at_task % per_stone == 0 {
-    river.give_stone(goat.id)
+  } else if walk(edit goat, place_at_ford(goat, river), trot) {
+    if goat.ticks_at_task % per_stone == 0 { river.give_stone(goat.id) }
   }
 }
 

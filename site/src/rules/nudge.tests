@@ -7,6 +7,7 @@ import ./sum { Way }
 import ./valley { Valley }
 
 const gruff = 0
+const biscuit = 1
 const farthing = 3
 const wobble = 4
 const euclid = 6
@@ -29,6 +30,12 @@ fn run_until(edit valley: Valley, fits: fn(Goat) -> Bool) -> GoatId {
 fn sketch_three_in_the_east(edit valley: Valley) {
   for i in 1..=3 {
     valley.sketch_clover(:east, Spot { out: 150.0, along: 250.0 * F64(i) })
+  }
+}
+
+fn tempt_to_stay(edit valley: Valley, id: GoatId) {
+  for _ in 0..20 {
+    valley.sketch_clover(valley.goats[id].bank, Spot { out: 200.0, along: 500.0 })
   }
 }
 
@@ -154,4 +161,95 @@ test "a goat in midstream lands when it would have, and thinks on the next tick"
   valley.step()
   expect valley.goats[id].sum.time == valley.time and not valley.goats[id].is_nudged
   expect valley.goats[id].bank == alone.goats[id].bank
+}
+
+fn held(valley: Valley, id: GoatId) -> Int { valley.river.stones.mouths[id].size }
+
+// The goats that have chosen the bridge, in the order that they'll pay.
+fn queue_of(valley: Valley) -> List<GoatId> {
+  valley.goats.filter(it => it.task.needs_stones()).sorted_by(it => it.sum.price).map(it => it.id)
+}
+
+// Valley 2 opens with Biscuit last of three in the queue, and about to fetch 11 stones.
+test "the last in the queue keeps its price and its stones, if it still chooses the bridge" {
+  stones = each(0, 5, 11)
+  var valley = opened(2)
+  while held(valley, biscuit) < stones { valley.step() }
+  if stones == 11 {
+    for _ in 0..30 { valley.step() }
+  }
+
+  before = copy valley
+  valley.nudge(biscuit)
+  valley.step()
+  sum = copy valley.goats[biscuit].sum
+  expect sum.time == valley.time and sum.decision() == :cross(:bridge)
+  expect sum.price == 11 and sum.spare_stones == 300 - 55
+  expect valley.river.stones.mouths[biscuit] == before.river.stones.mouths[biscuit]
+
+  // With all its stones, it goes on to the bridge and not back to the ford.
+  valley.step()
+  expect (valley.goats[biscuit].task == :approaching(:bridge)) == (stones == 11)
+  while valley.goats[biscuit].task.needs_stones() { valley.step() }
+  expect doing(valley, biscuit).starts_with("Paid 11") and valley.goats[biscuit].sum == sum
+}
+
+test "the last in the queue can change its mind, and its stones go back to the ford" {
+  var valley = opened(2)
+  while held(valley, biscuit) < 11 { valley.step() }
+  mouthful = copy valley.river.stones.mouths[biscuit]
+  tempt_to_stay(edit valley, biscuit)
+  valley.nudge(biscuit)
+  valley.step()
+  expect valley.goats[biscuit].task == :grazing and valley.goats[biscuit].sum.price == 11
+  expect mouthful.all(stone => valley.river.stones.find(stone) == :river)
+}
+
+test "a goat with others behind it pays and lands before it thinks, and they pay too" {
+  var valley = opened(2)
+  waiting = queue_of(valley)
+  expect waiting.map(id => valley.goats[id].sum.price) == [9, 10, 11]
+  (middle, sum) = (waiting[1], copy valley.goats[waiting[1]].sum)
+  tempt_to_stay(edit valley, middle)
+  valley.nudge(middle)
+  while valley.goats[middle].task != :feasting(:bridge) {
+    valley.step()
+    expect valley.goats[middle].is_nudged and valley.goats[middle].sum == sum
+  }
+
+  valley.step()
+  expect valley.goats[middle].sum.time == valley.time and not valley.goats[middle].is_nudged
+  while valley.goats[biscuit].task.needs_stones() { valley.step() }
+  expect doing(valley, biscuit).starts_with("Paid 11")
+}
+
+test "a queue that's nudged all at once can leave from the back, with no gap" {
+  var valley = opened(2)
+  while queue_of(valley).size < 3
+      or queue_of(valley).any(id => valley.goats[id].bank != :west or held(valley, id) > 0) {
+    valley.step()
+  }
+
+  (waiting, toll) = (queue_of(valley), valley.river.toll)
+  tempt_to_stay(edit valley, waiting[0])
+  for id in waiting { valley.nudge(id) }
+  for _ in waiting {
+    valley.step()
+    left = queue_of(valley)
+    expect left[..] == waiting[..left.size] and left.all(id => valley.goats[id].is_nudged)
+  }
+
+  expect queue_of(valley).is_empty() and valley.river.toll == toll
+}
+
+test "a collapse answers the nudge of a goat that was waiting in the queue" {
+  var valley = opened(5, ticks: 3096)
+  waiting = queue_of(valley)
+  expect waiting.size == 2
+  valley.nudge(waiting[0])
+  valley.step()
+  expect valley.river.collapsed_at == valley.time and valley.goats[waiting[0]].sum.is_shut
+  fell = valley.time
+  valley.step()
+  expect valley.goats[waiting[0]].sum.time == fell and not valley.goats[waiting[0]].is_nudged
 }

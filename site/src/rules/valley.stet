@@ -135,7 +135,7 @@ pub fn Valley.is_creaking(self) -> Bool {
   @time.water() == :open and @strain().total() >= creaks_from
 }
 
-// The sum that a goat would write if it did one now.
+// The sum that a goat would write if it did one now. Its price is for going after all the others.
 fn sum_for(
   goat: Goat,
   goats: [Goat],
@@ -164,7 +164,7 @@ fn sum_for(
     invariant ahead == if water == :open { queue.length(goats[..seen]) } else { 0 }
     invariant dues == if water == :open { queue.dues(goats[..seen]) } else { 0 }
 
-    if other.task.needs_stones() and other.sum.water == water {
+    if other.id != goat.id and other.task.needs_stones() and other.sum.water == water {
       ahead += 1
       dues += other.sum.price
     }
