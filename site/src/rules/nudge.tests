@@ -1,7 +1,8 @@
 // Known valleys, in which a visitor nudges a goat to think again.
+import random
 import ../working
 import ./goat { Goat, Passage }
-import ./land { Spot }
+import ./land { Bank, Spot }
 import ./stones { GoatId }
 import ./sum { Way }
 import ./valley { Valley }
@@ -252,4 +253,53 @@ test "a collapse answers the nudge of a goat that was waiting in the queue" {
   fell = valley.time
   valley.step()
   expect valley.goats[waiting[0]].sum.time == fell and not valley.goats[waiting[0]].is_nudged
+}
+
+// Whether a goat can think at its turn in a tick. Those before it have had theirs by then.
+fn is_free(id: GoatId, before: Valley, after: Valley) -> Bool {
+  goat = before.goats[id]
+  if goat.task is :crossing(_, _) { return false }
+  if not goat.task.needs_stones() or after.time.water() != :open { return true }
+  herd = after.goats[..id] + before.goats[id..]
+  not herd.any(other => other.task.needs_stones() and other.sum.price > goat.sum.price)
+}
+
+// This keeps its own list of who's been nudged, through a year and more of a pestering visitor.
+test "each nudge is answered by one sum, as soon as a plain model says, and within a day" {
+  (seed, rarity) = (each(1, 2, 5, 11), each(3, 40, 400))
+  var valley = opened(seed), rng = random.new(seed), nudged_at = List<Int?>.filled(8, none)
+  var longest_wait = 0
+  for _ in 0..12_000 {
+    if rng.below(rarity) == 0 {
+      id: GoatId = rng.below(8)
+      valley.nudge(id)
+      nudged_at[id] = nudged_at[id] else valley.time.tick
+    }
+
+    if rng.below(200) == 0 {
+      valley.sketch_clover(Bank.all[rng.below(2)], Spot { out: 200.0, along: 500.0 })
+    }
+
+    before = copy valley
+    valley.step()
+    for id, goat in valley.goats {
+      (was, has_thought) = (before.goats[id], goat.sum.time == valley.time)
+      if nudged_at[id] is some(tick) {
+        longest_wait = max(longest_wait, valley.time.tick - tick)
+        if valley.river.collapsed_at != valley.time {
+          expect has_thought == is_free(id, before, valley)
+        }
+      } else if has_thought and was.task is :grazing | :feasting(_) {
+        expect not valley.time.is_night() and was.chewing == 0 and was.ticks_at_task >= 239
+      }
+
+      if has_thought { nudged_at[id] = none }
+      expect goat.is_nudged == (nudged_at[id] is not none)
+    }
+
+    prices = queue_of(valley).map(id => Int(valley.goats[id].sum.price))
+    expect prices == List.filled_by(prices.size, i => valley.river.toll + i)
+  }
+
+  expect 1 < longest_wait < 1200
 }
