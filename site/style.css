@@ -81,6 +81,13 @@ aside h2 { margin: 0.9rem 0 0; font-size: 1.3rem; }
 .hints { display: grid; gap: 0.5rem; margin: 0.9rem 0 0; padding: 0; color: var(--dim); line-height: 1.3; list-style: none; }
 .hints .chalked { display: block; font-size: 1.25rem; color: var(--tint, var(--yellow)); }
 
+/* The nudge is above the working, whose lines come and go, and has one size whatever it reads. */
+.working header { display: grid; grid-template-columns: minmax(0, 1fr) 6rem; gap: 0.4rem; align-items: center; margin: 0.4rem 0 -0.3rem; }
+.working h2 { margin: 0; }
+.nudge { --tint: var(--yellow); height: 2.75rem; padding-inline: 0; font-size: 0.95rem; background: none; border: 1px solid currentColor; touch-action: manipulation; }
+.nudge:hover { background: #334245; }
+.nudge[aria-disabled="true"] { --tint: var(--dim); background: none; border-style: dashed; opacity: 1; }
+
 .lines { display: block; margin: 0.4rem 0 0; padding-bottom: 0.4rem; border-bottom: 1px dashed var(--rule); }
 .lines div { display: flex; gap: 0.75rem; justify-content: space-between; }
 .lines dt { font: inherit; color: var(--dim); }
@@ -136,6 +143,7 @@ aside:has(.losses) h2:first-child { margin-top: 0.2rem; }
   canvas { width: 42rem; max-width: none; }
   .tray .group, .tray button { flex-grow: 1; }
   .tray .meddle { display: grid; grid-template-columns: 1fr 1fr; width: 100%; }
+  .working header { grid-template-columns: minmax(0, 1fr); margin-block: 0.9rem 0; }
 }
 
 /* Where the slate can fill the screen, a swipe has to scroll. A tap still draws. */

@@ -43,6 +43,16 @@ pub fn Mirror.new(seed: Int) -> Mirror {
 pub fn Mirror.amble(edit self, frames: Int) { @run("1", frames, 15) }
 pub fn Mirror.gallop(edit self, frames: Int) { @run("3", frames, 150) }
 
+// Plays a paused tab for exactly one tick.
+pub fn play_one_tick(tab: BrowserTab) {
+  tab.set_frame_rate(60)
+  wait(500ms)
+  tab.click("Play")
+  wait(17ms)
+  tab.click("Pause")
+  tab.set_frame_rate(4)
+}
+
 // Goes on to the first frame that's at or after a tick.
 pub fn Mirror.run_to(edit self, tick: Int) {
   @gallop((tick - @valley.time.tick) / 150)

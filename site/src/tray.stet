@@ -1,10 +1,10 @@
-// The controls along the bottom of the slate, and their keys.
+// The controls along the bottom of the slate, and the page's keys.
 import icons { Icon }
 import widgets/shortcuts
 import ./rules/land { Bank }
 import ./visit { Pace }
 
-type Control = pause | hurry(Pace) | rain(Bank) | clover(Bank)
+pub type Control = pause | hurry(Pace) | rain(Bank) | clover(Bank) | nudge
 
 const commands: List<shortcuts.Command<Control>> = [
   shortcuts.Command { id: :pause, label: "Stop or start time", keys: "p" },
@@ -15,6 +15,7 @@ const commands: List<shortcuts.Command<Control>> = [
   shortcuts.Command { id: :rain(:east), label: "Water the right bank, and the ford", keys: "r" },
   shortcuts.Command { id: :clover(:west), label: "Tempt goats to the left bank", keys: "w" },
   shortcuts.Command { id: :clover(:east), label: "Tempt goats to the right bank", keys: "e" },
+  shortcuts.Command { id: :nudge, label: "Nudge this goat into a new sum", keys: "t" },
 ]
 
 var listener = shortcuts.Listener()
@@ -29,6 +30,7 @@ fn operate(control: Control) {
     :hurry(pace) => visit.set_pace(pace)
     :rain(bank) => visit.aim_cloud(bank)
     :clover(bank) => visit.scatter_clover(bank)
+    :nudge => visit.nudge_watched()
   }
 }
 
@@ -63,7 +65,7 @@ pub view Tray() {
   </div>
 }
 
-view Button(control: Control, children: view(), ...button) {
+pub view Button(control: Control, children: view(), ...button) {
   live command = commands.first_where(listed => listed.id == control)
 
   <button

@@ -81,6 +81,10 @@ pub fn smudge_cloud(across: F64, down: F64) { @valley.smudge_cloud(across, down)
 pub fn aim_cloud(bank: Bank) { @valley.aim_cloud(bank) }
 pub fn sketch_clover(bank: Bank, spot: Spot) { @valley.sketch_clover(bank, spot) }
 
+pub fn nudge_watched() {
+  if @watched is some(goat) { @valley.nudge(goat) }
+}
+
 pub fn scatter_clover(bank: Bank) {
   sketch_clover(bank, Spot {
     out: F64(100 + Random.below(150)),

@@ -2,6 +2,7 @@
 import ../chalked { Chalked }
 import ../picture/goats { coats }
 import ../rules/goat { Goat }
+import ../tray { Button }
 import ../visit
 import ../working { Line }
 
@@ -31,7 +32,7 @@ view Welcome() {
     "bridge, and too much brings it down."
   </p>
   <ul class="hints">
-    <li><Chalked text="Touch any goat"/>" to see its working."</li>
+    <li><Chalked text="Touch any goat"/>" to see its working, and to nudge it to think again."</li>
     <li class="rain"><Chalked text="Smudge the sky"/>" for rain, which deepens the ford."</li>
     <li class="clover">
       <Chalked text="Sketch on a bank"/>" for clover, which tempts the goats on the other side."
@@ -41,9 +42,15 @@ view Welcome() {
 
 view Working(goat: Goat) {
   <section class="working" aria-label="The goat's working">
-    <h2 style.color={coats[goat.id].css}>
-      <Chalked text="{goat.name()} is {goat.sum.temperament.name}"/>
-    </h2>
+    <header>
+      <h2 style.color={coats[goat.id].css}>
+        <Chalked text="{goat.name()} is {goat.sum.temperament.name}"/>
+      </h2>
+      // It isn't `disabled`, which would lose the keyboard's focus.
+      <Button control={:nudge} class="nudge" aria-disabled={goat.is_nudged}>
+        if goat.is_nudged { "Thinking…" } else { "Think again" }
+      </Button>
+    </header>
     <Lines lines={working.wish_lines(goat.sum)}/>
     <Lines lines={working.cost_lines(goat.sum)}/>
     <p class="decision">

@@ -1,5 +1,5 @@
-import test_tabs { becomes_true, css, wait }
-import ../helpers { Mirror, known_valley, open_valley, text_of, touch }
+import test_tabs { BrowserTab, becomes_true, css, wait }
+import ../helpers { Mirror, known_valley, open_valley, play_one_tick, text_of, touch }
 import ../picture/point { Point }
 import ../picture/stage { Stage }
 
@@ -80,4 +80,109 @@ test "after a collapse by night, a swimmer keeps its sum, and the queue has new 
   tab.click("Duchess")
   page.gallop(3)
   expect text_of(tab, ".doing") == "Paid 22, and swam to the west bank."
+}
+
+// All of a working but its button.
+const words = ".working :is(h2, dt, dd, p)"
+
+fn expect_farthing_to_wade(tab: BrowserTab) {
+  expect text_of(tab, ".working dd") == "11 × 1 = 11|+ 24|= 35|15 stones × 3 = 45|9 hooves × 2 = 18"
+  expect text_of(tab, ".decision, .doing") == "35 beats 18, so wade|Heading for the ford."
+  expect text_of(tab, ".nudge") == "Think again"
+}
+
+test "a nudge waits through a pause, and five presses get one sum on the next tick" {
+  set_time_limit(120s)
+  tab = open_valley(seed: 11)
+  expect tab.has_text(css(".hints"), "nudge it to think again")
+  touch(tab, Stage(known_valley(seed: 11)).poses[3].middle())
+  figures = tab.texts(css(".working dd")).map(it => Text(it.cut(' ').0))
+  expect figures[0] == "9" and figures[3..] == ["14", "10"]
+  expect text_of(tab, ".decision strong") == "stay here"
+  before = text_of(tab, words)
+  for _ in 0..3 { tab.press("e") }
+  tab.point_at("Think again", 20.0, 20.0)
+  for _ in 0..5 {
+    tab.pointer_down()
+    tab.pointer_up()
+  }
+
+  wait(2s)
+  expect text_of(tab, ".nudge") == "Thinking…" and text_of(tab, words) == before
+  play_one_tick(tab)
+  expect_farthing_to_wade(tab)
+}
+
+test "T nudges the goat that's being watched, from any page of the notes" {
+  set_time_limit(120s)
+  tab = open_valley(seed: 11)
+  tab.click("Wobble")
+  tab.click(each("Goats", "Trolls"))
+  tab.press("t")
+  tab.click("Goats")
+  expect text_of(tab, ".nudge") == "Thinking…"
+  play_one_tick(tab)
+  expect text_of(tab, ".working dd").starts_with("14 × 1 = 14|− 6|")
+  expect text_of(tab, ".decision") == "8 doesn't beat 15, so stay here"
+  expect text_of(tab, ".worked-out") == "Worked out in year 2, summer, day 2 of 3."
+}
+
+test "a nudge stays with its goat while another is looked at, and nudged too" {
+  set_time_limit(120s)
+  tab = open_valley(seed: 11)
+  for _ in 0..3 { tab.press("e") }
+  for name in ["Farthing", "Wobble"] {
+    tab.click(name)
+    tab.click("Think again")
+  }
+
+  tab.click("Farthing")
+  expect text_of(tab, ".nudge") == "Thinking…"
+  play_one_tick(tab)
+  expect_farthing_to_wade(tab)
+  tab.click("Wobble")
+  expect text_of(tab, ".decision, .nudge") == "Think again|−10 doesn't beat 15, so stay here"
+}
+
+test "a nudge wakes a goat at night, to set off or to go back to sleep" {
+  set_time_limit(120s)
+  var page = Mirror(11)
+  page.gallop(21)
+  (name, outcome) = each(
+    ("Euclid", "30 beats 24, so pay the toll|Fetching stones from the ford: 0 of 24."),
+    ("Gruff", "11 doesn't beat 24, so stay here|Asleep on the west bank."),
+  )
+  page.tab.click(name)
+  page.tab.click("Think again")
+  play_one_tick(page.tab)
+  expect text_of(page.tab, ".decision, .doing") == outcome
+  expect text_of(page.tab, ".worked-out") == "Worked out in year 2, autumn, night 1 of 2."
+}
+
+test "the button reads Thinking until a wader has landed, and keeps the keyboard's focus" {
+  set_time_limit(120s)
+  tab = open_valley()
+  tab.click("Farthing")
+  tab.press_in("Think again", "enter")
+  tab.press("1")
+  wait(250ms)
+  expect text_of(tab, ".nudge, .doing") == "Thinking…|Wading, with dignity."
+  expect becomes_true(3s, () => text_of(tab, ".doing") != "Wading, with dignity.")
+  expect tab.is_focused("Think again")
+}
+
+test "T does nothing if no goat is being watched, or while a stone's number is being typed" {
+  set_time_limit(120s)
+  tab = open_valley(seed: 11)
+  before = tab.screen()
+  tab.press("t")
+  expect tab.screen() == before
+  tab.click("Pip")
+  tab.click("Stones")
+  tab.press_in("Stone number", "t")
+  tab.click("Goats")
+  for goat in known_valley(seed: 11).goats {
+    tab.click(goat.name())
+    expect text_of(tab, ".nudge") == "Think again"
+  }
 }
