@@ -110,6 +110,13 @@ aside .census { margin: 0.3rem 0 0; font-size: 0.86rem; color: var(--dim); }
 .census span { color: var(--tint); }
 aside .strain { margin: 0.1rem 0 0.2rem; font-size: 0.84rem; color: var(--orange); }
 
+/* A line that wraps would move the nudge, so each of these keeps room for its longest words. */
+.census, .strain, .doing { display: flow-root; }
+:is(.census, .strain, .doing)::before { float: left; width: 100%; margin-right: -100%; visibility: hidden; }
+.census::before { content: "river 100 + mouth 100 + pier 100 = 300 stones"; }
+.strain::before { content: "Strain: 10 tolls + 10 for goats + 10 for rain = 30 of 30"; }
+.doing::before { content: "Fetching stones from the ford: 24 of 24."; }
+
 aside [role="tablist"] { margin: 0 0 0.7rem; }
 aside [role="tab"] { flex: 1; font-size: 1.05rem; }
 aside [role="tabpanel"] { margin: 0; padding: 0; }

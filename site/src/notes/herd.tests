@@ -186,3 +186,39 @@ test "T does nothing if no goat is being watched, or while a stone's number is b
     expect text_of(tab, ".nudge") == "Think again"
   }
 }
+
+test "the button is big enough for a finger, and keeps its place and size when it's tapped" {
+  set_time_limit(120s)
+  tab = open_valley(seed: 11)
+  for (name, width, height) in [("Puddle", 320, 640), ("Pip", 390, 800), ("Gruff", 800, 390)] {
+    tab.resize(width, height)
+    tab.click(name)
+    tab.hover("Think again")
+    box = tab.bounding_box("Think again")
+    expect box.height >= 44.0 and box.width >= 88.0 and box.x + box.width <= F64(width)
+    expect not tab.overflows_horizontally("Think again")
+    tab.tap("Think again")
+    expect tab.bounding_box("Thinking…") == box
+  }
+}
+
+test "the button holds still as the words above and below it change" {
+  set_time_limit(180s)
+
+  // At the end of a scroll, even a shorter line below the button would move it.
+  (width, height, scroll) = each((320, 640, -5000.0), (320, 640, 5000.0), (1366, 660, 5000.0))
+  tab = open_valley(seed: 11)
+  tab.resize(width, height)
+  tab.click("Euclid")
+  tab.scroll_by(css(".herd"), 0.0, scroll)
+  box = tab.bounding_box(css(".nudge"))
+
+  // This takes in a toll, a collapse, the winter and the flood.
+  tab.press("3")
+  for _ in 0..56 {
+    wait(250ms)
+    expect tab.bounding_box(css(".nudge")) == box
+  }
+
+  expect text_of(tab, ".date").starts_with("Year 3, spring")
+}
