@@ -32,7 +32,9 @@ view Welcome() {
     "bridge, and too much brings it down."
   </p>
   <ul class="hints">
-    <li><Chalked text="Touch any goat"/>" to see its working, and to nudge it to think again."</li>
+    <li>
+      <Chalked text="Touch any goat"/>" to see its working, where you can nudge it to think again."
+    </li>
     <li class="rain"><Chalked text="Smudge the sky"/>" for rain, which deepens the ford."</li>
     <li class="clover">
       <Chalked text="Sketch on a bank"/>" for clover, which tempts the goats on the other side."
