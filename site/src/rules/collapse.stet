@@ -39,10 +39,11 @@ pub spec fn befalls(before: Goat, after: Goat, now: Scene) -> Bool {
       and after.task == :crossing(:swim, length)
       and after.ticks_at_task == before.ticks_at_task
       and after.sum == before.sum
+      and after.is_nudged == before.is_nudged
   }
 
   if not before.task.needs_stones() { return identical(after, before) }
-  stays_put and turn.has_new_sum(after) and has_true_sum(after, now)
+  stays_put and turn.has_new_sum(after) and has_true_sum(after, now) and not after.is_nudged
 }
 
 spec fn has_true_sum(goat: Goat, now: Scene) -> Bool {

@@ -4,6 +4,7 @@ import ./calendar { Time }
 import ./goat { Goat, most_hunger, per_chew }
 import ./land { Bank, Spot }
 import ./meadow { Meadow, tufts_on }
+import ./nudge
 import ./river { River }
 import ./sum { Sum, Way, deepest_wade }
 import ./stones { GoatId }
@@ -58,6 +59,8 @@ pub fn act(edit goat: Goat, edit river: River, fresh: Sum, time: Time) {
     turn.rethinks_for_a_reason(old goat, goat, time, fresh.depth)
   }
 
+  claim nudge.is_heeded(old goat, goat, fresh.water, fresh.price)
+  claim goat.hunger == old goat.hunger
   claim if goat.bank != old goat.bank { old goat.task is :crossing(_, _) }
   claim goat.id == old goat.id and (goat.sum == old goat.sum or goat.sum == fresh)
   claim river.ghosts == old river.ghosts and river.collapsed_at == old river.collapsed_at

@@ -8,8 +8,15 @@ import ./valley { Valley }
 pub spec fn length(goats: [Goat]) -> Int { goats.count(goat => goat.task.needs_stones()) }
 
 // All that it's going to pay.
-pub spec fn dues(goats: [Goat]) -> Int {
-  goats.sum(goat => if goat.task.needs_stones() { goat.sum.price } else { 0 })
+pub spec fn dues(goats: [Goat]) -> Int { goats.sum(due_from) }
+
+pub spec fn due_from(goat: Goat) -> Int {
+  if goat.task.needs_stones() { goat.sum.price } else { 0 }
+}
+
+// The toll that a goat would meet if all the others in the queue went first.
+pub spec fn last_price(goats: [Goat], river: River, goat: Goat) -> Int {
+  river.toll + length(goats) - Int(goat.task.needs_stones())
 }
 
 // Its prices are the toll and the numbers that come next, once each.
@@ -58,11 +65,24 @@ pub proof fn the_ford_has_enough(valley: Valley, id: GoatId) {
   }
 }
 
-// A queue stays orderly if one goat keeps its place, pays from the front or joins at the back.
+// A goat in the queue has the last price just when no other is waiting behind it.
+pub proof fn only_the_last_has_the_last_price(goats: [Goat], river: River, id: GoatId) {
+  require id < goats.size, is_orderly(goats, river), goats[id].task.needs_stones()
+  claim (goats[id].sum.price != last_price(goats, river, goats[id])) == any other in goats {
+    other.task.needs_stones() and other.sum.price > goats[id].sum.price
+  }
+
+  waiting = goats.filter(goat => goat.task.needs_stones())
+  pigeonhole_in_range(waiting, goat => goat.sum.price, river.toll, river.toll + waiting.size)
+}
+
+// A queue stays orderly if one goat keeps its place, pays from the front, or joins or leaves at
+// the back.
 pub proof fn stays_orderly(goats: [Goat], river: River, id: GoatId, goat: Goat, now: River) {
   require id < goats.size, is_orderly(goats, river)
   require if goats[id].task.needs_stones() and not goat.task.needs_stones() {
-    goats[id].sum.price == river.toll and now.toll == river.toll + 1
+    (goats[id].sum.price == river.toll and now.toll == river.toll + 1)
+      or (goats[id].sum.price == last_price(goats, river, goats[id]) and now.toll == river.toll)
   } else {
     now.toll == river.toll
   }

@@ -2,6 +2,7 @@
 import ./goat { Goat, characters }
 import ./land { Bank }
 import ./meadow { tufts_on }
+import ./nudge
 import ./queue
 import ./river { still_stands }
 import ./stones { GoatId, goat_count }
@@ -31,6 +32,8 @@ pub spec fn is_one_turn(was: Scene, now: Scene, id: GoatId) -> Bool {
     and turn.sets_off_safely(goat, was.time.water(), depth(was))
     and turn.rethinks_for_a_reason(was.goats[id], goat, was.time, depth(was))
     and turn.lands_in_time(goat)
+    and nudge.is_heeded(was.goats[id], goat, was.time.water(), price(was, id))
+    and nudge.costs_nothing(was.goats[id], goat, mouthful, now.river.stones.mouths[id])
     and (not turn.has_new_sum(goat) or is_true_of(goat, was, id))
     and every bank: Bank {
       tufts_on(now.meadow, bank)
@@ -41,16 +44,20 @@ pub spec fn is_one_turn(was: Scene, now: Scene, id: GoatId) -> Bool {
 // Whether a goat's sum has the figures of a scene.
 spec fn is_true_of(goat: Goat, scene: Scene, id: GoatId) -> Bool {
   lead = tufts_on(scene.meadow, :east) - tufts_on(scene.meadow, :west)
-  ahead = if scene.time.water() == :open { queue.length(scene.goats) } else { 0 }
   goat.sum.time == scene.time
     and goat.sum.temperament == characters[id].temperament
     and goat.sum.hunger == scene.goats[id].hunger
     and goat.sum.water == scene.time.water()
     and goat.sum.is_shut == scene.river.is_shut(scene.time)
     and goat.sum.depth == depth(scene)
-    and goat.sum.price == scene.river.toll + ahead
+    and goat.sum.price == price(scene, id)
     and turn.has_true_spare_stones(goat.sum)
     and goat.sum.greener == if goat.bank == :west { lead } else { -lead }
+}
+
+spec fn price(scene: Scene, id: GoatId) -> Int {
+  if scene.time.water() != :open { return scene.river.toll }
+  queue.last_price(scene.goats, scene.river, scene.goats[id])
 }
 
 spec fn depth(scene: Scene) -> Int { scene.river.dry_depth() + scene.weather.swell() }
@@ -73,6 +80,7 @@ pub spec fn is_partway(before: Scene, now: Scene, turns: Turns) -> Bool {
     and every done in 0..turns {
       turn.keeps_to_its_sum(before.goats[done], now.goats[done])
         and turn.holds_its_course(before, now, done)
+        and nudge.is_answered(before, now, done)
         and turn.lands_in_time(now.goats[done])
         and turn.pays_its_price(before, now, done)
         and turn.looks_before_it_leaps(before, now, done)
@@ -105,7 +113,9 @@ pub proof fn add_turn(before: Scene, was: Scene, now: Scene, id: GoatId) {
   prove was.river.stones.mouths[id] == before.river.stones.mouths[id]
   prove turn.pays_its_price(before, now, id)
   prove identical(was.goats, now.goats[..id] + before.goats[id..])
+  prove turn.price_met(before, now, id) == price(was, id)
   prove turn.has_true_figures(before, now, id)
+  prove nudge.is_answered(before, now, id)
   prove every done in 0..=id {
     every bank: Bank {
       turn.clover_met(now, bank, done, id + 1) == turn.clover_met(was, bank, done, id)

@@ -75,13 +75,14 @@ pub spec fn sets_off_safely(goat: Goat, water: Water, depth: Int) -> Bool {
 }
 
 // An idle goat only does a new sum by day, between mouthfuls. One on an errand does if the river
-// has frozen or flooded, and otherwise only if it means to wade and the depth has changed.
+// has frozen or flooded, and otherwise only if it means to wade and the depth has changed. A nudged
+// goat goes by `nudge.is_heeded` instead.
 pub spec fn rethinks_for_a_reason(before: Goat, after: Goat, time: Time, depth: Int) -> Bool {
   if before.task is :fetching | :approaching(_) and before.sum.water != time.water() {
     return has_new_sum(after)
   }
 
-  not has_new_sum(after) or match before.task {
+  before.is_nudged or not has_new_sum(after) or match before.task {
     :grazing | :feasting(_) => not time.is_night() and before.chewing == 0
     :approaching(:ford) => before.sum.depth != depth
     else => false
@@ -148,14 +149,18 @@ pub spec fn has_true_figures(before: Scene, after: Scene, id: GoatId) -> Bool {
     and sum.water == after.time.water()
     and sum.is_shut == before.river.is_shut(after.time)
     and sum.depth == depth_met(before, after, id)
-    and sum.price == toll_met(before, after, id) + queue_met(before, after, id)
+    and sum.price == price_met(before, after, id)
     and has_true_spare_stones(sum)
 }
 
-// The goats that will pay first. If the river has just frozen, none will.
+pub spec fn price_met(before: Scene, after: Scene, id: GoatId) -> Int {
+  toll_met(before, after, id) + queue_met(before, after, id)
+}
+
+// The other goats that will pay first. If the river has just frozen, none will.
 pub spec fn queue_met(before: Scene, after: Scene, id: GoatId) -> Int {
   if after.time.water() != :open { return 0 }
-  queue.length(after.goats[..id]) + queue.length(before.goats[id..])
+  queue.length(after.goats[..id]) + queue.length(before.goats[id + 1..])
 }
 
 // Every stone is spare, but for the 1 + 2 + 3 + … that the lower prices take.

@@ -6,6 +6,7 @@ import ./errands
 import ./goat { Goat, characters, nudged }
 import ./land { Bank, Spot }
 import ./meadow { Meadow, tufts_on }
+import ./nudge
 import ./queue
 import ./reckoning { Reckoning, reckon }
 import ./river { River, ghost_of, still_stands }
@@ -85,6 +86,7 @@ spec fn has_true_first_sum(goat: Goat, meadow: Meadow, time: Time) -> Bool {
 // A valley begins in the last tick of a flood, with every goat at home and every stone in the ford.
 pub fn Valley.new(seed: Int) -> Valley {
   claim every goat in result.goats { has_true_first_sum(goat, result.meadow, result.time) }
+  claim every goat in result.goats { not goat.is_nudged }
 
   var rng = random.new(seed), goats = List<Goat>()
   time = Time { tick: calendar.flood_length - 1 }
@@ -92,7 +94,9 @@ pub fn Valley.new(seed: Int) -> Valley {
   meadow = Meadow(edit rng)
   for id in 0..goat_count {
     invariant goats.size == id and every earlier in 0..id { goats[earlier].id == earlier }
-    invariant every goat in goats { has_true_first_sum(goat, meadow, time) }
+    invariant every goat in goats {
+      has_true_first_sum(goat, meadow, time) and not goat.is_nudged
+    }
 
     spot = meadow.pick_spot(id, :west, Spot { out: 200.0, along: 130.0 * F64(id) }, edit rng)
     sum = Sum {
@@ -144,15 +148,18 @@ fn sum_for(
   weather: Weather,
   time: Time,
 ) -> Sum {
-  proved require is_fair_herd(goats, river)
+  proved require is_fair_herd(goats, river) and identical(goat, goats[goat.id])
   claim if time.water() == :open {
-    result.price == river.toll + queue.length(goats)
-      and result.spare_stones == stone_count - river.stones.piers.size - queue.dues(goats)
+    result.price == queue.last_price(goats, river, goat)
+      and result.spare_stones
+        == stone_count - river.stones.piers.size - queue.dues(goats) + queue.due_from(goat)
   } else {
     result.price == river.toll and result.spare_stones == stone_count - river.stones.piers.size
   }
 
-  claim if time.water() != :open or queue.is_orderly(goats, river) {
+  // A goat with another behind it in the queue never uses this sum.
+  spec is_last = not goat.task.needs_stones() or goat.sum.price == result.price
+  claim if time.water() != :open or (queue.is_orderly(goats, river) and is_last) {
     turn.has_true_spare_stones(result)
   }
 
@@ -161,8 +168,11 @@ fn sum_for(
   // A goat whose sum was for other water is about to give up its place, and any stones it holds.
   var ahead = 0, dues = 0
   for seen, other in goats {
-    invariant ahead == if water == :open { queue.length(goats[..seen]) } else { 0 }
-    invariant dues == if water == :open { queue.dues(goats[..seen]) } else { 0 }
+    invariant water == :open or (ahead == 0 and dues == 0)
+    invariant if water == :open {
+      ahead == queue.length(goats[..seen]) - Int(goat.id < seen and goat.task.needs_stones())
+        and dues == queue.dues(goats[..seen]) - Int(goat.id < seen) * queue.due_from(goat)
+    }
 
     if other.id != goat.id and other.task.needs_stones() and other.sum.water == water {
       ahead += 1
@@ -226,6 +236,14 @@ pub fn Valley.step(edit self) {
   // Whatever becomes of the bridge, a goat that has paid gets over, and on time.
   claim every id: GoatId { turn.gets_across(old @goats[id], @goats[id]) }
   claim every id: GoatId { turn.lands_in_time(@goats[id]) }
+
+  // No nudge is lost or answered twice, and a goat that's free to think never keeps one waiting.
+  claim every id: GoatId { nudge.lasts_until_a_sum(old @goats[id], @goats[id]) }
+  claim every id, goat in old @goats {
+    if goat.is_nudged and goat.task is :grazing | :feasting(_) | :approaching(:ford | :ice) {
+      @goats[id].sum.time == @time and not @goats[id].is_nudged
+    }
+  }
 
   @advance()
   if @time.water() == :open and @strain().total() > most_borne { @collapse() }
@@ -298,6 +316,9 @@ fn Valley.advance(edit self) {
   claim every id: GoatId { turn.lands_in_time(@goats[id]) }
   claim every id: GoatId { turn.pays_its_price(before, @scene(), id) }
   claim every id: GoatId { turn.looks_before_it_leaps(before, @scene(), id) }
+
+  // A nudged goat thinks as soon as it can, and loses nothing by it.
+  claim every id: GoatId { nudge.is_answered(before, @scene(), id) }
 
   // And its sum tells it the truth.
   claim every id: GoatId { turn.has_true_figures(before, @scene(), id) }
