@@ -1,7 +1,7 @@
 // Known valleys, in which a visitor nudges a goat to think again.
 import random
 import ../working
-import ./goat { Goat, Passage }
+import ./goat { Goat, Passage, per_chew }
 import ./land { Bank, Spot }
 import ./stones { GoatId }
 import ./sum { Way }
@@ -131,6 +131,16 @@ test "a goat that's nudged just after a collapse finds the bridge shut" {
   valley.step()
   expect figures(valley.goats[gruff]).ends_with("|1 stone, but it's shut|6 hooves × 2 = 12")
   expect decision(valley.goats[gruff]) == "44 beats 12, so wade"
+}
+
+test "in a flood, a nudged goat is told that there's no way over" {
+  var valley = opened(11, ticks: 7259)
+  for id in 0..8 { valley.nudge(id) }
+  valley.step()
+  expect valley.time.is_flood_crest()
+  for goat in valley.goats {
+    expect goat.sum.time == valley.time and decision(goat) == "There's no way over, so stay here"
+  }
 }
 
 test "a goat on its way to the ford or the ice thinks at once, and may turn back" {
@@ -293,6 +303,8 @@ test "each nudge is answered by one sum, as soon as a plain model says, and with
         expect not valley.time.is_night() and was.chewing == 0 and was.ticks_at_task >= 239
       }
 
+      hungrier = min(was.hunger + Int(valley.time.tick % 100 == 0), 30)
+      expect goat.hunger == hungrier - 5 * Int(goat.chewing == per_chew)
       if has_thought { nudged_at[id] = none }
       expect goat.is_nudged == (nudged_at[id] is not none)
     }

@@ -411,3 +411,39 @@ test "a valley that's left alone tells the same story for seven years, collapses
   (seed, story) = each((1, 778_621_723), (2, 840_450_035), (11, 905_871_928))
   expect story_of(seed, 7 * calendar.year_length + 1) == story
 }
+
+// These digests are from the program as it was before goats could be nudged.
+test "with rain and clover but no nudge, a valley tells the story that it always has" {
+  var stories = List<Int>()
+  for seed in 1..=6 {
+    var digest = 0
+    meddlings = List<Meddling>.filled_by(40, i => match i % 5 {
+      0 => :clover(:east, 10, 100)
+      2 => :clover(:west, 40, 200)
+      3 => :storm(u8(i))
+      else => :wait
+    })
+
+    live_through(u16(seed), meddlings, (_, valley) => {
+      for id, goat in valley.goats {
+        held = valley.river.stones.mouths[id].size
+        (sum, out) = (goat.sum, goat.spot.out.round().to_int_clamped())
+        for figure in [
+          sum.time.tick,
+          sum.wish(),
+          sum.price,
+          sum.spare_stones,
+          sum.depth,
+          held,
+          out,
+        ] {
+          digest = (31 * digest + figure + goat.ticks_at_task) % 1_000_000_007
+        }
+      }
+    })
+
+    stories.push(digest)
+  }
+
+  expect stories == [66_677_198, 663_358_659, 621_471_668, 478_339_433, 645_257_144, 375_098_201]
+}
