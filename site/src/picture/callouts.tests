@@ -1,4 +1,6 @@
+import ../helpers { known_valley }
 import ../rules/calendar
+import ../rules/stones { GoatId }
 import ../rules/valley { Valley }
 import ./area { Area }
 import ./margins
@@ -45,4 +47,34 @@ test "so is the bubble of a goat anywhere on the ground, or anywhere that a brid
 
 test "a bubble with nothing in its way is above its goat" {
   expect bubble_center(Point(700.0, 700.0)) == Point(640.0, 540.0)
+}
+
+// Where a bubble is at each tick, as its goat goes along a path.
+fn trail_of(path: [Point]) -> List<Point> { path.map(bubble_center) }
+
+// The path of each goat, from the tick on which a page opens.
+fn paths_in(seed: Int, ticks: Int) -> List<List<Point>> {
+  var valley = known_valley(seed: seed), stage = Stage(valley)
+  var paths = stage.poses.map(pose => List.filled(1, pose.middle()))
+  for _ in 0..ticks {
+    valley.step()
+    stage.follow(valley)
+    for id, pose in stage.poses { paths[id].push(pose.middle()) }
+  }
+
+  paths
+}
+
+// The ticks on which a bubble moves by more than 60.
+fn jumps_in(trail: [Point]) -> List<Int> {
+  List
+    .filled_by(trail.size, tick => tick)
+    .filter(tick => tick > 0 and trail[tick].distance_to(trail[tick - 1]) > 60.0)
+}
+
+const gruff: GoatId = 0
+
+test "Gruff's bubble jumps once at most as he passes below the west troll" {
+  (seed, from, to) = each((10, 188, 204), (35, 1064, 1083))
+  expect jumps_in(trail_of(paths_in(seed, to)[gruff])).count(tick => tick >= from) <= 1
 }
