@@ -1,7 +1,9 @@
 // What the page tests share.
 import test_tabs { BrowserTab, TestColor, css, open_blank_tab, wait }
+import ./picture/bubble { Bubble }
 import ./picture/point { Point }
 import ./picture/stage { Stage }
+import ./rules/stones { GoatId }
 import ./rules/valley { Valley }
 
 // Opens a known valley. Asking for reduced motion has it start paused.
@@ -31,13 +33,20 @@ pub fn known_valley(seed: Int = 2) -> Valley {
   valley
 }
 
-// A paused tab, with a valley and a stage of our own that keep pace with it.
-pub data Mirror { tab: BrowserTab, valley: Valley, stage: Stage }
+// A paused tab, with a valley, a stage and a bubble of our own that keep pace with it.
+pub data Mirror { tab: BrowserTab, valley: Valley, stage: Stage, watched: (GoatId, Bubble)? = none }
 
 pub fn Mirror.new(seed: Int) -> Mirror {
   valley = known_valley(seed: seed)
   Mirror { tab: open_valley(seed: seed), valley, stage: Stage(valley) }
 }
+
+pub fn Mirror.watch(edit self, goat: GoatId) {
+  @tab.click(@valley.goats[goat].name())
+  @watched = (goat, Bubble(@stage.poses[goat].middle()))
+}
+
+pub fn Mirror.bubble(self) -> Point { @watched?.1.center else panic("no goat is being watched") }
 
 // A frame is 15 ticks at an amble, and 150 at a gallop.
 pub fn Mirror.amble(edit self, frames: Int) { @run("1", frames, 15) }
@@ -53,6 +62,11 @@ pub fn play_one_tick(tab: BrowserTab) {
   tab.set_frame_rate(4)
 }
 
+pub fn Mirror.tick(edit self) {
+  play_one_tick(@tab)
+  @keep_pace(1)
+}
+
 // Goes on to the first frame that's at or after a tick.
 pub fn Mirror.run_to(edit self, tick: Int) {
   @gallop((tick - @valley.time.tick) / 150)
@@ -63,10 +77,13 @@ fn Mirror.run(edit self, key: Str, frames: Int, ticks: Int) {
   @tab.press(key)
   wait(250ms * frames)
   @tab.press("p")
-  for _ in 0..frames {
-    for _ in 0..ticks { @valley.step() }
-    @stage.follow(@valley)
-  }
+  for _ in 0..frames { @keep_pace(ticks) }
+}
+
+fn Mirror.keep_pace(edit self, ticks: Int) {
+  for _ in 0..ticks { @valley.step() }
+  @stage.follow(@valley)
+  if edit @watched is some((goat, bubble)) { bubble.follow(@stage.poses[goat].middle(), ticks) }
 }
 
 pub fn text_of(tab: BrowserTab, selector: Str) -> Text { tab.texts(css(selector)).join("|") }

@@ -10,7 +10,7 @@ import ./visit
 fn animate(canvas: HTMLCanvasElement) {
   var painter = Painter(canvas), last_frame = await Window.next_frame()
   loop {
-    painter.paint(visit.valley, visit.stage, visit.watched, visit.followed)
+    painter.paint(visit.valley, visit.stage, visit.watched, visit.bubble, visit.followed)
     now = await Window.next_frame()
 
     // A hidden tab gets no frames, so a long gap counts as a short one.

@@ -2,6 +2,7 @@
 import test_tabs { BrowserTab, TestColor, css, wait }
 import ./helpers { Mirror, color_near, known_valley, on_screen, open_valley, text_of, touch }
 import ./picture/bridge
+import ./picture/bubble { Bubble }
 import ./picture/lettering
 import ./picture/point { Point }
 import ./picture/stage { Stage }
@@ -9,7 +10,6 @@ import ./picture/structure { Structure }
 import ./rules/land { Spot }
 import ./picture/sky
 import ./picture/target
-import ./picture/callouts
 import ./picture/epitaphs
 
 with test_tabs
@@ -54,7 +54,7 @@ fn letters_of(text: Str, middle: Point, size: F64) -> List<List<Point>> {
 }
 
 // Whether each point has such a pixel at one of these offsets. The grain can take the very tip off
-// a letter, so up to `pits` of the points may have none.
+// a letter, so up to `pits` places may have none. The points of an i's dot are all one place.
 fn shows(
   tab: BrowserTab,
   points: [Point],
@@ -63,15 +63,15 @@ fn shows(
   pits: Int = 0,
 ) -> Bool {
   zoom = on_screen(tab, Point(1.0, 0.0)).x
-  var missed = 0
+  var missed = List<Point>()
   for point in points {
     at = point * zoom
     if offsets.any(by => is_wanted(tab.color_at(css("canvas"), at.x + by.x, at.y + by.y))) {
       continue
     }
 
-    missed += 1
-    if missed > pits { return false }
+    if not missed.any(pit => pit.distance_to(point) < 0.5) { missed.push(point) }
+    if missed.size > pits { return false }
   }
 
   true
@@ -291,9 +291,8 @@ test "nothing in the sky shows in front of a tall bridge's sign, by day or night
     and valley.river.ghosts.any(it => it.year == 2 and it.crossings >= 20)
 }
 
-fn bubble_of(stage: Stage, goat: Int) -> Point {
-  callouts.bubble_center(stage.poses[goat].middle())
-}
+// Where a goat's bubble appears when it's first chosen.
+fn bubble_of(stage: Stage, goat: Int) -> Point { Bubble(stage.poses[goat].middle()).center }
 
 test "a goat's thought bubble gives its hunger, price and depth" {
   tab = open_valley()
@@ -308,25 +307,20 @@ test "a goat's thought bubble gives its hunger, price and depth" {
 
 test "a goat's thought bubble doesn't call the flood 3 deep" {
   set_time_limit(120s)
-  tab = open_valley()
-  tab.click("Duchess")
-  tab.click("Gallop")
-  wait(12250ms)
-  tab.click("Pause")
-  tab.resize(2000, 1200)
-
-  var valley = known_valley()
-  for _ in 0..7350 { valley.step() }
-  first_row = bubble_of(Stage(valley), 2) + Point(48.0, -20.0)
-  expect valley.goats[2].sum.water == :flood and has_digits(tab, "26", first_row, 1.1)
-  expect not has_digits(tab, "3", first_row + Point(0.0, 48.0), 1.1)
+  var page = Mirror(2)
+  page.watch(2)
+  page.gallop(49)
+  page.tab.resize(2000, 1200)
+  first_row = page.bubble() + Point(48.0, -20.0)
+  expect page.valley.goats[2].sum.water == :flood and has_digits(page.tab, "26", first_row, 1.1)
+  expect not has_digits(page.tab, "3", first_row + Point(0.0, 48.0), 1.1)
 }
 
 test "a bubble says pay the toll until its goat is off the bridge, and then paid the toll" {
   set_time_limit(120s)
   var page = Mirror(11)
   page.tab.resize(2000, 1200)
-  page.tab.click("Gruff")
+  page.watch(0)
   for (frames, doing, said) in [
     (0, "Fetching stones from the ford: 0 of 13.", "pay the toll"),
     (24, "Paid 13, and isn't looking down.", "pay the toll"),
@@ -334,7 +328,7 @@ test "a bubble says pay the toll until its goat is off the bridge, and then paid
   ] {
     page.amble(frames)
     expect text_of(page.tab, ".doing") == doing
-    center = bubble_of(page.stage, 0)
+    center = page.bubble()
     for words in ["pay the toll", "paid the toll"] {
       expect has_words(page.tab, words, center + Point(0.0, 60.0), 1.25) == (words == said)
     }
@@ -343,6 +337,26 @@ test "a bubble says pay the toll until its goat is off the bridge, and then paid
       expect has_digits(page.tab, figure, center + Point(48.0, 24.0 * F64(row) - 20.0), 1.1)
     }
   }
+}
+
+test "Gruff's bubble holds steady below the west troll, even if he's chosen again" {
+  set_time_limit(180s)
+  var page = Mirror(10)
+  page.watch(0)
+  page.amble(12)
+  page.tab.resize(2000, 1200)
+  for tick in 181..=196 {
+    page.tick()
+    if tick >= 191 {
+      expect has_words(page.tab, "Gruff", page.bubble() - Point(0.0, 48.0), 1.3)
+    }
+  }
+
+  page.tab.click("Trolls")
+  touch(page.tab, page.stage.poses[0].middle())
+  expect text_of(page.tab, ".working h2") == "Gruff is sensible"
+  expect bubble_of(page.stage, 0).distance_to(page.bubble()) > 10.0
+  expect has_words(page.tab, "Gruff", page.bubble() - Point(0.0, 48.0), 1.3)
 }
 
 test "on the first night, Gruff's bubble covers neither the west troll nor its graph" {

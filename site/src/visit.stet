@@ -1,5 +1,6 @@
 // The state of the page: the valley that's being watched, and how fast its days go by.
 import router
+import ./picture/bubble { Bubble }
 import ./picture/stage { Stage }
 import ./rules/calendar { day_length, ticks_per_second, year_length }
 import ./rules/land { Bank, Spot }
@@ -27,8 +28,9 @@ pub var stage = Stage(@valley)
 pub var pace = Pace.amble
 pub var is_paused = Window.matches_media("(prefers-reduced-motion: reduce)")
 
-// The goat whose working is shown.
+// The goat whose working is shown, and its thought bubble.
 pub var watched: GoatId? = none
+pub var bubble: Bubble? = none
 
 // The stone to follow, as it was typed.
 pub var stone_number = ""
@@ -52,19 +54,29 @@ pub fn pass_time(seconds: F64) {
   @owed_ticks += seconds * F64(ticks_per_second) * @pace.speed
 
   // Rounding keeps an uneven frame from running no ticks, and the next one two.
+  var ticks = 0
   while @owed_ticks >= 0.5 {
     @valley.step()
+    ticks += 1
     @owed_ticks -= 1.0
   }
 
   @stage.follow(@valley)
+  if @watched is some(goat) and edit @bubble is some(shown) {
+    shown.follow(@stage.poses[goat].middle(), ticks)
+  }
 }
 
 pub fn turn_to(chosen: Topic) { @topic = chosen }
 pub fn ask_for_stone(number: Str) { @stone_number = number }
 
 pub fn toggle_watching(goat: GoatId) {
-  @watched = if @watched == goat and @topic == :goats { none } else { goat }
+  if @watched != goat {
+    (@watched, @bubble) = (goat, Bubble(@stage.poses[goat].middle()))
+  } else if @topic == :goats {
+    (@watched, @bubble) = (none, none)
+  }
+
   @topic = :goats
 }
 

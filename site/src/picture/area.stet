@@ -24,7 +24,7 @@ fn Area.moved_to(self, center: Point) -> Area {
   Area.around(center, Point(@right - @left, @bottom - @top) * 0.5)
 }
 
-fn Area.is_free(self, taken: [Area]) -> Bool {
+pub fn Area.is_free(self, taken: [Area]) -> Bool {
   is_on_slate = @left >= 0.0 and @top >= 0.0 and @right <= layout.width and @bottom <= layout.height
   is_on_slate and not taken.any(other => @overlaps(other))
 }
@@ -41,16 +41,7 @@ pub fn find_room(
   nearest: Int = 0,
   furthest: Int = anywhere,
 ) -> Area? {
-  // What it finds is on the slate, and has no point inside anything that's taken.
-  claim if result is some(found) {
-    0.0 <= found.left and found.right <= 1400.0 and 0.0 <= found.top and found.bottom <= 900.0
-  }
-
-  claim if result is some(found) {
-    every other in taken {
-      every point: Point { not (is_inside(point, found) and is_inside(point, other)) }
-    }
-  }
+  claim if result is some(found) { is_room(found, taken) }
 
   if usual.is_free(taken) { return usual }
   for radius in nearest..=furthest by 5 {
@@ -65,6 +56,35 @@ pub fn find_room(
   }
 
   none
+}
+
+// Gives the free place that's nearest to `wanted`. Unlike `find_room` it doesn't go by steps, so
+// something that's pushed against what's taken slides smoothly along it.
+pub fn nearest_room(wanted: Area, taken: [Area]) -> Area? {
+  claim if result is some(found) { is_room(found, taken) }
+
+  if wanted.is_free(taken) { return wanted }
+
+  // Each way, that place is level with `wanted` or up against an edge. The gap allows for rounding.
+  center = wanted.center()
+  (wide, high) = (wanted.right - center.x + 0.01, wanted.bottom - center.y + 0.01)
+  var xs: List<F64> = [center.x, wide, layout.width - wide]
+  var ys: List<F64> = [center.y, high, layout.height - high]
+  for other in taken {
+    xs.extend([other.left - wide, other.right + wide])
+    ys.extend([other.top - high, other.bottom + high])
+  }
+
+  places = xs.flat_map(x => ys.map(y => wanted.moved_to(Point(x, y))))
+  places.filter(place => place.is_free(taken)).min_by(place => place.center().distance_to(center))
+}
+
+// It's on the slate, and has no point inside anything that's taken.
+spec fn is_room(found: Area, taken: [Area]) -> Bool {
+  0.0 <= found.left and found.right <= 1400.0 and 0.0 <= found.top and found.bottom <= 900.0
+    and every other in taken {
+      every point: Point { not (is_inside(point, found) and is_inside(point, other)) }
+    }
 }
 
 spec fn is_inside(point: Point, area: Area) -> Bool {

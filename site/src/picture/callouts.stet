@@ -2,35 +2,17 @@
 import ../rules/goat { Goat }
 import ../rules/stones { Stone }
 import ../working
-import ./area { Area, find_room }
 import ./chalk { Chalk }
 import ./goats { coats }
 import ./layout
 import ./lettering
-import ./margins
 import ./point { Point }
 import ./pose { Pose }
-import ./trolls
 
 const bubble = "M-84 -58Q-88 -84 -52 -78Q-26 -94 4 -80Q34 -94 56 -78Q92 -82 87 -50Q102 -26 89 -2Q102 26 88 48Q94 82 54 76Q26 90 0 77Q-30 90 -54 76Q-92 82 -87 48Q-102 24 -89 -4Q-102 -34 -84 -58Z"
 
-const bubble_reach = Point(100.0, 90.0)
-
-// A thought bubble floats above a goat, and moves aside for one that's high on the bridge. It
-// swings round the goat to keep out of the trolls' corners, even by day, so that it needn't jump at
-// dusk.
-pub fn bubble_center(thinker: Point) -> Point {
-  aside = 60.0 + max(260.0 - thinker.y, 0.0)
-  usual =
-    Point((thinker.x - aside).clamp(110.0, layout.width - 110.0), max(thinker.y - 160.0, 100.0))
-  taken = margins.areas + trolls.areas + [Area.around(thinker, Point(35.0, 35.0))]
-  room = find_room(Area.around(usual, bubble_reach), taken, thinker, nearest: 190)
-  room?.center() else panic("the middle of the slate always has room for a bubble")
-}
-
-pub fn draw_thought(chalk: Chalk, goat: Goat, pose: Pose) {
+pub fn draw_thought(chalk: Chalk, goat: Goat, pose: Pose, center: Point) {
   (color, thinker) = (coats[goat.id], pose.middle())
-  center = bubble_center(thinker)
   chalk.ring(thinker, 46.0 * pose.scale, color, strength: 0.6)
   chalk.ring(thinker.toward(center, 0.38), 6.0, color)
   chalk.at(center, () => {

@@ -6,6 +6,7 @@ import ../rules/stones { GoatId, Stone }
 import ../rules/valley { Valley }
 import ../rules/weather { Weather }
 import ./bridge
+import ./bubble { Bubble }
 import ./callouts
 import ./cast
 import ./chalk { Chalk, chalk_for, grain, spare_canvas }
@@ -35,6 +36,7 @@ data Frame {
   meadow: Meadow,
   weather: Weather,
   watched: GoatId?,
+  bubble: Bubble?,
   followed: Stone?,
   pixels: Int,
 }
@@ -52,13 +54,14 @@ pub fn Painter.new(canvas: HTMLCanvasElement) -> Painter { Painter { canvas, gra
 
 const whole_slate = [Point(0.0, 0.0), Point(width, 0.0), Point(width, height), Point(0.0, height)]
 
-pub fn Painter.paint(edit self, valley: Valley, stage: Stage, watched: GoatId?, followed: Stone?) {
+pub fn Painter.paint(edit self, valley: Valley, stage: Stage, watched: GoatId?, bubble: Bubble?, followed: Stone?) {
   @fit_to_screen()
   frame = Frame {
     time: valley.time,
     meadow: valley.meadow,
     weather: valley.weather,
     watched,
+    bubble,
     followed,
     pixels: @canvas.width,
   }
@@ -80,8 +83,8 @@ pub fn Painter.paint(edit self, valley: Valley, stage: Stage, watched: GoatId?, 
   if valley.is_creaking() { bridge.draw_creak(chalk, stage.structure) }
   paint_reckoning(chalk, valley, stage)
   if followed is some(stone) { callouts.draw_tag(chalk, stone, stage.stone(stone).at) }
-  if watched is some(id) {
-    callouts.draw_thought(chalk, valley.goats[id], stage.poses[id])
+  if watched is some(id) and bubble?.center is some(center) {
+    callouts.draw_thought(chalk, valley.goats[id], stage.poses[id], center)
   }
 
   @paint_grain(chalk)

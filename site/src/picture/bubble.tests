@@ -1,0 +1,156 @@
+import random
+import ../helpers { known_valley }
+import ../rules/calendar
+import ../rules/stones { GoatId }
+import ../rules/valley { Valley }
+import ./stage { Stage }
+import ./target
+
+// A bubble's outline reaches 97 to either side of its center, and 88 up and down.
+fn expect_fair_bubble(thinker: Point, center: Point) {
+  drawn = Area.around(center, Point(97.0, 88.0))
+  expect not (margins.areas + trolls.areas).any(theirs => drawn.overlaps(theirs))
+  expect drawn.left >= 0.0 and drawn.top >= 0.0 and drawn.right <= 1400.0 and drawn.bottom <= 900.0
+
+  // It's beside its goat, and not on top of it.
+  expect not drawn.overlaps(Area.around(thinker, Point(30.0, 30.0)))
+  expect drawn.overlaps(Area.around(thinker, Point(180.0, 180.0)))
+}
+
+test "every goat's bubble is beside it, on the slate, and clear of the trolls' work" (seed: u16) {
+  var valley = Valley(seed), stage = Stage(valley)
+  for tick in 0..3 * calendar.year_length {
+    valley.step()
+    if tick % 90 != 0 { continue }
+    stage.follow(valley)
+    for pose in stage.poses {
+      expect_fair_bubble(pose.middle(), Bubble(pose.middle()).center)
+    }
+  }
+}
+
+test "so is the bubble of a goat anywhere on the ground, or anywhere that a bridge could be" {
+  for x in 0..=1400 by 10 {
+    for y in (if 380 <= x <= 1150 { 50 } else { 460 })..=900 by 10 {
+      thinker = Point(F64(x), F64(y))
+      expect_fair_bubble(thinker, Bubble(thinker).center)
+    }
+  }
+}
+
+test "a bubble with nothing in its way is above its goat" {
+  expect Bubble(Point(700.0, 700.0)).center == Point(640.0, 540.0)
+}
+
+// Where a bubble is at each tick, as its goat goes along a path.
+fn trail_of(path: [Point]) -> List<Point> {
+  var bubble = Bubble(path[0]), trail = List<Point>()
+  for thinker in path {
+    bubble.follow(thinker, 1)
+    trail.push(bubble.center)
+  }
+
+  trail
+}
+
+// A visitor nudges the goats, and sketches clover anywhere.
+fn meddle(edit valley: Valley, edit rng: random.Rng) {
+  if valley.time.tick % 20 == 0 { valley.nudge(rng.below(8)) }
+  if valley.time.tick % 300 != 0 { return }
+  touch = Point(1400.0 * rng.float(), 470.0 + 430.0 * rng.float())
+  if target.plot_near(touch) is some((bank, spot)) { valley.sketch_clover(bank, spot) }
+}
+
+// The path of each goat. `visit` has the valley before each tick.
+fn paths_in(take valley: Valley, ticks: Int, visit: fn(edit Valley)) -> List<List<Point>> {
+  var stage = Stage(valley)
+  var paths = stage.poses.map(pose => List.filled(1, pose.middle()))
+  for _ in 0..ticks {
+    visit(edit valley)
+    valley.step()
+    stage.follow(valley)
+    for id, pose in stage.poses { paths[id].push(pose.middle()) }
+  }
+
+  paths
+}
+
+fn paths_left_alone(seed: Int, ticks: Int) -> List<List<Point>> {
+  paths_in(known_valley(seed: seed), ticks, (edit _) => {})
+}
+
+// The ticks on which a bubble moves by more than 60.
+fn jumps_in(trail: [Point]) -> List<Int> {
+  List
+    .filled_by(trail.size, tick => tick)
+    .filter(tick => tick > 0 and trail[tick].distance_to(trail[tick - 1]) > 60.0)
+}
+
+const gruff: GoatId = 0
+
+test "Gruff's bubble jumps once at most as he passes below the west troll" {
+  (seed, from, to) = each((10, 188, 204), (35, 1064, 1083))
+  expect jumps_in(trail_of(paths_left_alone(seed, to)[gruff])).count(tick => tick >= from) <= 1
+}
+
+// If it jumps twice within a second, the second jump takes it no nearer to where it first was.
+fn expect_readable_bubble(path: [Point]) {
+  trail = trail_of(path)
+  for tick, center in trail { expect_fair_bubble(path[tick], center) }
+  jumps = jumps_in(trail)
+  for away in jumps {
+    was = trail[away - 1]
+    for next in jumps.filter(tick => away < tick <= away + 60) {
+      expect trail[next].distance_to(was) >= trail[next - 1].distance_to(was)
+    }
+  }
+}
+
+test "in valleys 1 to 12, no goat's bubble jumps away and back within a second, or strays" {
+  set_time_limit(120s)
+  for path in paths_left_alone(each(1..=12), 3000) { expect_readable_bubble(path) }
+}
+
+test "nor does one in any valley, at any time of a year of clover and nudges" (seed: u16) {
+  var valley = known_valley(seed: seed), rng = random.new(seed)
+  for _ in 0..rng.below(calendar.year_length) {
+    meddle(edit valley, edit rng)
+    valley.step()
+  }
+
+  for path in paths_in(valley, 300, (edit now) => meddle(edit now, edit rng)) {
+    expect_readable_bubble(path)
+  }
+}
+
+test "nor does the bubble of a goat that rocks to and fro, wherever it is" {
+  set_time_limit(120s)
+  for x in 60..=1340 by 40 {
+    for y in (if 400 <= x <= 1130 { 70 } else { 480 })..=880 by 40 {
+      expect_readable_bubble(List.filled_by(90, tick => {
+        Point(F64(x), F64(y)) + Point((F64(tick) / 4.0).sin(), (F64(tick) / 7.0).sin()) * 20.0
+      }))
+    }
+  }
+}
+
+test "a bubble that has made way for a troll glides back above its goat" {
+  start = each(60.0, 1340.0)
+  path =
+    List.filled_by(300, tick => Point(start, 560.0).toward(Point(700.0, 700.0), F64(tick) / 299.0))
+  trail = trail_of(path)
+  expect trail[0].y > 500.0 and jumps_in(trail).is_empty()
+  expect trail[299].distance_to(Point(640.0, 540.0)) < 0.001
+}
+
+test "a bubble keeps up with its goat at a trot or a gallop, and on a slow screen" {
+  set_time_limit(120s)
+  ticks = each(3, 10, 150)
+  for path in paths_left_alone(each(1, 5), 4500) {
+    var bubble = Bubble(path[0])
+    for tick in ticks..path.size by ticks {
+      bubble.follow(path[tick], ticks)
+      expect_fair_bubble(path[tick], bubble.center)
+    }
+  }
+}
