@@ -1,6 +1,6 @@
 #!/usr/bin/env node
-// Restarts Chromium's graphics under the built page, which a page test can't do. Each visit is made
-// twice, with a restart and without, and has to end with the same picture and the same notes.
+// Restarts Chromium's graphics under the built page, which a page test can't do. One visit is made
+// twice, with restarts and without, and has to show the same picture and the same notes.
 import { spawn } from "node:child_process";
 import { once } from "node:events";
 import { mkdtempSync, readFileSync, rmSync } from "node:fs";
@@ -9,9 +9,30 @@ import { tmpdir } from "node:os";
 import { extname, join } from "node:path";
 import { setTimeout as sleep } from "node:timers/promises";
 
-// Each is given a tab that's paused at the start of valley 11, and a way to restart its graphics.
-const visits = {
+// The parts of a visit to valley 11, which opens paused. Each has a way to restart the graphics.
+const parts = {
   "in a pause": async (tab, restart) => {
+    await restart();
+  },
+  "before Play is pressed": async (tab, restart) => {
+    await restart(() => tab.frames(1));
+    await tab.press("p");
+    await tab.frames(1);
+  },
+  "in play, with rain and a nudged goat": async (tab, restart) => {
+    await tab.run(`document.querySelector(".herd button").click()`);
+    for (const key of ["q", "t"]) await tab.press(key);
+    await restart(() => tab.frames(1));
+  },
+  "as summer ends": async (tab, restart) => {
+    await tab.press("3");
+    await tab.skip(13);
+    await tab.until(`document.querySelector(".date").textContent.includes("summer")`);
+    await restart(() => tab.frames(1));
+    await tab.press("p");
+    await tab.until(`document.querySelector(".date").textContent.includes("autumn")`);
+  },
+  "while summer is fading into autumn": async (tab, restart) => {
     await restart();
   },
 };
@@ -34,7 +55,7 @@ const chromium = spawn(process.env.CHROME_PATH ?? process.env.CHROME ?? "chromiu
   "--headless", "--remote-debugging-pipe", `--user-data-dir=${profile}`,
   "--use-angle=swiftshader", "--enable-unsafe-swiftshader", "--ignore-gpu-blocklist",
   "--enable-gpu-rasterization", "--disable-gpu-process-crash-limit",
-  "--force-prefers-reduced-motion", "--window-size=1440,900",
+  "--force-prefers-reduced-motion", "--window-size=720,700",
   ...(process.getuid() === 0 ? ["--no-sandbox"] : []),
 ], { stdio: ["ignore", "ignore", "ignore", "pipe", "pipe"] });
 
@@ -67,10 +88,26 @@ function prepare() {
     }
   };
 
-  window.events = [];
-  for (const name of ["contextlost", "contextrestored"]) {
-    window.addEventListener(name, () => events.push(name), true);
-  }
+  // Lines and shapes are slow on this GPU, so these frames go without.
+  window.skipFrames = async (count) => {
+    const pen = CanvasRenderingContext2D.prototype, { fill, stroke } = pen;
+    pen.fill = pen.stroke = () => {};
+    await runFrames(count);
+    Object.assign(pen, { fill, stroke });
+  };
+
+  // It counts the canvases that have been lost, and given back, whether or not they're in sight.
+  window.canvases = { lost: 0, restored: 0 };
+  const seen = new WeakSet(), { getContext } = HTMLCanvasElement.prototype;
+  HTMLCanvasElement.prototype.getContext = function (...options) {
+    if (!seen.has(this)) {
+      seen.add(this);
+      this.addEventListener("contextlost", () => canvases.lost++);
+      this.addEventListener("contextrestored", () => canvases.restored++);
+    }
+
+    return getContext.apply(this, options);
+  };
 
   // It reads a copy, since reading the slate itself would move that off the GPU.
   window.picture = () => {
@@ -94,6 +131,7 @@ async function open() {
     },
     // A frame is 15 ticks at an amble, and 150 at a gallop.
     frames: (count) => tab.run(`runFrames(${count})`),
+    skip: (count) => tab.run(`skipFrames(${count})`),
     press: (key) => call("Input.dispatchKeyEvent", { type: "keyDown", key }),
     close: () => send("Target.closeTarget", { targetId }),
   };
@@ -106,27 +144,32 @@ async function open() {
   return tab;
 }
 
-// `meanwhile` is what happens while the canvas is lost.
+// `meanwhile` is what happens while the canvases are lost.
 async function restart(tab, meanwhile) {
-  await tab.run("events.length = 0");
+  const before = await tab.run("canvases.lost");
   await send("Browser.crashGpuProcess");
-  await tab.until(`events.includes("contextlost")`);
+  await tab.until(`canvases.lost > ${before}`);
   await meanwhile?.();
-  await tab.until(`events.includes("contextrestored")`);
+  await tab.until("canvases.restored === canvases.lost");
 }
 
-async function outcome(visit, is_restarted) {
-  const tab = await open();
-  await visit(tab, (meanwhile) => (is_restarted ? restart(tab, meanwhile) : meanwhile?.()));
-  await tab.frames(1);
-  const [picture, notes] = await tab.run(`[picture(), document.querySelector("main").innerText]`);
+// What shows after each part.
+async function visit(is_restarted) {
+  const tab = await open(), shown = {};
+  for (const [name, part] of Object.entries(parts)) {
+    await part(tab, (meanwhile) => (is_restarted ? restart(tab, meanwhile) : meanwhile?.()));
+    await tab.frames(1);
+    shown[name] = await tab.run(`({ picture: picture(), notes: document.body.innerText })`);
+  }
+
   await tab.close();
-  return { picture, notes };
+  return shown;
 }
 
-async function check_visits() {
-  for (const [name, visit] of Object.entries(visits)) {
-    const [usual, restarted] = [await outcome(visit, false), await outcome(visit, true)];
+async function compare_visits() {
+  const visits = [await visit(false), await visit(true)];
+  for (const name of Object.keys(parts)) {
+    const [usual, restarted] = visits.map((shown) => shown[name]);
     if (new Set(usual.picture).size < 100) throw new Error(`${name}: the slate was never drawn`);
     const changed = usual.picture.filter((value, i) => value !== restarted.picture[i]).length;
     const share = ((100 * changed) / usual.picture.length).toFixed(1);
@@ -142,7 +185,7 @@ async function check_visits() {
 
 try {
   const too_long = sleep(240_000, null, { ref: false }).then(() => Promise.reject("timed out"));
-  await Promise.race([check_visits(), too_long]);
+  await Promise.race([compare_visits(), too_long]);
 } finally {
   // Chromium closes when its pipe does.
   chromium.stdio[3].end();
