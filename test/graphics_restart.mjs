@@ -96,18 +96,10 @@ function prepare() {
     Object.assign(pen, { fill, stroke });
   };
 
-  // It counts the canvases that have been lost, and given back, whether or not they're in sight.
-  window.canvases = { lost: 0, restored: 0 };
-  const seen = new WeakSet(), { getContext } = HTMLCanvasElement.prototype;
-  HTMLCanvasElement.prototype.getContext = function (...options) {
-    if (!seen.has(this)) {
-      seen.add(this);
-      this.addEventListener("contextlost", () => canvases.lost++);
-      this.addEventListener("contextrestored", () => canvases.restored++);
-    }
-
-    return getContext.apply(this, options);
-  };
+  window.heard = [];
+  for (const name of ["contextlost", "contextrestored"]) {
+    window.addEventListener(name, () => heard.push(name), true);
+  }
 
   // It reads a copy, since reading the slate itself would move that off the GPU.
   window.picture = () => {
@@ -146,11 +138,11 @@ async function open() {
 
 // `meanwhile` is what happens while the canvases are lost.
 async function restart(tab, meanwhile) {
-  const before = await tab.run("canvases.lost");
+  await tab.run("heard = []");
   await send("Browser.crashGpuProcess");
-  await tab.until(`canvases.lost > ${before}`);
+  await tab.until(`heard.includes("contextlost")`);
   await meanwhile?.();
-  await tab.until("canvases.restored === canvases.lost");
+  await tab.until(`heard.includes("contextrestored")`);
 }
 
 // What shows after each part.

@@ -7,9 +7,14 @@ import ./picture/painter { Painter }
 import ./rules/land { Bank }
 import ./visit
 
+// A browser whose graphics have restarted gives the canvas back blank.
+var is_wiped = false
+
 fn animate(canvas: HTMLCanvasElement) {
+  canvas.on_contextrestored(_ => @is_wiped = true)
   var painter = Painter(canvas), last_frame = await Window.next_frame()
   loop {
+    if replace(edit @is_wiped, false) { painter.recover(visit.valley) }
     painter.paint(visit.valley, visit.stage, visit.watched, visit.bubble, visit.followed)
     now = await Window.next_frame()
 

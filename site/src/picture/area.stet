@@ -81,7 +81,10 @@ pub fn nearest_room(wanted: Area, taken: [Area]) -> Area? {
 
 // It's on the slate, and has no point inside anything that's taken.
 spec fn is_room(found: Area, taken: [Area]) -> Bool {
-  0.0 <= found.left and found.right <= 1400.0 and 0.0 <= found.top and found.bottom <= 900.0
+  0.0 <= found.left
+    and found.right <= 1400.0
+    and 0.0 <= found.top
+    and found.bottom <= 900.0
     and every other in taken {
       every point: Point { not (is_inside(point, found) and is_inside(point, other)) }
     }

@@ -2,6 +2,7 @@
 import browser
 import ../rules/calendar { Season, Time }
 import ../rules/meadow { Meadow }
+import ../rules/river { Ghost }
 import ../rules/stones { GoatId, Stone }
 import ../rules/valley { Valley }
 import ../rules/weather { Weather }
@@ -52,9 +53,24 @@ pub type Painter {
 
 pub fn Painter.new(canvas: HTMLCanvasElement) -> Painter { Painter { canvas, grain: grain() } }
 
+// When the browser wipes the slate, it wipes all that's kept out of sight too. These get new
+// canvases, since the old ones may not have been given back yet.
+pub fn Painter.recover(edit self, valley: Valley) {
+  (@grain, @painted) = (grain(), none)
+  @backdrop = @backdrop?.redrawn(valley)
+  @fading = @fading?.redrawn(valley)
+}
+
 const whole_slate = [Point(0.0, 0.0), Point(width, 0.0), Point(width, height), Point(0.0, height)]
 
-pub fn Painter.paint(edit self, valley: Valley, stage: Stage, watched: GoatId?, bubble: Bubble?, followed: Stone?) {
+pub fn Painter.paint(
+  edit self,
+  valley: Valley,
+  stage: Stage,
+  watched: GoatId?,
+  bubble: Bubble?,
+  followed: Stone?,
+) {
   @fit_to_screen()
   frame = Frame {
     time: valley.time,
@@ -144,19 +160,27 @@ fn Painter.paint_over_water(self, chalk: Chalk, valley: Valley) {
 }
 
 fn new_backdrop(like: HTMLCanvasElement, valley: Valley) -> Backdrop {
-  canvas = spare_canvas(like.width, like.height)
-  chalk = slate_chalk(canvas)
-  chalk.shade(whole_slate, :slate, 1.0)
-  scenery.draw(chalk, valley.time.season())
-  scenery.draw_dust(chalk)
-  bridge.draw_ghosts(chalk, valley.river.ghosts)
   Backdrop {
-    canvas,
+    canvas: draw_backdrop(like, valley.time.season(), valley.river.ghosts),
     season: valley.time.season(),
     ghosts: valley.river.ghosts.size,
     labels: epitaphs.place(valley.river.ghosts, valley.river.ford),
     made_at: valley.time.seconds(),
   }
+}
+
+fn Backdrop.redrawn(self, valley: Valley) -> Backdrop {
+  Backdrop { ..self, canvas: draw_backdrop(@canvas, @season, valley.river.ghosts[..@ghosts]) }
+}
+
+fn draw_backdrop(like: HTMLCanvasElement, season: Season, ghosts: [Ghost]) -> HTMLCanvasElement {
+  canvas = spare_canvas(like.width, like.height)
+  chalk = slate_chalk(canvas)
+  chalk.shade(whole_slate, :slate, 1.0)
+  scenery.draw(chalk, season)
+  scenery.draw_dust(chalk)
+  bridge.draw_ghosts(chalk, ghosts)
+  canvas
 }
 
 // On a dense screen the grain is doubled, or it would be too fine to see.
