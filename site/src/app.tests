@@ -194,3 +194,23 @@ test "nothing that a visitor does at random breaks the page" {
   tab.run_random_steps(40)
   expect text_of(tab, ".census").ends_with("= 300 stones")
 }
+
+test "holding P starts the days once, and another press stops them" {
+  tab = open_valley(seed: 11)
+  tab.key_down("p")
+  for _ in 0..5 {
+    tab.key_repeat("p")
+    expect text_of(tab, ".pause") == "Pause"
+  }
+
+  tab.key_up("p")
+  tab.press("p")
+  expect text_of(tab, ".pause") == "Play"
+}
+
+test "holding E through two repeats sketches three patches" {
+  tab = open_valley(seed: 11)
+  tab.key_down("e")
+  for _ in 0..2 { tab.key_repeat("e") }
+  expect text_of(tab, ".clover dd") == "1 : 25"
+}
