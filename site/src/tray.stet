@@ -21,7 +21,11 @@ const commands: List<shortcuts.Command<Control>> = [
 var listener = shortcuts.Listener()
 
 pub fn press_key(event: KeyEvent) {
-  if @listener.press(event, commands) is some(control) { operate(control) }
+  control = @listener.press(event, commands) else return
+
+  // A second pause would undo the first, and a second nudge would start the goat's errand over.
+  if event.repeat and control is :pause | :nudge { return }
+  operate(control)
 }
 
 fn operate(control: Control) {

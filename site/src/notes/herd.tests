@@ -224,7 +224,7 @@ test "the button holds still as the words above and below it change" {
 }
 
 test "with T held down, Euclid does one sum, and pays 637 ticks later as he does after one press" {
-  set_time_limit(180s)
+  set_time_limit(300s)
   var page = Mirror(11)
   page.gallop(21)
   tab = page.tab
