@@ -1,6 +1,7 @@
 import test_tabs { BrowserTab, becomes_true, css, wait }
 import ./helpers {
-  color_near, known_valley, move_to, on_screen, open_phone, open_valley, text_of, touch,
+  color_near, known_valley, move_to, on_screen, open_phone, open_touch_screen, open_valley, text_of,
+  touch,
 }
 import ./picture/stage { Stage }
 
@@ -132,6 +133,34 @@ test "a drag that can't scroll draws, be it a finger on a large screen or a mous
   small = open_phone()
   stroke(small, from, to)
   expect clover(small) == "6 : 26"
+}
+
+// In valley 11 there's nothing but grass here, and for 160 above it.
+const east_grass = Point(1300.0, 610.0)
+
+// Swipes up the slate from the east bank, and says whether that scrolled the page.
+fn swipe_up(tab: BrowserTab) -> Bool {
+  (start, end) = (on_screen(tab, east_grass), on_screen(tab, east_grass - Point(0.0, 160.0)))
+  tab.finger_down(css("canvas"), start.x, start.y)
+  top = tab.bounding_box(css("canvas")).y
+  tab.finger_move(css("canvas"), end.x, end.y)
+  tab.finger_up()
+  tab.bounding_box(css("canvas")).y < top
+}
+
+test "on a small tablet held sideways, a swipe scrolls, while a tap or a mouse's drag draws" {
+  tab = open_touch_screen(960, each(530, 600))
+  expect swipe_up(tab) and clover(tab) == "1 : 7"
+  swipe(tab, east_grass, east_grass)
+  expect clover(tab) == "1 : 13"
+  stroke(tab, east_grass, east_grass - Point(0.0, 160.0))
+  expect clover(tab) == "1 : 31"
+}
+
+test "on a tablet that shows the slate and its buttons, the same swipe draws" {
+  (width, height) = each((1024, 600), (768, 1024))
+  tab = open_touch_screen(width, height)
+  expect not swipe_up(tab) and clover(tab) == "1 : 25"
 }
 
 test "a smudged cloud shows at once, even in a pause, and its rain deepens the ford" {

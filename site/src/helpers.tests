@@ -7,11 +7,18 @@ import ./rules/stones { GoatId }
 import ./rules/valley { Valley }
 
 // Opens a known valley. Asking for reduced motion has it start paused.
-pub fn open_valley(seed: Int = 2) -> BrowserTab {
+pub fn open_valley(seed: Int = 2) -> BrowserTab { show_valley(open_blank_tab(), seed, 1440, 900) }
+
+pub fn open_touch_screen(width: Int, height: Int) -> BrowserTab {
   tab = open_blank_tab()
+  tab.add_touch_screen()
+  show_valley(tab, 11, width, height)
+}
+
+fn show_valley(tab: BrowserTab, seed: Int, width: Int, height: Int) -> BrowserTab {
   tab.set_reduced_motion(true)
   tab.set_frame_rate(4)
-  tab.resize(1440, 900)
+  tab.resize(width, height)
   tab.visit("/?valley={seed}")
   wait(500ms)
   tab
