@@ -163,6 +163,22 @@ test "on a tablet that shows the slate and its buttons, the same swipe draws" {
   expect not swipe_up(tab) and clover(tab) == "1 : 25"
 }
 
+test "on any touch screen, however it's turned, a swipe draws if all fits, and otherwise scrolls" {
+  set_time_limit(300s)
+  width = each(700, 850, 960, 961, 1280)
+  tab = open_touch_screen(width, 1200)
+  for height in [400, 520, 740, 560, 900, 660] {
+    tab.resize(width, height)
+    tab.scroll_by(css("h1"), 0.0, -5000.0)
+    wait(250ms)
+    fits =
+      tab.bounding_boxes(css("canvas, .tray button")).all(box => box.y + box.height <= F64(height))
+    before = clover(tab)
+    expect swipe_up(tab) == not fits
+    expect (clover(tab) != before) == fits
+  }
+}
+
 test "a smudged cloud shows at once, even in a pause, and its rain deepens the ford" {
   tab = open_valley()
   clear = color_near(tab, Point(800.0, 200.0))
