@@ -153,7 +153,8 @@ aside:has(.losses) h2:first-child { margin-top: 0.2rem; }
   .working header { grid-template-columns: minmax(0, 1fr); margin-block: 0.9rem 0; }
 }
 
-/* Where the slate can fill the screen, a swipe has to scroll. A tap still draws. */
-@media (max-width: 40rem), (max-height: 32rem) {
+/* Where the slate or its buttons run off the screen, a swipe has to scroll. A tap still draws. */
+canvas.cut-off { touch-action: manipulation; }
+@media (max-width: 40rem) {
   canvas { touch-action: manipulation; }
 }
