@@ -1,4 +1,5 @@
 import random
+import ../helpers { known_valley }
 import ../rules/calendar
 import ../rules/land { Bank, Spot }
 import ../rules/meadow { Meadow }
@@ -74,6 +75,21 @@ test "goats that go between two sketches at the east edge stay in sight" {
 
     valley.step()
     for goat in valley.goats { expect layout.point_of(goat.bank, goat.spot).x < width }
+  }
+}
+
+fn expect_in_sight(feet: Point) { expect 40.0 <= feet.x <= 1360.0 }
+
+test "after a tap at the east bank's top right corner, every goat stays in sight" {
+  var valley = known_valley(seed: each(840, 196, 953)), stage = Stage(valley)
+  (before, corner) = (valley.meadow.clover(:east), Point(1390.0, 520.0))
+  (bank, spot) = plot_near(corner) else panic("that's on a bank")
+  valley.sketch_clover(bank, spot)
+  expect target_at(stage, corner) == :blank(:clover) and valley.meadow.clover(:east) == before + 6
+  for _ in 0..2400 {
+    valley.step()
+    stage.follow(valley)
+    for pose in stage.poses { expect_in_sight(pose.feet) }
   }
 }
 
