@@ -27,6 +27,8 @@ test "every point of the ground sketches on the bank that's drawn there, and the
   }
 }
 
+fn expect_in_sight(feet: Point) { expect 40.0 <= feet.x <= 1360.0 }
+
 test "wherever clover is sketched, the goats that eat it are on dry land and on the slate" {
   var rng = random.new(1)
   for x in 0..=1400 by 20 {
@@ -37,7 +39,8 @@ test "wherever clover is sketched, the goats that eat it are on dry land and on 
       for goat in 0..8 {
         seat = meadow.pick_spot(goat, bank, spot, edit rng)
         feet = layout.point_of(bank, seat)
-        expect seat.out > 0.0 and 0.0 < feet.x < width and layout.horizon < feet.y < height
+        expect seat.out > 0.0 and layout.horizon < feet.y < height
+        expect_in_sight(feet)
       }
     }
   }
@@ -59,7 +62,7 @@ test "every walk between the outermost seats stays on the slate" {
       var spot = from
       while spot != to {
         spot = spot.toward(to, 20.0)
-        expect 0.0 < layout.point_of(bank, spot).x < width
+        expect_in_sight(layout.point_of(bank, spot))
       }
     }
   }
@@ -74,11 +77,9 @@ test "goats that go between two sketches at the east edge stay in sight" {
     }
 
     valley.step()
-    for goat in valley.goats { expect layout.point_of(goat.bank, goat.spot).x < width }
+    for goat in valley.goats { expect_in_sight(layout.point_of(goat.bank, goat.spot)) }
   }
 }
-
-fn expect_in_sight(feet: Point) { expect 40.0 <= feet.x <= 1360.0 }
 
 test "after a tap at the east bank's top right corner, every goat stays in sight" {
   var valley = known_valley(seed: each(840, 196, 953)), stage = Stage(valley)
@@ -90,6 +91,25 @@ test "after a tap at the east bank's top right corner, every goat stays in sight
     valley.step()
     stage.follow(valley)
     for pose in stage.poses { expect_in_sight(pose.feet) }
+  }
+}
+
+test "every goat can be seen and touched, whatever is sketched along the edges" (seed: u16) {
+  var valley = Valley(seed), stage = Stage(valley), rng = random.new(seed)
+  for tick in 0..calendar.year_length {
+    if rng.below(400) == 0 {
+      edge = Point(width * F64(rng.below(2)), 470.0 + 430.0 * rng.float())
+      if plot_near(edge) is some((bank, spot)) { valley.sketch_clover(bank, spot) }
+    }
+
+    if rng.below(100) == 0 { valley.nudge(rng.below(8)) }
+    valley.step()
+    if tick % 30 != 0 { continue }
+    stage.follow(valley)
+    for pose in stage.poses {
+      expect_in_sight(pose.feet)
+      expect 0.0 < pose.feet.y < height and target_at(stage, pose.middle()) is some(:goat(_))
+    }
   }
 }
 
