@@ -22,9 +22,15 @@ pub fn side(bank: Bank) -> F64 {
   if bank == :west { -1.0 } else { 1.0 }
 }
 
+// The ground that a goat can walk on ends this far from either side of the slate.
+const verge = 40.0
+
+// A walk bends with the river, so it can swing further out than either of its ends. Where that
+// would take it past the verge, it runs along the verge.
 pub fn point_of(bank: Bank, spot: Spot) -> Point {
   from_midstream = half_width(spot.along) + spot.out * scale_at(spot.along)
-  midstream(spot.along) + Point(side(bank) * from_midstream, 0.0)
+  x = midstream(spot.along).x + side(bank) * from_midstream
+  Point(x.clamp(verge, width - verge), y_at(spot.along))
 }
 
 pub fn edge(bank: Bank, along: F64) -> Point { point_of(bank, Spot { out: 0.0, along }) }

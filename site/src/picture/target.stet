@@ -38,7 +38,7 @@ pub fn plot_near(point: Point) -> (Bank, Spot)? {
 }
 
 // A walk bends with the river, which bulges toward the slate's east edge. This limit bends the same
-// way, so that no walk between two plots can cross it.
+// way, so that a walk between two plots seldom meets the verge.
 fn furthest_out(bank: Bank, along: F64) -> F64 {
   if bank == :east { 870.0 - 0.8 * along } else { width }
 }
