@@ -214,3 +214,21 @@ test "holding E through two repeats sketches three patches" {
   for _ in 0..2 { tab.key_repeat("e") }
   expect text_of(tab, ".clover dd") == "1 : 25"
 }
+
+test "the valley's story is the same whichever goats are watched" {
+  set_time_limit(120s)
+  (alone, watched) = (open_valley(seed: 10), open_valley(seed: 10))
+  for tab in [alone, watched] {
+    for name in ["Gruff", "Pip", "Biscuit"] {
+      if tab == watched { tab.click(name) }
+      tab.press("3")
+      wait(2s)
+      tab.press("p")
+    }
+  }
+
+  for name in ["Duchess", "Gruff", "Pip", "Biscuit"] {
+    for tab in [alone, watched] { tab.click(name) }
+    expect text_of(watched, ".date, aside") == text_of(alone, ".date, aside")
+  }
+}

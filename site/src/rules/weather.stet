@@ -1,4 +1,4 @@
-// Clouds, which water the clover below them and swell the river.
+// Clouds, which water the clover and swell the river.
 import random { Rng }
 import ./calendar { Season }
 import ./land { Bank }

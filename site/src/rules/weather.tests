@@ -35,3 +35,10 @@ test "an aimed cloud's four puffs are over its bank, and never the other, until 
 
   expect weather.puffs.is_empty()
 }
+
+test "a puff in the left half of the sky waters the west bank, and any other the east" {
+  (x, bank) = each((0.0, Bank.west), (590.0, Bank.west), (699.0, Bank.west), (700.0, Bank.east))
+  var weather = Weather()
+  weather.smudge(x / 1400.0, 0.3)
+  expect weather.puffs_over(bank) == 1 and weather.puffs_over(bank.other()) == 0
+}
