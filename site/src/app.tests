@@ -1,7 +1,8 @@
 import test_tabs { BrowserTab, css, wait }
-import ./helpers { color_near, known_valley, on_screen, open_phone, open_valley, text_of }
+import ./helpers { color_near, on_screen, open_phone, open_valley, text_of }
 import ./picture/point { Point }
 import ./picture/stage { Stage }
+import ./rules/fixtures { gruff, known_valley }
 import ./rules/land { Bank }
 
 with test_tabs
@@ -109,10 +110,10 @@ test "on a phone the page fits, and the slate scrolls to its middle and then to 
   expect not tab.overflows_horizontally(css("html"))
   canvas = tab.bounding_box(css("canvas"))
   expect (canvas.x + canvas.width / 2.0).is_near(195.0, 2.0)
-  gruff = on_screen(tab, Stage(known_valley()).poses[0].feet)
-  expect canvas.x + gruff.x < 60.0
+  feet = on_screen(tab, Stage(known_valley()).poses[gruff].feet)
+  expect canvas.x + feet.x < 60.0
   tab.click("Gruff")
-  expect (tab.bounding_box(css("canvas")).x + gruff.x).is_near(195.0, 2.0)
+  expect (tab.bounding_box(css("canvas")).x + feet.x).is_near(195.0, 2.0)
 }
 
 // How many pixels of the slate are out of sight on one side.

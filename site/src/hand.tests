@@ -1,9 +1,9 @@
 import test_tabs { BrowserTab, becomes_true, css, wait }
 import ./helpers {
-  color_near, known_valley, move_to, on_screen, open_phone, open_touch_screen, open_valley, text_of,
-  touch,
+  color_near, move_to, on_screen, open_phone, open_touch_screen, open_valley, text_of, touch,
 }
 import ./picture/stage { Stage }
+import ./rules/fixtures { duchess, gruff, known_valley }
 
 with test_tabs
 
@@ -67,14 +67,14 @@ test "on a phone, a quick swipe scrolls the slate and sketches nothing" {
 test "on a phone, a swipe that starts on a goat leaves its working up" {
   tab = open_phone()
   tab.click("Duchess")
-  duchess = Stage(known_valley()).poses[2].middle()
-  swipe(tab, duchess, duchess + Point(200.0, 0.0))
+  flank = Stage(known_valley()).poses[duchess].middle()
+  swipe(tab, flank, flank + Point(200.0, 0.0))
   expect text_of(tab, ".working h2") == "Duchess is dainty"
 }
 
 test "a stroke that starts on the grass beside a goat sketches a row" {
   tab = open_valley()
-  grass = Stage(known_valley()).poses[0].middle() - Point(55.0, 0.0)
+  grass = Stage(known_valley()).poses[gruff].middle() - Point(55.0, 0.0)
   stroke(tab, grass, grass - Point(180.0, 0.0))
   expect clover(tab) == "30 : 8"
 }
@@ -104,8 +104,12 @@ fn outcome(tab: BrowserTab) -> Text {
 test "on a phone, whatever a finger starts on, a swipe changes nothing and a tap does" {
   set_time_limit(120s)
   stage = Stage(known_valley())
-  from =
-    each(Point(700.0, 200.0), Point(1020.0, 580.0), stage.poses[2].middle(), stage.stone(130).at)
+  from = each(
+    Point(700.0, 200.0),
+    Point(1020.0, 580.0),
+    stage.poses[duchess].middle(),
+    stage.stone(130).at,
+  )
   untouched = outcome(open_phone())
 
   swiped = open_phone()

@@ -3,6 +3,7 @@ import test_tabs { BrowserTab, TestColor, css, open_blank_tab, wait }
 import ./picture/bubble { Bubble }
 import ./picture/point { Point }
 import ./picture/stage { Stage }
+import ./rules/fixtures { known_valley }
 import ./rules/stones { GoatId }
 import ./rules/valley { Valley }
 
@@ -31,13 +32,6 @@ pub fn open_phone(seed: Int = 2) -> BrowserTab {
   tab.reload()
   wait(1s)
   tab
-}
-
-// The valley that such a tab opens on, worked out apart from the page.
-pub fn known_valley(seed: Int = 2) -> Valley {
-  var valley = Valley(seed)
-  while valley.time.tick < 14_640 { valley.step() }
-  valley
 }
 
 // A paused tab, with a valley, a stage and a bubble of our own that keep pace with it.

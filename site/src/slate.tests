@@ -1,12 +1,13 @@
 // These read the picture back from the canvas's own pixels.
 import test_tabs { BrowserTab, TestColor, css, wait }
-import ./helpers { Mirror, color_near, known_valley, on_screen, open_valley, text_of, touch }
+import ./helpers { Mirror, color_near, on_screen, open_valley, text_of, touch }
 import ./picture/bridge
 import ./picture/bubble { Bubble }
 import ./picture/lettering
 import ./picture/point { Point }
 import ./picture/stage { Stage }
 import ./picture/structure { Structure }
+import ./rules/fixtures { biscuit, duchess, euclid, gruff, known_valley }
 import ./rules/land { Spot }
 import ./picture/sky
 import ./picture/target
@@ -141,9 +142,9 @@ test "a swimmer is drawn in the river, and can be touched" {
   var page = Mirror(11)
   page.run_to(18_960)
   page.tab.resize(2000, 1200)
-  euclid = page.stage.poses[6]
-  expect layout.spot_at(euclid.feet) is none and euclid.sunk > 0.0
-  head = euclid.feet + Point(27.0 * euclid.facing, euclid.sunk - 44.0) * euclid.scale
+  swimmer = page.stage.poses[euclid]
+  expect layout.spot_at(swimmer.feet) is none and swimmer.sunk > 0.0
+  head = swimmer.feet + Point(27.0 * swimmer.facing, swimmer.sunk - 44.0) * swimmer.scale
   color = color_near(page.tab, head)
   expect color.r > color.b + 15
   touch(page.tab, head)
@@ -199,10 +200,10 @@ test "the ford's sign can be read as Duchess passes, and she can be seen and tou
   page.amble(4)
   expect can_read_sign(page, "9 deep") and not can_read_sign(page, "4 deep")
 
-  duchess = page.stage.poses[2].middle()
-  flank = List.filled_by(15, i => duchess + Point(9.0 * F64(i % 5 - 2), 8.0 * F64(i / 5 - 1)))
+  middle = page.stage.poses[duchess].middle()
+  flank = List.filled_by(15, i => middle + Point(9.0 * F64(i % 5 - 2), 8.0 * F64(i / 5 - 1)))
   expect flank.count(at => shows(page.tab, [at], nearby, pixel => pixel.r > pixel.g + 25)) > 7
-  touch(page.tab, duchess)
+  touch(page.tab, middle)
   expect text_of(page.tab, ".working h2") == "Duchess is dainty"
 }
 
@@ -297,7 +298,7 @@ fn bubble_of(stage: Stage, goat: Int) -> Point { Bubble(stage.poses[goat].middle
 test "a goat's thought bubble gives its hunger, price and depth" {
   tab = open_valley()
   tab.resize(2000, 1200)
-  first_row = bubble_of(Stage(known_valley()), 1) + Point(48.0, -20.0)
+  first_row = bubble_of(Stage(known_valley()), biscuit) + Point(48.0, -20.0)
   expect not has_digits(tab, "26", first_row, 1.1)
   tab.click("Biscuit")
   for row, figure in ["26", "11", "5"] {
@@ -308,11 +309,12 @@ test "a goat's thought bubble gives its hunger, price and depth" {
 test "a goat's thought bubble doesn't call the flood 3 deep" {
   set_time_limit(120s)
   var page = Mirror(2)
-  page.watch(2)
+  page.watch(duchess)
   page.gallop(49)
   page.tab.resize(2000, 1200)
   first_row = page.bubble() + Point(48.0, -20.0)
-  expect page.valley.goats[2].sum.water == :flood and has_digits(page.tab, "26", first_row, 1.1)
+  expect page.valley.goats[duchess].sum.water == :flood
+    and has_digits(page.tab, "26", first_row, 1.1)
   expect not has_digits(page.tab, "3", first_row + Point(0.0, 48.0), 1.1)
 }
 
@@ -320,7 +322,7 @@ test "a bubble says pay the toll until its goat is off the bridge, and then paid
   set_time_limit(120s)
   var page = Mirror(11)
   page.tab.resize(2000, 1200)
-  page.watch(0)
+  page.watch(gruff)
   for (frames, doing, said) in [
     (0, "Fetching stones from the ford: 0 of 13.", "pay the toll"),
     (24, "Paid 13, and isn't looking down.", "pay the toll"),
@@ -342,7 +344,7 @@ test "a bubble says pay the toll until its goat is off the bridge, and then paid
 test "Gruff's bubble holds steady below the west troll, even if he's chosen again" {
   set_time_limit(180s)
   var page = Mirror(10)
-  page.watch(0)
+  page.watch(gruff)
   page.amble(12)
   page.tab.resize(2000, 1200)
   for tick in 181..=196 {
@@ -353,9 +355,9 @@ test "Gruff's bubble holds steady below the west troll, even if he's chosen agai
   }
 
   page.tab.click("Trolls")
-  touch(page.tab, page.stage.poses[0].middle())
+  touch(page.tab, page.stage.poses[gruff].middle())
   expect text_of(page.tab, ".working h2") == "Gruff is sensible"
-  expect bubble_of(page.stage, 0).distance_to(page.bubble()) > 10.0
+  expect bubble_of(page.stage, gruff).distance_to(page.bubble()) > 10.0
   expect has_words(page.tab, "Gruff", page.bubble() - Point(0.0, 48.0), 1.3)
 }
 
@@ -363,7 +365,7 @@ test "on the first night, Gruff's bubble covers neither the west troll nor its g
   set_time_limit(120s)
   var page = Mirror(11)
   page.amble(51)
-  expect page.stage.poses[0].gait == :sleeping
+  expect page.stage.poses[gruff].gait == :sleeping
   face_and_graph = [
     Point(178.0, 382.0), Point(205.0, 360.0), Point(250.0, 296.0), Point(370.0, 296.0),
   ]
@@ -419,8 +421,8 @@ test "a goat that pays after dark isn't in the trolls' count, which says that it
 
 test "goats are drawn in their own colors, and clover where it's sketched" {
   tab = open_valley()
-  euclid = color_near(tab, Stage(known_valley()).poses[6].middle())
-  expect euclid.r > 100 and euclid.r > euclid.b + 25
+  coat = color_near(tab, Stage(known_valley()).poses[euclid].middle())
+  expect coat.r > 100 and coat.r > coat.b + 25
   bare = color_near(tab, Point(150.0, 686.0))
   touch(tab, Point(150.0, 700.0))
   expect color_near(tab, Point(150.0, 686.0)).g > bare.g + 50
@@ -487,7 +489,7 @@ test "the stones in the ford and in a mouth are drawn" {
   tab = open_valley()
   valley = known_valley()
   stage = Stage(valley)
-  for pile in [valley.river.stones.bed[247..], valley.river.stones.mouths[2][..]] {
+  for pile in [valley.river.stones.bed[247..], valley.river.stones.mouths[duchess][..]] {
     expect brightness(tab, pile.map(stone => stage.stone(stone).at)) > 90
   }
 }

@@ -1,15 +1,14 @@
+import ./rules/fixtures { plain_sum }
 import ./rules/valley { Valley }
 
 const peckish = Sum {
-  time: Time { tick: 3000 },
+  ..plain_sum,
   temperament: :greedy,
   hunger: 9,
   greener: -4,
   price: 7,
   spare_stones: 100,
   depth: 5,
-  water: :open,
-  is_shut: false,
 }
 
 fn read_out(shown: Sum) -> List<Text> {

@@ -1,5 +1,6 @@
 import test_tabs { css, wait }
 import ../helpers { Mirror, open_valley, text_of }
+import ../rules/fixtures { run_to }
 
 with test_tabs
 
@@ -58,7 +59,7 @@ test "the notes follow the strain up to a collapse, through the closure and on t
 test "the notes say both if the river freezes while the bridge is shut" {
   // Valley 2's bridge has all 300 stones by then, so a downpour is enough.
   var valley = Valley(2)
-  while valley.time.tick < 29_800 { valley.step() }
+  run_to(edit valley, 29_800)
   for _ in 0..12 { valley.aim_cloud(:west) }
   while valley.time.water() == :open { valley.step() }
   expect strain_working(valley) == "not counted in winter, and the bridge is shut"

@@ -1,21 +1,22 @@
 import test_tabs { BrowserTab, becomes_true, css, wait }
-import ../helpers { Mirror, known_valley, open_valley, play_one_tick, text_of, touch }
+import ../helpers { Mirror, open_valley, play_one_tick, text_of, touch }
 import ../picture/point { Point }
 import ../picture/stage { Stage }
+import ../rules/fixtures { farthing, known_valley }
 
 with test_tabs
 
 test "touching a goat shows its working, and touching it again puts that away" {
   tab = open_valley()
-  farthing = Stage(known_valley()).poses[3].middle()
+  flank = Stage(known_valley()).poses[farthing].middle()
   expect tab.has_text(css(".hints"), "Touch any goat")
-  touch(tab, farthing)
+  touch(tab, flank)
   expect text_of(tab, ".working h2") == "Farthing is stingy"
   expect text_of(tab, ".working dt") == "Hunger|More clover over there|Wish to cross|Price|Depth"
   expect text_of(tab, ".working dd") == "8 × 1 = 8|+ 3|= 11|10 stones × 3 = 30|5 hooves × 2 = 10"
   expect text_of(tab, ".decision") == "11 beats 10, so wade"
   expect text_of(tab, ".doing") == "Wading, with dignity."
-  touch(tab, farthing)
+  touch(tab, flank)
   expect tab.count(css(".working")) == 0
 }
 
@@ -95,7 +96,7 @@ test "a nudge waits through a pause, and five presses get one sum on the next ti
   set_time_limit(120s)
   tab = open_valley(seed: 11)
   expect tab.has_text(css(".hints"), "nudge it to think again")
-  touch(tab, Stage(known_valley(seed: 11)).poses[3].middle())
+  touch(tab, Stage(known_valley(seed: 11)).poses[farthing].middle())
   figures = tab.texts(css(".working dd")).map(it => Text(it.cut(' ').0))
   expect figures[0] == "9" and figures[3..] == ["14", "10"]
   expect text_of(tab, ".decision strong") == "stay here"

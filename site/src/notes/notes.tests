@@ -1,6 +1,7 @@
 import test_tabs { BrowserTab, becomes_true, css, wait }
-import ../helpers { Mirror, color_near, known_valley, open_valley, text_of, touch }
+import ../helpers { Mirror, color_near, open_valley, text_of, touch }
 import ../picture/stage { Stage }
+import ../rules/fixtures { euclid, known_valley }
 import ../rules/reckoning { theories }
 
 with test_tabs
@@ -155,6 +156,6 @@ test "touching a stone colors it in and names it, and touching a goat turns back
   expect color_near(tab, stage.stone(130).at).r > plain.r + 50
   touch(tab, stage.stone(130).at)
   expect text_of(tab, ".found") == ""
-  touch(tab, stage.poses[6].middle())
+  touch(tab, stage.poses[euclid].middle())
   expect text_of(tab, ".working h2") == "Euclid is sensible"
 }

@@ -1,7 +1,6 @@
 import random
-import ../helpers { known_valley }
 import ../rules/calendar
-import ../rules/stones { GoatId }
+import ../rules/fixtures { gruff, known_valley }
 import ../rules/valley { Valley }
 import ./stage { Stage }
 import ./target
@@ -85,8 +84,6 @@ fn jumps_in(trail: [Point]) -> List<Int> {
     .filled_by(trail.size, tick => tick)
     .filter(tick => tick > 0 and trail[tick].distance_to(trail[tick - 1]) > 60.0)
 }
-
-const gruff: GoatId = 0
 
 test "Gruff's bubble jumps once at most as he passes below the west troll" {
   (seed, from, to) = each((10, 188, 204), (35, 1064, 1083))

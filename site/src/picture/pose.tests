@@ -1,4 +1,5 @@
 import ../rules/errands
+import ../rules/fixtures { gruff, plain_sum }
 import ../rules/goat { Passage }
 import ../rules/land { Spot }
 import ../rules/river { Reach, River }
@@ -7,26 +8,16 @@ import ../rules/sum { Sum }
 
 const bridge = Structure { along: 500.0, courses: 20.0, number: 1, lean: 0.0 }
 
-const eager = Sum {
-  time: Time { tick: 3000 },
-  temperament: :sensible,
-  hunger: 99,
-  greener: 0,
-  price: 1,
-  spare_stones: 99,
-  depth: 29,
-  water: :open,
-  is_shut: false,
-}
+const eager = Sum { ..plain_sum, hunger: 99, spare_stones: 99, depth: 29 }
 
 fn crossing(passage: Passage, price: Int, depth: Int, percent: Int) -> Pose {
   sum = Sum { ..eager, price, depth }
-  var goat = Goat(0, :west, Spot { out: land.ladder_foot, along: 500.0 }, sum)
+  var goat = Goat(gruff, :west, Spot { out: land.ladder_foot, along: 500.0 }, sum)
   if goat.task == :fetching { goat.join_queue() }
   if goat.task != :approaching(passage.way) { panic("the goat chose another way") }
   goat.set_off(passage, 100)
   goat.ticks_at_task = percent
-  pose_of(goat, none, bridge, none, Time { tick: 3000 })
+  pose_of(goat, none, bridge, none, sum.time)
 }
 
 test "a goat starts at the foot of the ladder, and is on the deck halfway over" {
@@ -90,20 +81,10 @@ test "from anywhere on any bridge, a goat drops, swims in the river and climbs o
 test "the last goat in the longest queue is still on the slate" (bank: land.Bank, luck: u8) {
   var river = River()
   river.topple(1, luck)
-  sum = Sum {
-    time: Time { tick: 3000 },
-    temperament: :dainty,
-    hunger: 30,
-    greener: 0,
-    price: 8,
-    spare_stones: 272,
-    depth: 3,
-    water: :open,
-    is_shut: false,
-  }
+  sum = Sum { ..plain_sum, temperament: :dainty, hunger: 30, price: 8, spare_stones: 272 }
 
-  var goat = Goat(0, bank, Spot { out: 200.0, along: 500.0 }, sum)
-  for _ in 0..1000 { errands.act(edit goat, edit river, sum, Time { tick: 3000 }) }
+  var goat = Goat(gruff, bank, Spot { out: 200.0, along: 500.0 }, sum)
+  for _ in 0..1000 { errands.act(edit goat, edit river, sum, sum.time) }
   expect goat.task == :approaching(:bridge)
-  expect 20.0 < pose_of(goat, none, bridge, none, Time { tick: 3000 }).feet.x < 1380.0
+  expect 20.0 < pose_of(goat, none, bridge, none, sum.time).feet.x < 1380.0
 }

@@ -1,4 +1,5 @@
 import ../rules/calendar
+import ../rules/fixtures { known_valley }
 
 fn is_on_slate(point: Point) -> Bool {
   0.0 < point.x < layout.width and 0.0 < point.y < layout.height
@@ -46,8 +47,7 @@ test "by midwinter the deck has settled on top of all that was paid" {
 }
 
 test "the same bridge leans further under rain" {
-  var dry = Valley(2)
-  while dry.time.tick < 14_640 { dry.step() }
+  var dry = known_valley()
   var wet = copy dry, stage = Stage(dry)
   for _ in 0..12 { wet.aim_cloud(:west) }
   for _ in 0..200 {

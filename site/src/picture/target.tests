@@ -1,6 +1,6 @@
 import random
-import ../helpers { known_valley }
 import ../rules/calendar
+import ../rules/fixtures { known_valley }
 import ../rules/land { Bank, Spot }
 import ../rules/meadow { Meadow }
 import ../rules/valley { Valley }

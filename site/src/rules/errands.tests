@@ -1,20 +1,10 @@
-const noon = Time { tick: 3000 }
+import ./fixtures { biscuit, gruff, plain_sum }
 
-const for_bridge = Sum {
-  time: noon,
-  temperament: :sensible,
-  hunger: 20,
-  greener: 0,
-  price: 1,
-  spare_stones: 300,
-  depth: 3,
-  water: :open,
-  is_shut: false,
-}
-
+const noon = plain_sum.time
+const for_bridge = plain_sum
 const for_ford = Sum { ..for_bridge, price: 30 }
 
-fn goat_with(sum: Sum, id: GoatId = 0) -> Goat {
+fn goat_with(sum: Sum, id: GoatId = gruff) -> Goat {
   Goat(id, :west, Spot { out: 200.0, along: 500.0 }, sum)
 }
 
@@ -28,9 +18,9 @@ fn run_errand(edit goat: Goat, edit river: River, fresh: Sum) {
 
 test "a goat fetches its price, waits for those ahead, pays and crosses" {
   var river = River()
-  var first = goat_with(for_bridge), second = goat_with(Sum { ..for_bridge, price: 2 }, id: 1)
+  var first = goat_with(for_bridge), second = goat_with(Sum { ..for_bridge, price: 2 }, id: biscuit)
   run_errand(edit second, edit river, for_bridge)
-  expect second.task == :approaching(:bridge) and river.stones.mouths[1].size == 2
+  expect second.task == :approaching(:bridge) and river.stones.mouths[biscuit].size == 2
   run_errand(edit first, edit river, for_bridge)
   run_errand(edit second, edit river, for_bridge)
   expect first.bank == :east and second.bank == :east and second.task == :feasting(:bridge)

@@ -1,24 +1,12 @@
 // Known valleys, in which a visitor nudges a goat to think again.
 import random
 import ../working
+import ./fixtures { biscuit, euclid, farthing, gruff, known_valley, opening_tick, wobble }
 import ./goat { Goat, Passage, per_chew }
 import ./land { Bank, Spot }
 import ./stones { GoatId }
 import ./sum { Way }
 import ./valley { Valley }
-
-const gruff = 0
-const biscuit = 1
-const farthing = 3
-const wobble = 4
-const euclid = 6
-
-// A valley as it is some ticks after its page opens.
-fn opened(seed: Int, ticks: Int = 0) -> Valley {
-  var valley = Valley(seed)
-  while valley.time.tick < 14_640 + ticks { valley.step() }
-  valley
-}
 
 // Runs until some goat fits a description, and returns the first that does.
 fn run_until(edit valley: Valley, fits: fn(Goat) -> Bool) -> GoatId {
@@ -55,7 +43,7 @@ fn doing(valley: Valley, id: GoatId) -> Text {
 const farthings_figures = "11 × 1 = 11|+ 24|= 35|15 stones × 3 = 45|9 hooves × 2 = 18"
 
 test "five nudges get Farthing one sum, on the next tick, and he acts on it" {
-  var valley = opened(11)
+  var valley = known_valley(seed: 11)
   stale = copy valley.goats[farthing].sum
   expect (stale.hunger, stale.price, stale.depth) == (9, 14, 10) and stale.decision() == :stay
   sketch_three_in_the_east(edit valley)
@@ -67,11 +55,11 @@ test "five nudges get Farthing one sum, on the next tick, and he acts on it" {
   expect decision(valley.goats[farthing]) == "35 beats 18, so wade"
   expect doing(valley, farthing) == "Heading for the ford." and not valley.goats[farthing].is_nudged
   for _ in 0..5 { valley.step() }
-  expect valley.goats[farthing].sum.time.tick == 14_641
+  expect valley.goats[farthing].sum.time.tick == opening_tick + 1
 }
 
 test "Wobble thinks without finishing a mouthful" {
-  var valley = opened(11)
+  var valley = known_valley(seed: 11)
   expect valley.goats[wobble].chewing > 1
   expect working.thought_verdict(valley.goats[wobble]) == "paid the toll"
   valley.nudge(wobble)
@@ -84,7 +72,7 @@ test "Wobble thinks without finishing a mouthful" {
 }
 
 test "two goats think on the same tick" {
-  var valley = opened(11)
+  var valley = known_valley(seed: 11)
   sketch_three_in_the_east(edit valley)
   valley.nudge(farthing)
   valley.nudge(wobble)
@@ -94,7 +82,7 @@ test "two goats think on the same tick" {
 }
 
 test "Euclid wakes, fetches his stones in the dark, and pays the next toll" {
-  var valley = opened(11, ticks: 3150)
+  var valley = known_valley(seed: 11, ticks: 3150)
   expect valley.goats[euclid].sum.time.season() == :summer
   valley.nudge(euclid)
   valley.step()
@@ -111,7 +99,7 @@ test "Euclid wakes, fetches his stones in the dark, and pays the next toll" {
 }
 
 test "Gruff wakes, decides to stay, and sleeps until dawn" {
-  var valley = opened(11, ticks: 3150)
+  var valley = known_valley(seed: 11, ticks: 3150)
   valley.nudge(gruff)
   valley.step()
   woken = copy valley.goats[gruff]
@@ -125,7 +113,7 @@ test "Gruff wakes, decides to stay, and sleeps until dawn" {
 }
 
 test "a goat that's nudged just after a collapse finds the bridge shut" {
-  var valley = opened(5, ticks: 3150)
+  var valley = known_valley(seed: 5, ticks: 3150)
   expect valley.goats[gruff].bank == :east
   valley.nudge(gruff)
   valley.step()
@@ -134,7 +122,7 @@ test "a goat that's nudged just after a collapse finds the bridge shut" {
 }
 
 test "in a flood, a nudged goat is told that there's no way over" {
-  var valley = opened(11, ticks: 7259)
+  var valley = known_valley(seed: 11, ticks: 7259)
   for id in 0..8 { valley.nudge(id) }
   valley.step()
   expect valley.time.is_flood_crest()
@@ -145,12 +133,9 @@ test "in a flood, a nudged goat is told that there's no way over" {
 
 test "a goat on its way to the ford or the ice thinks at once, and may turn back" {
   way = each(Way.ford, Way.ice)
-  var valley = opened(11)
+  var valley = known_valley(seed: 11)
   id = run_until(edit valley, goat => goat.task == :approaching(way))
-  for _ in 0..20 {
-    valley.sketch_clover(valley.goats[id].bank, Spot { out: 200.0, along: 500.0 })
-  }
-
+  tempt_to_stay(edit valley, id)
   valley.nudge(id)
   valley.step()
   expect valley.goats[id].sum.time == valley.time and valley.goats[id].task == :grazing
@@ -158,7 +143,7 @@ test "a goat on its way to the ford or the ice thinks at once, and may turn back
 
 test "a goat in midstream lands when it would have, and thinks on the next tick" {
   passage = each(Passage.bridge, Passage.swim, Passage.ford, Passage.ice)
-  var valley = opened(11)
+  var valley = known_valley(seed: 11)
   id = run_until(edit valley, it => it.task is :crossing(taken, _) and taken == passage)
   var alone = copy valley
   valley.nudge(id)
@@ -184,7 +169,7 @@ fn queue_of(valley: Valley) -> List<GoatId> {
 // Valley 2 opens with Biscuit last of three in the queue, and about to fetch 11 stones.
 test "the last in the queue keeps its price and its stones, if it still chooses the bridge" {
   stones = each(0, 5, 11)
-  var valley = opened(2)
+  var valley = known_valley()
   while held(valley, biscuit) < stones { valley.step() }
   if stones == 11 {
     for _ in 0..30 { valley.step() }
@@ -206,7 +191,7 @@ test "the last in the queue keeps its price and its stones, if it still chooses 
 }
 
 test "the last in the queue can change its mind, and its stones go back to the ford" {
-  var valley = opened(2)
+  var valley = known_valley()
   while held(valley, biscuit) < 11 { valley.step() }
   mouthful = copy valley.river.stones.mouths[biscuit]
   tempt_to_stay(edit valley, biscuit)
@@ -217,7 +202,7 @@ test "the last in the queue can change its mind, and its stones go back to the f
 }
 
 test "a goat with others behind it pays and lands before it thinks, and they pay too" {
-  var valley = opened(2)
+  var valley = known_valley()
   waiting = queue_of(valley)
   expect waiting.map(id => valley.goats[id].sum.price) == [9, 10, 11]
   (middle, sum) = (waiting[1], copy valley.goats[waiting[1]].sum)
@@ -235,7 +220,7 @@ test "a goat with others behind it pays and lands before it thinks, and they pay
 }
 
 test "a queue that's nudged all at once can leave from the back, with no gap" {
-  var valley = opened(2)
+  var valley = known_valley()
   while queue_of(valley).size < 3
       or queue_of(valley).any(id => valley.goats[id].bank != :west or held(valley, id) > 0) {
     valley.step()
@@ -254,7 +239,7 @@ test "a queue that's nudged all at once can leave from the back, with no gap" {
 }
 
 test "a collapse answers the nudge of a goat that was waiting in the queue" {
-  var valley = opened(5, ticks: 3096)
+  var valley = known_valley(seed: 5, ticks: 3096)
   waiting = queue_of(valley)
   expect waiting.size == 2
   valley.nudge(waiting[0])
@@ -277,7 +262,9 @@ fn is_free(id: GoatId, before: Valley, after: Valley) -> Bool {
 // This keeps its own list of who's been nudged, through a year and more of a pestering visitor.
 test "each nudge is answered by one sum, as soon as a plain model says, and within a day" {
   (seed, rarity) = (each(1, 2, 5, 11), each(3, 40, 400))
-  var valley = opened(seed), rng = random.new(seed), nudged_at = List<Int?>.filled(8, none)
+  var valley = known_valley(seed: seed)
+  var rng = random.new(seed)
+  var nudged_at = List<Int?>.filled(8, none)
   var longest_wait = 0
   for _ in 0..12_000 {
     if rng.below(rarity) == 0 {

@@ -1,15 +1,4 @@
-fn take_tolls(edit river: River, crossings: Int) {
-  for toll in 1..=crossings {
-    for _ in 0..toll { river.give_stone(0) }
-    _ = river.take_toll(0)
-  }
-}
-
-fn river_after(crossings: Int) -> River {
-  var river = River()
-  take_tolls(edit river, crossings)
-  river
-}
+import ./fixtures { pay_tolls, river_after }
 
 fn dusk(day: Size) -> Time { Time { tick: 1200 * day + 800 } }
 
@@ -36,7 +25,7 @@ test "a day without goats doesn't dent the forecast" {
 test "the count starts again after the flood" {
   var river = river_after(20)
   river.topple(1, 0)
-  take_tolls(edit river, 1)
+  pay_tolls(edit river, 1)
   spring = reckon(dusk(9), river, 5, false, night(8, 20))
   expect spring.sums()[1..3] == ["Takings = 1 stone", "1 new goat in a day."]
   expect spring.plight() == :flooded_out
@@ -46,7 +35,7 @@ test "the takings are the standing bridge's, and the new goats are those on any 
   var river = river_after(22)
   for tolls in [9, 2] {
     river.collapse(Time { tick: 6500 })
-    take_tolls(edit river, tolls)
+    pay_tolls(edit river, tolls)
   }
 
   // Four more crossed the first bridge, nine the second and two the third.

@@ -1,7 +1,4 @@
-fn pay(edit river: River, goat: GoatId, count: Int) -> Bool {
-  for _ in 0..count { river.give_stone(goat) }
-  river.take_toll(goat)
-}
+import ./fixtures { biscuit, duchess, gruff, pay, pip, river_after }
 
 test "each goat pays one stone more than the last, and the ford deepens" {
   var river = River()
@@ -12,13 +9,12 @@ test "each goat pays one stone more than the last, and the ford deepens" {
 
 test "the trolls refuse too few stones, and too many" {
   var river = River()
-  expect not pay(edit river, 0, 0) and not pay(edit river, 1, 2)
+  expect not pay(edit river, gruff, 0) and not pay(edit river, biscuit, 2)
   expect river.toll == 1 and river.stones.in_mouths() == 2
 }
 
 test "a fall leaves a ghost, and puts the stones back in the river" {
-  var river = River()
-  for count in 1..=4 { expect pay(edit river, 0, count) }
+  var river = river_after(4)
   river.topple(1, 0)
   expect river.ghosts
     == [Ghost { number: 1, year: 1, reach: 3, crossings: 4, stones: 10, fell_to: :flood }]
@@ -35,9 +31,8 @@ test "there is always somewhere new to put the ford" (lucks: List<u8>) {
 }
 
 test "a collapse returns every stone, moves nothing, and shuts the bridge for 360 ticks" {
-  var river = River()
-  for count in 1..=4 { expect pay(edit river, 0, count) }
-  for goat in [2, 2, 7] { river.give_stone(goat) }
+  var river = river_after(4)
+  for goat in [duchess, duchess, pip] { river.give_stone(goat) }
   expect not river.is_shut(Time { tick: 17_000 })
   river.collapse(Time { tick: 17_000 })
   expect river.ghosts

@@ -1,17 +1,8 @@
 // Known valleys, at the moments when their bridges hold or give way.
+import ./fixtures { biscuit, duchess, euclid, known_valley, opening_tick, pip, run_to, wobble }
 import ./land
 import ./river { Cause }
 import ./valley { Valley }
-
-const biscuit = 1
-const duchess = 2
-const wobble = 4
-const euclid = 6
-const pip = 7
-
-fn run_to(edit valley: Valley, tick: Int) {
-  while valley.time.tick < tick { valley.step() }
-}
 
 // Runs until a bridge falls, and returns the valley as it was a tick before.
 fn run_to_fall(edit valley: Valley) -> Valley {
@@ -32,7 +23,7 @@ fn swimmers(valley: Valley) -> List<Int> {
 
 test "a bridge holds at exactly 30" {
   var valley = Valley(11), has_borne_30 = false
-  while valley.time.tick < 14_640 {
+  while valley.time.tick < opening_tick {
     valley.step()
     if valley.strain() == Strain { tolls: 20, goats: 8, rain: 2 } {
       has_borne_30 = has_borne_30 or valley.time.season() == :autumn
@@ -43,8 +34,7 @@ test "a bridge holds at exactly 30" {
 }
 
 test "Euclid's toll brings the bridge down, and it reopens while he's still swimming" {
-  var valley = Valley(11)
-  run_to(edit valley, 14_640)
+  var valley = known_valley(seed: 11)
   before = run_to_fall(edit valley)
   fell = valley.time.tick
   expect valley.time.label() == "Year 2, autumn, day 2 of 2"
@@ -71,8 +61,7 @@ test "Euclid's toll brings the bridge down, and it reopens while he's still swim
 }
 
 test "rain brings the bridge down by night, with three goats on it and two in the queue" {
-  var valley = Valley(5)
-  run_to(edit valley, 14_640)
+  var valley = known_valley(seed: 5)
   before = run_to_fall(edit valley)
   expect valley.time.label() == "Year 2, autumn, night 1 of 2"
   expect before.strain() == Strain { tolls: 22, goats: 6, rain: 2 } and valley.strain().rain == 3

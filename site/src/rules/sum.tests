@@ -1,15 +1,7 @@
+import ./fixtures { plain_sum }
+
 // Its wish is 12. The bridge costs it 7, and the ford 10.
-const sum = Sum {
-  time: Time { tick: 3000 },
-  temperament: :sensible,
-  hunger: 9,
-  greener: 3,
-  price: 7,
-  spare_stones: 100,
-  depth: 5,
-  water: :open,
-  is_shut: false,
-}
+const sum = Sum { ..plain_sum, hunger: 9, greener: 3, price: 7, spare_stones: 100, depth: 5 }
 
 test "a goat takes the cheaper way, and the free one in a tie" {
   expect sum.decision() == :cross(:bridge)

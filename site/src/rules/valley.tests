@@ -1,4 +1,5 @@
 // These watch whole years from outside, while a visitor meddles at random.
+import ./fixtures { duchess, river_after }
 
 type Meddling = wait | storm(u8) | clover(Bank, u8, u8) | nudge(List<GoatId>)
 
@@ -329,12 +330,7 @@ test "a goat is told that there are too few stones only when its price is over 2
 // tolls, and `held` is how many stones each has so far.
 fn valley_with_queue(tick: Size, tolls: Int, held: [Int]) -> Valley {
   start = Valley(1)
-  var river = River(), goats = List<Goat>()
-  for toll in 1..=tolls {
-    for _ in 0..toll { river.give_stone(0) }
-    _ = river.take_toll(0)
-  }
-
+  var river = river_after(tolls), goats = List<Goat>()
   for id, goat in start.goats {
     for _ in 0..(held.get(id) else 0) { river.give_stone(id) }
     eager = Sum { ..goat.sum, greener: 100, price: tolls + 1 + id, depth: 20, water: :open }
@@ -348,7 +344,7 @@ test "the stones that the queue already holds aren't counted against the next go
   // The piers have 231 stones and the queue will pay 22 and 23, which leaves just enough.
   valley = valley_with_queue(7000, 21, [22, 5])
   sum = sum_for(
-    valley.goats[2],
+    valley.goats[duchess],
     valley.goats,
     valley.river,
     valley.meadow,
