@@ -4,11 +4,11 @@ import ./calendar { Time }
 import ./goat { Goat, most_hunger, per_chew }
 import ./land { Bank, Spot }
 import ./meadow { Meadow, tufts_on }
-import ./nudge
 import ./river { River }
-import ./sum { Sum, Way, deepest_wade }
+import ./specs/nudge
+import ./specs/turn
 import ./stones { GoatId }
-import ./turn
+import ./sum { Sum, Way, deepest_wade }
 
 const amble = 1.1
 const trot = 2.7

@@ -1,20 +1,20 @@
 // The whole valley, which moves on one tick at a time. The same seed gives the same story.
 import random { Rng }
 import ./calendar { Season, Time }
-import ./collapse
 import ./errands
 import ./goat { Goat, characters, nudged }
 import ./land { Bank, Spot }
 import ./meadow { Meadow, tufts_on }
-import ./nudge
-import ./queue
 import ./reckoning { Reckoning, reckon }
 import ./river { River, ghost_of, still_stands }
+import ./specs/collapse
+import ./specs/nudge
+import ./specs/queue
+import ./specs/tick_proof
+import ./specs/turn { Scene }
 import ./stones { GoatId, goat_count, stone_count }
 import ./strain { Strain, creaks_from, most_borne }
 import ./sum { Sum }
-import ./tick
-import ./turn { Scene }
 import ./weather { Weather }
 
 pub type Valley {
@@ -385,11 +385,11 @@ fn tend_herd(
     queue.length(goats) == 0
   }
 
-  claim tick.is_partway(before, Scene { time, river, goats, meadow, weather }, goat_count)
+  claim tick_proof.is_partway(before, Scene { time, river, goats, meadow, weather }, goat_count)
 
   for id in 0..goat_count {
     // Each turn adds to a fair tick. At the freeze, the queue has gaps until all of it has left.
-    invariant tick.is_partway(before, Scene { time, river, goats, meadow, weather }, id)
+    invariant tick_proof.is_partway(before, Scene { time, river, goats, meadow, weather }, id)
     invariant if time.water() == :open {
       queue.is_orderly(goats, river)
     } else {
@@ -398,7 +398,7 @@ fn tend_herd(
 
     spec was = Scene { time, river, goats, meadow, weather }
     tend(id, edit goats, edit river, edit meadow, weather, time, edit rng)
-    proof tick.add_turn(before, was, Scene { time, river, goats, meadow, weather }, id)
+    proof tick_proof.add_turn(before, was, Scene { time, river, goats, meadow, weather }, id)
   }
 }
 
@@ -420,7 +420,7 @@ fn tend(
     not goats[id].task.needs_stones()
   }
 
-  claim tick.is_one_turn(
+  claim tick_proof.is_one_turn(
     old Scene { time, river, goats, meadow, weather },
     Scene { time, river, goats, meadow, weather },
     id,

@@ -1,13 +1,13 @@
 // The words in which claims say what a goat did in one tick. None of this runs.
-import ./calendar { Time, Water }
-import ./goat { Goat, characters, per_chew }
-import ./land { Bank }
-import ./meadow { Meadow, tufts_on }
+import ../calendar { Time, Water }
+import ../goat { Goat, characters, per_chew }
+import ../land { Bank }
+import ../meadow { Meadow, tufts_on }
+import ../river { River }
+import ../stones { GoatId, goat_count, stone_count }
+import ../sum { Sum }
+import ../weather { Weather }
 import ./queue
-import ./river { River }
-import ./stones { GoatId, goat_count, stone_count }
-import ./sum { Sum }
-import ./weather { Weather }
 
 // A task's count of ticks is 0 only on the tick when it begins, as `keeps_to_its_sum` says.
 pub spec fn has_new_sum(goat: Goat) -> Bool {

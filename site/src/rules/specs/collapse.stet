@@ -1,8 +1,8 @@
 // The words in which claims say when a bridge collapses, and what that does. None of this runs.
-import ./goat { Goat, characters }
-import ./meadow { tufts_on }
-import ./river { ghost_of }
-import ./stones { GoatId, stone_count }
+import ../goat { Goat, characters }
+import ../meadow { tufts_on }
+import ../river { ghost_of }
+import ../stones { GoatId, stone_count }
 import ./turn { Scene }
 
 // This spells the strain out, so that a slip in `Strain` can't agree with it.

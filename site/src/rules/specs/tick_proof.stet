@@ -1,11 +1,11 @@
-// The proof that eight fair turns make a fair tick, kept out of the way of `Valley.step`.
-import ./goat { Goat, characters }
-import ./land { Bank }
-import ./meadow { tufts_on }
+// The proof that eight fair turns make a fair tick. None of this runs.
+import ../goat { Goat, characters }
+import ../land { Bank }
+import ../meadow { tufts_on }
+import ../river { still_stands }
+import ../stones { GoatId, goat_count }
 import ./nudge
 import ./queue
-import ./river { still_stands }
-import ./stones { GoatId, goat_count }
 import ./turn { Scene, Turns }
 
 // What one goat's turn does, from the valley just before it to the valley just after.

@@ -1,7 +1,7 @@
 // The words in which claims say what comes of a nudge. None of this runs.
-import ./calendar { Water }
-import ./goat { Goat }
-import ./stones { GoatId, Stone }
+import ../calendar { Water }
+import ../goat { Goat }
+import ../stones { GoatId, Stone }
 import ./turn { Scene }
 
 // A nudge lasts until the goat's next sum and no longer, and a tick never makes one up.

@@ -1,9 +1,9 @@
 // What claims say about the queue, which is every goat that has chosen the bridge and hasn't paid
 // yet. None of this runs.
-import ./goat { Goat }
-import ./river { River }
-import ./stones { GoatId, stone_count }
-import ./valley { Valley }
+import ../goat { Goat }
+import ../river { River }
+import ../stones { GoatId, stone_count }
+import ../valley { Valley }
 
 pub spec fn length(goats: [Goat]) -> Int { goats.count(goat => goat.task.needs_stones()) }
 
