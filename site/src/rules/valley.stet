@@ -1,8 +1,10 @@
 // The whole valley, which moves on one tick at a time. The same seed gives the same story.
 import random { Rng }
-import ./calendar { Season, Time }
-import ./errands
+import ./calendar { Time }
+import ./fresh_sum { depth_of, sum_behind }
 import ./goat { Goat, characters, nudged }
+import ./growth { grow_clover }
+import ./herd { is_fair_herd, tend_herd }
 import ./land { Bank, Spot }
 import ./meadow { Meadow, tufts_on }
 import ./reckoning { Reckoning, reckon }
@@ -10,7 +12,6 @@ import ./river { River, ghost_of, still_stands }
 import ./specs/collapse
 import ./specs/nudge
 import ./specs/queue
-import ./specs/tick_proof
 import ./specs/turn { Scene }
 import ./stones { GoatId, goat_count, stone_count }
 import ./strain { Strain, creaks_from, most_borne }
@@ -50,15 +51,6 @@ pub type Valley {
   claim every pub method except [step, nudge] { identical(@goats, old @goats) }
   // Nor does a cloud strain the bridge until time has passed.
   claim every pub method except [step] { @weather.swell() == old @weather.swell() }
-
-// Every goat is there, with no stones but its toll, and only chose the bridge over open water.
-spec fn is_fair_herd(goats: [Goat], river: River) -> Bool {
-  goats.size == goat_count and every id, goat in goats {
-    goat.id == id
-      and errands.has_fair_mouthful(goat, river)
-      and (goat.sum.water == :open or not goat.task.needs_stones())
-  }
-}
 
 proof fn only_the_queue_holds_stones(goats: [Goat], river: River) {
   require is_fair_herd(goats, river)
@@ -124,8 +116,6 @@ pub fn Valley.depth(self) -> Int {
   depth_of(@river, @weather)
 }
 
-fn depth_of(river: River, weather: Weather) -> Int { river.dry_depth() + weather.swell() }
-
 pub fn Valley.strain(self) -> Strain {
   claim result.tolls == @river.toll - 1 and result.rain == @weather.swell()
   claim result.total() == collapse.strain_in(@scene())
@@ -137,73 +127,6 @@ pub fn Valley.is_creaking(self) -> Bool {
   claim result == (@time.water() == :open and collapse.strain_in(@scene()) >= 27)
 
   @time.water() == :open and @strain().total() >= creaks_from
-}
-
-// The sum that a goat would write if it did one now. Its price is for going after all the others.
-fn sum_for(
-  goat: Goat,
-  goats: [Goat],
-  river: River,
-  meadow: Meadow,
-  weather: Weather,
-  time: Time,
-) -> Sum {
-  proved require is_fair_herd(goats, river) and identical(goat, goats[goat.id])
-  claim if time.water() == :open {
-    result.price == queue.last_price(goats, river, goat)
-      and result.spare_stones
-        == stone_count - river.stones.piers.size - queue.dues(goats) + queue.due_from(goat)
-  } else {
-    result.price == river.toll and result.spare_stones == stone_count - river.stones.piers.size
-  }
-
-  // A goat with another behind it in the queue never uses this sum.
-  spec is_last = not goat.task.needs_stones() or goat.sum.price == result.price
-  claim if time.water() != :open or (queue.is_orderly(goats, river) and is_last) {
-    turn.has_true_spare_stones(result)
-  }
-
-  water = time.water()
-
-  // A goat whose sum was for other water is about to give up its place, and any stones it holds.
-  var ahead = 0, dues = 0
-  for seen, other in goats {
-    invariant water == :open or (ahead == 0 and dues == 0)
-    invariant if water == :open {
-      ahead == queue.length(goats[..seen]) - Int(goat.id < seen and goat.task.needs_stones())
-        and dues == queue.dues(goats[..seen]) - Int(goat.id < seen) * queue.due_from(goat)
-    }
-
-    if other.id != goat.id and other.task.needs_stones() and other.sum.water == water {
-      ahead += 1
-      dues += other.sum.price
-    }
-  }
-
-  sum_behind(ahead, dues - river.stones.in_mouths(), goat, river, meadow, weather, time)
-}
-
-// `ahead` goats will pay first, and `spoken_for` of the ford's stones are theirs.
-fn sum_behind(
-  ahead: Int,
-  spoken_for: Int,
-  goat: Goat,
-  river: River,
-  meadow: Meadow,
-  weather: Weather,
-  time: Time,
-) -> Sum {
-  Sum {
-    time,
-    temperament: characters[goat.id].temperament,
-    hunger: goat.hunger,
-    greener: meadow.greener_than(goat.bank),
-    price: river.toll + ahead,
-    spare_stones: river.stones.bed.size - spoken_for,
-    depth: depth_of(river, weather),
-    water: time.water(),
-    is_shut: river.is_shut(time),
-  }
 }
 
 spec fn Valley.scene(self) -> Scene {
@@ -366,89 +289,6 @@ fn Valley.advance(edit self) {
 
   if @time.is_flood_crest() { @river.topple(@time.year() - 1, @rng.below(1000)) }
   proof queue.is_orderly_when_empty(@goats, @river)
-}
-
-fn tend_herd(
-  edit goats: List<Goat>,
-  edit river: River,
-  edit meadow: Meadow,
-  weather: Weather,
-  time: Time,
-  edit rng: Rng,
-) {
-  spec before = old Scene { time, river, goats, meadow, weather }
-  proved require is_fair_herd(goats, river) and queue.is_orderly(goats, river)
-  claim is_fair_herd(goats, river)
-  claim if time.water() == :open {
-    queue.is_orderly(goats, river)
-  } else {
-    queue.length(goats) == 0
-  }
-
-  claim tick_proof.is_partway(before, Scene { time, river, goats, meadow, weather }, goat_count)
-
-  for id in 0..goat_count {
-    // Each turn adds to a fair tick. At the freeze, the queue has gaps until all of it has left.
-    invariant tick_proof.is_partway(before, Scene { time, river, goats, meadow, weather }, id)
-    invariant if time.water() == :open {
-      queue.is_orderly(goats, river)
-    } else {
-      every done in 0..id { not goats[done].task.needs_stones() }
-    }
-
-    spec was = Scene { time, river, goats, meadow, weather }
-    tend(id, edit goats, edit river, edit meadow, weather, time, edit rng)
-    proof tick_proof.add_turn(before, was, Scene { time, river, goats, meadow, weather }, id)
-  }
-}
-
-fn tend(
-  id: GoatId,
-  edit goats: List<Goat>,
-  edit river: River,
-  edit meadow: Meadow,
-  weather: Weather,
-  time: Time,
-  edit rng: Rng,
-) {
-  proved require is_fair_herd(goats, river)
-  proved require time.water() != :open or queue.is_orderly(goats, river)
-  claim is_fair_herd(goats, river)
-  claim if time.water() == :open {
-    queue.is_orderly(goats, river)
-  } else {
-    not goats[id].task.needs_stones()
-  }
-
-  claim tick_proof.is_one_turn(
-    old Scene { time, river, goats, meadow, weather },
-    Scene { time, river, goats, meadow, weather },
-    id,
-  )
-
-  fresh = sum_for(goats[id], goats, river, meadow, weather, time)
-  errands.act(edit goats[id], edit river, fresh, time)
-  errands.graze(edit goats[id], edit meadow, time, edit rng)
-
-  // The prover can find this by itself, but only just.
-  proof if time.water() == :open {
-    queue.stays_orderly(old goats, old river, id, goats[id], river)
-  }
-}
-
-// The tufts that a bank grows in a day without rain.
-table growth(season: Season) -> Int {
-  :spring => 10
-  :summer => 6
-  :autumn => 3
-  :winter => 4
-}
-
-fn grow_clover(edit meadow: Meadow, bank: Bank, weather: Weather, season: Season, edit rng: Rng) {
-  claim every side: Bank { tufts_on(meadow, side) >= tufts_on(old meadow, side) }
-
-  watering = if season == :winter { 0 } else { 2 * weather.puffs_over(bank) }
-  if rng.below(calendar.day_length) < growth(season) + watering { meadow.sprout(bank, edit rng) }
 }
 
 // These are all that a visitor can do to the valley.
