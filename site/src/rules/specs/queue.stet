@@ -1,6 +1,7 @@
 // What claims say about the queue, which is every goat that has chosen the bridge and hasn't paid
 // yet. None of this runs.
 import ../goat { Goat }
+import ../herd { is_fair_herd }
 import ../river { River }
 import ../stones { GoatId, stone_count }
 import ../valley { Valley }
@@ -97,4 +98,14 @@ pub proof fn stays_orderly(goats: [Goat], river: River, id: GoatId, goat: Goat, 
   }
 
   claim is_orderly(goats.with_item_at(id, goat), now)
+}
+
+pub proof fn only_the_queue_holds_stones(goats: [Goat], river: River) {
+  require is_fair_herd(goats, river)
+  claim if length(goats) == 0 {
+    river.stones.bed.size + river.stones.piers.size == stone_count
+  }
+
+  // A goat with a stone in its mouth would be in the queue.
+  prove every id, mouth in river.stones.mouths { mouth.is_empty() or goats[id].task.needs_stones() }
 }

@@ -1,9 +1,11 @@
 // The proof that eight fair turns make a fair tick. None of this runs.
+import ../calendar
 import ../goat { Goat, characters }
+import ../herd { is_fair_herd }
 import ../land { Bank }
 import ../meadow { tufts_on }
 import ../river { still_stands }
-import ../stones { GoatId, goat_count }
+import ../stones { GoatId, goat_count, stone_count }
 import ./nudge
 import ./queue
 import ./turn { Scene, Turns }
@@ -123,4 +125,32 @@ pub proof fn add_turn(before: Scene, was: Scene, now: Scene, id: GoatId) {
   }
 
   prove every done in 0..=id { turn.sees_true_clover(now, done, id + 1) }
+}
+
+// What follows once every goat has had its turn. `grown` is the valley just before the first did.
+pub proof fn end_turns(before: Scene, grown: Scene, now: Scene) {
+  require is_partway(grown, now, goat_count), is_fair_herd(now.goats, now.river)
+  require now.time.tick == before.time.tick + 1
+  require now.time.water() == :open or queue.length(now.goats) == 0
+  require every bank: Bank {
+    tufts_on(grown.meadow, bank) >= tufts_on(before.meadow, bank)
+  }
+
+  // The banks have only grown, and then been bitten.
+  claim every bank: Bank {
+    turn.clover_met(now, bank, 0, goat_count) >= tufts_on(before.meadow, bank)
+  }
+
+  // The crest comes in a flood, when nobody is queueing and nobody has paid.
+  claim now.time.of_year() == (before.time.of_year() + 1) % calendar.year_length
+  claim now.time.water() == :open or queue.dues(now.goats) == 0
+  claim now.time.water() == :flood or not now.time.is_flood_crest()
+  claim if now.time.water() == :flood {
+    (every goat in now.goats { not turn.has_just_paid(goat) })
+      and now.river.toll == grown.river.toll
+      and now.river.stones.piers.size == grown.river.stones.piers.size
+      and now.river.stones.bed.size + now.river.stones.piers.size == stone_count
+  }
+
+  queue.only_the_queue_holds_stones(now.goats, now.river)
 }
