@@ -5,8 +5,8 @@ import ./herd { is_fair_herd }
 import ./meadow { Meadow }
 import ./river { River }
 import ./specs/queue
-import ./specs/turn
-import ./stones { stone_count }
+import ./specs/true_sum
+import ./stones { GoatId, stone_count }
 import ./sum { Sum }
 import ./weather { Weather }
 
@@ -33,7 +33,7 @@ pub fn sum_for(
   // A goat with another behind it in the queue never uses this sum.
   spec is_last = not goat.task.needs_stones() or goat.sum.price == result.price
   claim if time.water() != :open or (queue.is_orderly(goats, river) and is_last) {
-    turn.has_true_spare_stones(result)
+    true_sum.has_true_spare_stones(result)
   }
 
   water = time.water()
@@ -76,5 +76,20 @@ pub fn sum_behind(
     depth: depth_of(river, weather),
     water: time.water(),
     is_shut: river.is_shut(time),
+  }
+}
+
+// The sum that a goat begins with, on the west bank of a new valley.
+pub fn first_sum(id: GoatId, hunger: Size, river: River, meadow: Meadow, time: Time) -> Sum {
+  Sum {
+    time,
+    temperament: characters[id].temperament,
+    hunger,
+    greener: meadow.greener_than(:west),
+    price: river.toll,
+    spare_stones: river.stones.bed.size,
+    depth: river.dry_depth(),
+    water: time.water(),
+    is_shut: false,
   }
 }

@@ -83,8 +83,7 @@ fn Valley.advance(edit self) {
   claim every id: GoatId { nudge.is_answered(before, @scene(), id) }
 
   // And its sum tells it the truth.
-  claim every id: GoatId { turn.has_true_figures(before, @scene(), id) }
-  claim every id: GoatId { turn.sees_true_clover(@scene(), id, goat_count) }
+  claim every id: GoatId { true_sum.held_at_its_turn(before, @scene(), id, goat_count) }
 
   // A sum is dated with the tick on which it's done, and keeps that date until it's rubbed out.
   claim every id: GoatId {

@@ -1,8 +1,8 @@
 // The whole valley, which moves on one tick at a time. The same seed gives the same story.
 import random { Rng }
 import ./calendar { Time }
-import ./fresh_sum { depth_of, sum_behind }
-import ./goat { Goat, characters, nudged }
+import ./fresh_sum { depth_of, first_sum, sum_behind }
+import ./goat { Goat, nudged }
 import ./growth { grow_clover }
 import ./herd { is_fair_herd, tend_herd }
 import ./land { Bank, Spot }
@@ -13,10 +13,10 @@ import ./specs/collapse
 import ./specs/nudge
 import ./specs/queue
 import ./specs/tick_proof
+import ./specs/true_sum
 import ./specs/turn { Scene }
 import ./stones { GoatId, goat_count, stone_count }
 import ./strain { Strain, creaks_from, most_borne }
-import ./sum { Sum }
 import ./weather { Weather }
 
 part tick
@@ -55,23 +55,15 @@ pub type Valley {
   // Nor does a cloud strain the bridge until time has passed.
   claim every pub method except [step] { @weather.swell() == old @weather.swell() }
 
-spec fn has_true_first_sum(goat: Goat, meadow: Meadow, time: Time) -> Bool {
-  goat.bank == :west
-    and goat.sum.time == time
-    and goat.sum.temperament == characters[goat.id].temperament
-    and goat.sum.hunger == goat.hunger
-    and goat.sum.greener == tufts_on(meadow, :east) - tufts_on(meadow, :west)
-    and goat.sum.price == 1
-    and goat.sum.spare_stones == stone_count
-    and goat.sum.depth == 3
-    and goat.sum.water == :flood
-    and not goat.sum.is_shut
-}
-
 // A valley begins in the last tick of a flood, with every goat at home and every stone in the ford.
 pub fn Valley.new(seed: Int) -> Valley {
-  claim every goat in result.goats { has_true_first_sum(goat, result.meadow, result.time) }
-  claim every goat in result.goats { not goat.is_nudged }
+  claim result.time.water() == :flood and result.weather.swell() == 0
+  claim result.river.toll == 1 and result.river.stones.bed.size == stone_count
+  claim not result.river.is_shut(result.time)
+  claim every goat in result.goats { goat.bank == :west and not goat.is_nudged }
+  claim every goat in result.goats {
+    true_sum.holds_in(goat.sum, goat, result.scene(), result.river.toll)
+  }
 
   var rng = random.new(seed), goats = List<Goat>()
   time = Time { tick: calendar.flood_length - 1 }
@@ -80,23 +72,13 @@ pub fn Valley.new(seed: Int) -> Valley {
   for id in 0..goat_count {
     invariant goats.size == id and every earlier in 0..id { goats[earlier].id == earlier }
     invariant every goat in goats {
-      has_true_first_sum(goat, meadow, time) and not goat.is_nudged
+      goat.bank == :west
+        and not goat.is_nudged
+        and goat.sum == first_sum(goat.id, goat.hunger, river, meadow, time)
     }
 
     spot = meadow.pick_spot(id, :west, Spot { out: 200.0, along: 130.0 * F64(id) }, edit rng)
-    sum = Sum {
-      time,
-      temperament: characters[id].temperament,
-      hunger: rng.below(12),
-      greener: meadow.greener_than(:west),
-      price: river.toll,
-      spare_stones: river.stones.bed.size,
-      depth: river.dry_depth(),
-      water: time.water(),
-      is_shut: false,
-    }
-
-    goats.push(Goat(id, :west, spot, sum))
+    goats.push(Goat(id, :west, spot, first_sum(id, rng.below(12), river, meadow, time)))
   }
 
   Valley { time, river, goats, meadow, weather: Weather(), reckoning: none, rng }

@@ -1,6 +1,8 @@
 // These watch whole years from outside, while a visitor meddles at random.
 import ./fixtures { duchess, river_after }
 import ./fresh_sum { sum_for }
+import ./goat { characters }
+import ./sum { Sum }
 
 type Meddling = wait | storm(u8) | clover(Bank, u8, u8) | nudge(List<GoatId>)
 

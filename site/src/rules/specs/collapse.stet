@@ -1,8 +1,8 @@
 // The words in which claims say when a bridge collapses, and what that does. None of this runs.
-import ../goat { Goat, characters }
-import ../meadow { tufts_on }
+import ../goat { Goat }
 import ../river { ghost_of }
 import ../stones { GoatId, stone_count }
+import ./true_sum
 import ./turn { Scene }
 
 // This spells the strain out, so that a slip in `Strain` can't agree with it.
@@ -21,6 +21,7 @@ pub spec fn leads_to(was: Scene, now: Scene) -> Bool {
     and now.river.bridge == was.river.bridge
     and now.river.ford == was.river.ford
   leaves_the_rest
+    and now.time.water() == :open
     and now.river.toll == 1
     and now.river.stones.bed.size == stone_count
     and now.river.collapsed_at == now.time
@@ -43,18 +44,9 @@ pub spec fn befalls(before: Goat, after: Goat, now: Scene) -> Bool {
   }
 
   if not before.task.needs_stones() { return identical(after, before) }
-  stays_put and turn.has_new_sum(after) and has_true_sum(after, now) and not after.is_nudged
-}
-
-spec fn has_true_sum(goat: Goat, now: Scene) -> Bool {
-  lead = tufts_on(now.meadow, :east) - tufts_on(now.meadow, :west)
-  goat.sum.time == now.time
-    and goat.sum.temperament == characters[goat.id].temperament
-    and goat.sum.hunger == goat.hunger
-    and goat.sum.price == 1
-    and goat.sum.spare_stones == stone_count
-    and goat.sum.depth == 3 + now.weather.swell()
-    and goat.sum.water == :open
-    and goat.sum.is_shut
-    and goat.sum.greener == if goat.bank == :west { lead } else { -lead }
+  stays_put
+    and turn.has_new_sum(after)
+    and true_sum.holds_in(after.sum, after, now, now.river.toll)
+    and after.sum.is_shut
+    and not after.is_nudged
 }

@@ -1,6 +1,5 @@
 // The proof that eight fair turns make a fair tick. None of this runs.
 import ../calendar
-import ../goat { Goat, characters }
 import ../herd { is_fair_herd }
 import ../land { Bank }
 import ../meadow { tufts_on }
@@ -8,6 +7,7 @@ import ../river { still_stands }
 import ../stones { GoatId, goat_count, stone_count }
 import ./nudge
 import ./queue
+import ./true_sum
 import ./turn { Scene, Turns }
 
 // What one goat's turn does, from the valley just before it to the valley just after.
@@ -31,38 +31,23 @@ pub spec fn is_one_turn(was: Scene, now: Scene, id: GoatId) -> Bool {
   leaves_the_rest
     and pays_if_it_steps_on
     and turn.keeps_to_its_sum(was.goats[id], goat)
-    and turn.sets_off_safely(goat, was.time.water(), depth(was))
-    and turn.rethinks_for_a_reason(was.goats[id], goat, was.time, depth(was))
+    and turn.sets_off_safely(goat, was.time.water(), turn.depth_in(was))
+    and turn.rethinks_for_a_reason(was.goats[id], goat, was.time, turn.depth_in(was))
     and turn.lands_in_time(goat)
     and nudge.is_heeded(was.goats[id], goat, was.time.water(), price(was, id))
     and nudge.costs_nothing(was.goats[id], goat, mouthful, now.river.stones.mouths[id])
-    and (not turn.has_new_sum(goat) or is_true_of(goat, was, id))
+    and (not turn.has_new_sum(goat)
+      or true_sum.holds_in(goat.sum, was.goats[id], was, price(was, id)))
     and every bank: Bank {
       tufts_on(now.meadow, bank)
         == tufts_on(was.meadow, bank) - Int(turn.has_just_bitten(goat, bank))
     }
 }
 
-// Whether a goat's sum has the figures of a scene.
-spec fn is_true_of(goat: Goat, scene: Scene, id: GoatId) -> Bool {
-  lead = tufts_on(scene.meadow, :east) - tufts_on(scene.meadow, :west)
-  goat.sum.time == scene.time
-    and goat.sum.temperament == characters[id].temperament
-    and goat.sum.hunger == scene.goats[id].hunger
-    and goat.sum.water == scene.time.water()
-    and goat.sum.is_shut == scene.river.is_shut(scene.time)
-    and goat.sum.depth == depth(scene)
-    and goat.sum.price == price(scene, id)
-    and turn.has_true_spare_stones(goat.sum)
-    and goat.sum.greener == if goat.bank == :west { lead } else { -lead }
-}
-
 spec fn price(scene: Scene, id: GoatId) -> Int {
   if scene.time.water() != :open { return scene.river.toll }
   queue.last_price(scene.goats, scene.river, scene.goats[id])
 }
-
-spec fn depth(scene: Scene) -> Int { scene.river.dry_depth() + scene.weather.swell() }
 
 // The first few goats have had fair turns, and the rest are as they were before the tick.
 pub spec fn is_partway(before: Scene, now: Scene, turns: Turns) -> Bool {
@@ -86,8 +71,7 @@ pub spec fn is_partway(before: Scene, now: Scene, turns: Turns) -> Bool {
         and turn.lands_in_time(now.goats[done])
         and turn.pays_its_price(before, now, done)
         and turn.looks_before_it_leaps(before, now, done)
-        and turn.has_true_figures(before, now, done)
-        and turn.sees_true_clover(now, done, turns)
+        and true_sum.held_at_its_turn(before, now, done, turns)
     }
 }
 
@@ -109,14 +93,13 @@ pub proof fn add_turn(before: Scene, was: Scene, now: Scene, id: GoatId) {
     == turn.held_met(before, was, id)
       + now.river.stones.mouths[id].size
       - was.river.stones.mouths[id].size
-  prove turn.depth_met(before, was, id) == depth(was)
+  prove turn.depth_met(before, was, id) == turn.depth_in(was)
   prove turn.looks_before_it_leaps(before, now, id)
   prove turn.toll_met(before, now, id) == was.river.toll
   prove was.river.stones.mouths[id] == before.river.stones.mouths[id]
   prove turn.pays_its_price(before, now, id)
   prove identical(was.goats, now.goats[..id] + before.goats[id..])
   prove turn.price_met(before, now, id) == price(was, id)
-  prove turn.has_true_figures(before, now, id)
   prove nudge.is_answered(before, now, id)
   prove every done in 0..=id {
     every bank: Bank {
@@ -124,7 +107,7 @@ pub proof fn add_turn(before: Scene, was: Scene, now: Scene, id: GoatId) {
     }
   }
 
-  prove every done in 0..=id { turn.sees_true_clover(now, done, id + 1) }
+  prove every done in 0..=id { true_sum.held_at_its_turn(before, now, done, id + 1) }
 }
 
 // What follows once every goat has had its turn. `grown` is the valley just before the first did.

@@ -1,11 +1,10 @@
 // The words in which claims say what a goat did in one tick. None of this runs.
 import ../calendar { Time, Water }
-import ../goat { Goat, characters, per_chew }
+import ../goat { Goat, per_chew }
 import ../land { Bank }
 import ../meadow { Meadow, tufts_on }
 import ../river { River }
 import ../stones { GoatId, goat_count, stone_count }
-import ../sum { Sum }
 import ../weather { Weather }
 import ./queue
 
@@ -93,6 +92,13 @@ pub spec fn rethinks_for_a_reason(before: Goat, after: Goat, time: Time, depth: 
 pub data Scene { time: Time, river: River, goats: List<Goat>, meadow: Meadow, weather: Weather }
   where goats.size == goat_count
 
+// The ford is 3 hooves deep, one more for each 14 stones that are out of it, and what rain adds.
+spec fn depth_without(stones: Int, weather: Weather) -> Int { 3 + stones / 14 + weather.swell() }
+
+pub spec fn depth_in(scene: Scene) -> Int {
+  depth_without(stone_count - scene.river.stones.bed.size, scene.weather)
+}
+
 // The goats take their turns in order of id. So what one of them met can be told from the valley
 // before the tick and after it, and the rest of this file does that.
 pub type Turns = Int where 0 <= it <= goat_count
@@ -134,23 +140,8 @@ pub spec fn held_met(before: Scene, after: Scene, turns: Turns) -> Int {
     + before.river.stones.mouths[turns..].sum(mouth => mouth.size)
 }
 
-// The ford is 3 hooves deep, one more for each 14 stones that are out of it, and what rain adds.
 pub spec fn depth_met(before: Scene, after: Scene, id: GoatId) -> Int {
-  3 + (piers_met(before, after, id) + held_met(before, after, id)) / 14 + after.weather.swell()
-}
-
-// A new sum has the valley's figures as they were at that goat's turn.
-pub spec fn has_true_figures(before: Scene, after: Scene, id: GoatId) -> Bool {
-  sum = after.goats[id].sum
-  if not has_new_sum(after.goats[id]) { return true }
-  sum.time == after.time
-    and sum.temperament == characters[id].temperament
-    and sum.hunger == before.goats[id].hunger
-    and sum.water == after.time.water()
-    and sum.is_shut == before.river.is_shut(after.time)
-    and sum.depth == depth_met(before, after, id)
-    and sum.price == price_met(before, after, id)
-    and has_true_spare_stones(sum)
+  depth_without(piers_met(before, after, id) + held_met(before, after, id), after.weather)
 }
 
 pub spec fn price_met(before: Scene, after: Scene, id: GoatId) -> Int {
@@ -163,29 +154,8 @@ pub spec fn queue_met(before: Scene, after: Scene, id: GoatId) -> Int {
   queue.length(after.goats[..id]) + queue.length(before.goats[id + 1..])
 }
 
-// Every stone is spare, but for the 1 + 2 + 3 + … that the lower prices take.
-pub spec fn has_true_spare_stones(sum: Sum) -> Bool {
-  opaque
-  sum.price >= 1 and 2 * (stone_count - sum.spare_stones) == sum.price * (sum.price - 1)
-}
-
-// No goat is told that there are too few stones when there are enough, or the other way around.
-pub proof fn stones_run_out_after_24_tolls(sum: Sum) {
-  require has_true_spare_stones(sum)
-  claim (sum.spare_stones < sum.price) == (sum.price > 24)
-}
-
-// A goat saw the clover that's left once `turns` goats have had theirs, and all that it and the
+// A goat met the clover that's left once `turns` goats have had theirs, and all that it and the
 // goats after it have bitten off since.
-pub spec fn sees_true_clover(after: Scene, id: GoatId, turns: Turns) -> Bool {
-  require id < turns
-
-  goat = after.goats[id]
-  if not has_new_sum(goat) { return true }
-  lead = clover_met(after, :east, id, turns) - clover_met(after, :west, id, turns)
-  goat.sum.greener == if goat.bank == :west { lead } else { -lead }
-}
-
 pub spec fn clover_met(after: Scene, bank: Bank, id: GoatId, turns: Turns) -> Int {
   require id <= turns
 
