@@ -8,7 +8,7 @@ import ./river { River }
 import ./specs/nudge
 import ./specs/turn
 import ./stones { GoatId }
-import ./sum { Sum, Way, deepest_wade }
+import ./sum { Sum }
 
 const amble = 1.1
 const trot = 2.7
@@ -33,14 +33,10 @@ pub spec fn has_fair_mouthful(goat: Goat, river: River) -> Bool {
   held == 0 or (goat.task.needs_stones() and held <= goat.sum.price)
 }
 
-spec fn sets_off(before: Goat, after: Goat) -> Bool {
-  before.task is not :crossing(_, _) and after.task is :crossing(_, _)
-}
-
 // `fresh` is the sum that the goat would write if it did one now.
 pub fn act(edit goat: Goat, edit river: River, fresh: Sum, time: Time) {
   // Stepping on to the bridge costs the price in the goat's sum, and nothing else costs anything.
-  claim if sets_off(old goat, goat) and goat.sum.decision() == :cross(:bridge) {
+  claim if turn.has_just_paid(goat) {
     river.stones.piers.size == old river.stones.piers.size + goat.sum.price
       and goat.sum.price == old river.toll
       and river.toll == old river.toll + 1
@@ -48,12 +44,7 @@ pub fn act(edit goat: Goat, edit river: River, fresh: Sum, time: Time) {
     river.stones.piers == old river.stones.piers and river.toll == old river.toll
   }
 
-  // No goat sets off on the strength of a river that has changed since its sum.
-  claim if sets_off(old goat, goat) { goat.sum.water == fresh.water and fresh.water != :flood }
-  claim if sets_off(old goat, goat) and goat.sum.decision() == :cross(:ford) {
-    goat.sum.depth == fresh.depth and fresh.depth <= deepest_wade
-  }
-
+  claim turn.sets_off_safely(goat, fresh.water, fresh.depth)
   claim turn.keeps_to_its_sum(old goat, goat) and turn.lands_in_time(goat)
   claim if fresh.water == time.water() {
     turn.rethinks_for_a_reason(old goat, goat, time, fresh.depth)
