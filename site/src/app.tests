@@ -157,7 +157,7 @@ fn expect_true_marks(tab: BrowserTab) {
 
 test "a side has a mark just when there's more slate beyond it, however that came about" {
   set_time_limit(120s)
-  tab = open_phone()
+  tab = open_valley(width: 390, height: 800)
   for (width, height) in [(320, 640), (800, 390), (390, 800), (1440, 900), (639, 800), (641, 800)] {
     tab.resize(width, height)
     expect_true_marks(tab)
@@ -173,7 +173,7 @@ test "a side has a mark just when there's more slate beyond it, however that cam
 
 test "the keyboard works the marks, and can go on from one that has gone to the other" {
   set_time_limit(120s)
-  tab = open_phone()
+  tab = open_valley(width: 390, height: 800)
   tab.press_in("Scroll west", "enter")
   expect_true_marks(tab)
   expect hidden(tab, :west) == 0.0

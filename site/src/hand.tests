@@ -1,6 +1,6 @@
 import test_tabs { BrowserTab, becomes_true, css, wait }
 import ./helpers {
-  color_near, move_to, on_screen, open_phone, open_touch_screen, open_valley, text_of, touch,
+  color_near, move_to, on_screen, open_phone, open_valley, stroke, swipe, text_of, touch,
 }
 import ./picture/stage { Stage }
 import ./rules/fixtures { duchess, gruff, known_valley }
@@ -9,20 +9,6 @@ with test_tabs
 
 const west_meadow = Point(40.0, 885.0)
 const east_meadow = Point(1370.0, 885.0)
-
-fn stroke(tab: BrowserTab, from: Point, to: Point) {
-  move_to(tab, from)
-  tab.pointer_down()
-  move_to(tab, to)
-  tab.pointer_up()
-}
-
-fn swipe(tab: BrowserTab, from: Point, to: Point) {
-  (start, end) = (on_screen(tab, from), on_screen(tab, to))
-  tab.finger_down(css("canvas"), start.x, start.y)
-  tab.finger_move(css("canvas"), end.x, end.y)
-  tab.finger_up()
-}
 
 fn clover(tab: BrowserTab) -> Text { text_of(tab, ".clover dd") }
 
@@ -59,7 +45,7 @@ test "two fingers each leave a mark, and one that's interrupted leaves none" {
 test "on a phone, a quick swipe scrolls the slate and sketches nothing" {
   tab = open_phone()
   left = tab.bounding_box(css("canvas")).x
-  swipe(tab, Point(1020.0, 580.0), Point(350.0, 580.0))
+  _ = swipe(tab, Point(1020.0, 580.0), Point(350.0, 580.0))
   expect tab.bounding_box(css("canvas")).x < left - 100.0
   expect clover(tab) == "6 : 8"
 }
@@ -68,7 +54,7 @@ test "on a phone, a swipe that starts on a goat leaves its working up" {
   tab = open_phone()
   tab.click("Duchess")
   flank = Stage(known_valley()).poses[duchess].middle()
-  swipe(tab, flank, flank + Point(200.0, 0.0))
+  _ = swipe(tab, flank, flank + Point(200.0, 0.0))
   expect text_of(tab, ".working h2") == "Duchess is dainty"
 }
 
@@ -79,18 +65,15 @@ test "a stroke that starts on the grass beside a goat sketches a row" {
   expect clover(tab) == "30 : 8"
 }
 
-// Swipes part of the way to the window's furthest corner. A longer swipe is a quicker one.
-fn flick(tab: BrowserTab, from: Point, window: Point, share: F64) {
-  start = on_screen(tab, from)
-  tab.finger_down(css("canvas"), start.x, start.y)
-  canvas = tab.bounding_box(css("canvas"))
-  corner = Point(
-    if canvas.x + start.x < window.x / 2.0 { window.x } else { 0.0 },
-    if canvas.y + start.y < window.y / 2.0 { window.y } else { 0.0 },
-  )
-  end = start.toward(corner - Point(canvas.x, canvas.y), share)
-  tab.finger_move(css("canvas"), end.x, end.y)
-  tab.finger_up()
+// The corner of the window that's furthest from a point, in the slate's units.
+fn far_corner(tab: BrowserTab, from: Point, window: Point) -> Point {
+  // This scrolls the point into view, as putting a finger on it would.
+  move_to(tab, from)
+  (canvas, start) = (tab.bounding_box(css("canvas")), on_screen(tab, from))
+  Point(
+    (if canvas.x + start.x < window.x / 2.0 { window.x } else { 0.0 }) - canvas.x,
+    (if canvas.y + start.y < window.y / 2.0 { window.y } else { 0.0 }) - canvas.y,
+  ) * (1400.0 / canvas.width)
 }
 
 // All that the notes say, once any cloud has had time to swell the river.
@@ -116,8 +99,11 @@ test "on a phone, whatever a finger starts on, a swipe changes nothing and a tap
   notes = text_of(swiped, "aside")
   for (width, height) in [(390, 800), (800, 390)] {
     swiped.resize(width, height)
+
+    // A longer swipe is a quicker one.
     for share in [0.15, 0.95] {
-      flick(swiped, from, Point(F64(width), F64(height)), share)
+      corner = far_corner(swiped, from, Point(F64(width), F64(height)))
+      _ = swipe(swiped, from, from.toward(corner, share))
       expect text_of(swiped, "aside") == notes
     }
   }
@@ -125,52 +111,43 @@ test "on a phone, whatever a finger starts on, a swipe changes nothing and a tap
   expect outcome(swiped) == untouched
 
   tapped = open_phone()
-  swipe(tapped, from, from)
+  _ = swipe(tapped, from, from)
   expect outcome(tapped) != untouched
 }
 
 test "a drag that can't scroll draws, be it a finger on a large screen or a mouse on a small one" {
   (from, to) = (Point(1020.0, 580.0), Point(900.0, 580.0))
   large = open_valley()
-  swipe(large, from, to)
+  _ = swipe(large, from, to)
   expect clover(large) == "6 : 26"
-  small = open_phone()
+  small = open_valley(width: 390, height: 800)
   stroke(small, from, to)
   expect clover(small) == "6 : 26"
 }
 
-// In valley 11 there's nothing but grass here, and for 160 above it.
-const east_grass = Point(1300.0, 610.0)
-
-// Swipes up the slate from the east bank, and says whether that scrolled the page.
-fn swipe_up(tab: BrowserTab) -> Bool {
-  (start, end) = (on_screen(tab, east_grass), on_screen(tab, east_grass - Point(0.0, 160.0)))
-  tab.finger_down(css("canvas"), start.x, start.y)
-  top = tab.bounding_box(css("canvas")).y
-  tab.finger_move(css("canvas"), end.x, end.y)
-  tab.finger_up()
-  tab.bounding_box(css("canvas")).y < top
-}
+// In valley 11 there's nothing but grass from one of these up to the other.
+const low = Point(1300.0, 610.0)
+const high = Point(1300.0, 450.0)
 
 test "on a small tablet held sideways, a swipe scrolls, while a tap or a mouse's drag draws" {
-  tab = open_touch_screen(960, each(530, 600))
-  expect swipe_up(tab) and clover(tab) == "1 : 7"
-  swipe(tab, east_grass, east_grass)
+  tab = open_valley(seed: 11, width: 960, height: each(530, 600), has_touch_screen: true)
+  expect swipe(tab, low, high).y < 0.0 and clover(tab) == "1 : 7"
+  _ = swipe(tab, low, low)
   expect clover(tab) == "1 : 13"
-  stroke(tab, east_grass, east_grass - Point(0.0, 160.0))
+  stroke(tab, low, high)
   expect clover(tab) == "1 : 31"
 }
 
 test "on a tablet that shows the slate and its buttons, the same swipe draws" {
   (width, height) = each((1024, 600), (768, 1024))
-  tab = open_touch_screen(width, height)
-  expect not swipe_up(tab) and clover(tab) == "1 : 25"
+  tab = open_valley(seed: 11, width: width, height: height, has_touch_screen: true)
+  expect swipe(tab, low, high).y == 0.0 and clover(tab) == "1 : 25"
 }
 
 test "on any touch screen, however it's turned, a swipe draws if all fits, and otherwise scrolls" {
   set_time_limit(300s)
   width = each(700, 850, 960, 961, 1280)
-  tab = open_touch_screen(width, 1200)
+  tab = open_valley(seed: 11, width: width, height: 1200, has_touch_screen: true)
   for height in [400, 520, 740, 560, 900, 660] {
     tab.resize(width, height)
     tab.scroll_by(css("h1"), 0.0, -5000.0)
@@ -178,7 +155,7 @@ test "on any touch screen, however it's turned, a swipe draws if all fits, and o
     fits =
       tab.bounding_boxes(css("canvas, .tray button")).all(box => box.y + box.height <= F64(height))
     before = clover(tab)
-    expect swipe_up(tab) == not fits
+    expect (swipe(tab, low, high).y < 0.0) == not fits
     expect (clover(tab) != before) == fits
   }
 }

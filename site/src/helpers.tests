@@ -8,15 +8,14 @@ import ./rules/stones { GoatId }
 import ./rules/valley { Valley }
 
 // Opens a known valley. Asking for reduced motion has it start paused.
-pub fn open_valley(seed: Int = 2) -> BrowserTab { show_valley(open_blank_tab(), seed, 1440, 900) }
-
-pub fn open_touch_screen(width: Int, height: Int) -> BrowserTab {
+pub fn open_valley(
+  seed: Int = 2,
+  width: Int = 1440,
+  height: Int = 900,
+  has_touch_screen: Bool = false,
+) -> BrowserTab {
   tab = open_blank_tab()
-  tab.add_touch_screen()
-  show_valley(tab, 11, width, height)
-}
-
-fn show_valley(tab: BrowserTab, seed: Int, width: Int, height: Int) -> BrowserTab {
+  if has_touch_screen { tab.add_touch_screen() }
   tab.set_reduced_motion(true)
   tab.set_frame_rate(4)
   tab.resize(width, height)
@@ -25,13 +24,9 @@ fn show_valley(tab: BrowserTab, seed: Int, width: Int, height: Int) -> BrowserTa
   tab
 }
 
-// The same on a phone, where only the middle of the slate shows at first.
+// Only the middle of the slate shows at first.
 pub fn open_phone(seed: Int = 2) -> BrowserTab {
-  tab = open_valley(seed: seed)
-  tab.resize(390, 800)
-  tab.reload()
-  wait(1s)
-  tab
+  open_valley(seed: seed, width: 390, height: 800, has_touch_screen: true)
 }
 
 // A paused tab, with a valley, a stage and a bubble of our own that keep pace with it.
@@ -102,6 +97,25 @@ pub fn touch(tab: BrowserTab, point: Point) {
   move_to(tab, point)
   tab.pointer_down()
   tab.pointer_up()
+}
+
+// Drags the mouse from one point of the slate to another.
+pub fn stroke(tab: BrowserTab, from: Point, to: Point) {
+  move_to(tab, from)
+  tab.pointer_down()
+  move_to(tab, to)
+  tab.pointer_up()
+}
+
+// Drags a finger instead, and returns how many pixels that scrolled the slate by.
+pub fn swipe(tab: BrowserTab, from: Point, to: Point) -> Point {
+  (start, end) = (on_screen(tab, from), on_screen(tab, to))
+  tab.finger_down(css("canvas"), start.x, start.y)
+  before = tab.bounding_box(css("canvas"))
+  tab.finger_move(css("canvas"), end.x, end.y)
+  tab.finger_up()
+  after = tab.bounding_box(css("canvas"))
+  Point(after.x - before.x, after.y - before.y)
 }
 
 // The average color of a small square of the slate, which evens out the grain.
