@@ -12,94 +12,13 @@ import ./rules/land { Spot }
 import ./picture/sky
 import ./picture/target
 import ./picture/epitaphs
+import ./picture/pixels { brightness, has_digits, has_words, letters_of, nearby, shows, zoom_in }
 
 with test_tabs
 
-// The end and the middle of each of a letter's lines and curves.
-fn points_on(path: Str) -> List<Point> {
-  var points = List<Point>()
-  for piece in path
-      .replace("M", "|M")
-      .replace("L", "|")
-      .replace("Q", "|")
-      .replace("C", "|")
-      .replace("V", "|V")
-      .split('|') {
-    x = points.last()?.x else 0.0
-    numbers = piece
-      .replace("M", "")
-      .replace("V", "{x} ")
-      .split(' ')
-      .list()
-      .filter_map(word => word.to_float())
-    controls = List.filled_by(numbers.size / 2, i => Point(numbers[2 * i], numbers[2 * i + 1]))
-    end = controls.last() else continue
-    if not piece.starts_with("M") { points.push(halfway([points[points.size - 1]] + controls)) }
-    points.push(end)
-  }
-
-  points
-}
-
-fn halfway(controls: [Point]) -> Point {
-  if controls.size == 1 { return controls[0] }
-  halfway(List.filled_by(controls.size - 1, i => controls[i].toward(controls[i + 1], 0.5)))
-}
-
-// Where each letter of `text` would put chalk, if it were centered on `middle`.
-fn letters_of(text: Str, middle: Point, size: F64) -> List<List<Point>> {
-  start = middle - Point(lettering.width_of(text) * size / 2.0, 0.0)
-  lettering.lay_out(text).map(letter => {
-    points_on(letter.path).map(point => start + (letter.at + point.turned(letter.turn)) * size)
-  })
-}
-
-// Whether each point has such a pixel at one of these offsets. The grain can take the very tip off
-// a letter, so up to `pits` places may have none. The points of an i's dot are all one place.
-fn shows(
-  tab: BrowserTab,
-  points: [Point],
-  offsets: [Point],
-  is_wanted: fn(TestColor) -> Bool,
-  pits: Int = 0,
-) -> Bool {
-  zoom = on_screen(tab, Point(1.0, 0.0)).x
-  var missed = List<Point>()
-  for point in points {
-    at = point * zoom
-    if offsets.any(by => is_wanted(tab.color_at(css("canvas"), at.x + by.x, at.y + by.y))) {
-      continue
-    }
-
-    if not missed.any(pit => pit.distance_to(point) < 0.5) { missed.push(point) }
-    if missed.size > pits { return false }
-  }
-
-  true
-}
-
-fn is_chalk(pixel: TestColor) -> Bool { pixel.g > 125 }
-
-const nearby = List.filled_by(6, i => Point([0.0, -1.0, 1.0][i / 2], F64(i % 2) - 0.5))
-
-fn has_words(tab: BrowserTab, text: Str, middle: Point, size: F64) -> Bool {
-  wait(250ms)
-  shows(tab, letters_of(text, middle, size).flat_map(it => it), nearby, is_chalk, pits: 1)
-}
-
-// The same, but for just the digits of `text`.
-fn has_digits(tab: BrowserTab, text: Str, middle: Point, size: F64) -> Bool {
-  wait(250ms)
-  for i, letter in letters_of(text, middle, size) {
-    if text[i].is_digit() and not shows(tab, letter, nearby, is_chalk) { return false }
-  }
-
-  true
-}
-
 test "the signs give the toll and the depth" {
   tab = open_valley()
-  tab.resize(2000, 1200)
+  zoom_in(tab)
   bridge = Stage(known_valley()).structure
   sign = bridge.point(0.0, bridge.height()) + Point(bridge.tilt(), -1.0) * (80.0 * bridge.scale())
   expect [8, 9, 10].filter(toll => has_digits(tab, "Toll {toll}", sign, 1.45 * bridge.scale()))
@@ -120,7 +39,7 @@ test "the toll's sign reads Shut from a collapse until the bridge reopens" {
   set_time_limit(180s)
   var page = Mirror(11)
   page.run_to(18_645)
-  page.tab.resize(2000, 1200)
+  zoom_in(page.tab)
   for (tick, said) in [
     (18_645, "Toll 24"), (18_660, "Shut"), (19_005, "Shut"), (19_020, "Toll 1"),
   ] {
@@ -141,7 +60,7 @@ test "a swimmer is drawn in the river, and can be touched" {
   set_time_limit(120s)
   var page = Mirror(11)
   page.run_to(18_960)
-  page.tab.resize(2000, 1200)
+  zoom_in(page.tab)
   swimmer = page.stage.poses[euclid]
   expect layout.spot_at(swimmer.feet) is none and swimmer.sunk > 0.0
   head = swimmer.feet + Point(27.0 * swimmer.facing, swimmer.sunk - 44.0) * swimmer.scale
@@ -158,7 +77,7 @@ fn is_creak_shown(page: Mirror) -> Bool {
 test "the bridge creaks from a strain of 27, until it collapses" {
   set_time_limit(180s)
   var page = Mirror(11)
-  page.tab.resize(2000, 1200)
+  zoom_in(page.tab)
   expect not is_creak_shown(page)
   for (tick, strain, creaks) in [
     (16_410, 26, false), (16_485, 27, true), (18_645, 28, true), (18_660, 5, false),
@@ -196,7 +115,7 @@ fn can_read_sign(page: Mirror, depth: Str) -> Bool {
 test "the ford's sign can be read as Duchess passes, and she can be seen and touched" {
   set_time_limit(120s)
   var page = Mirror(11)
-  page.tab.resize(2000, 1200)
+  zoom_in(page.tab)
   page.amble(4)
   expect can_read_sign(page, "9 deep") and not can_read_sign(page, "4 deep")
 
@@ -211,7 +130,7 @@ test "the ford's sign can be read while a goat sleeps by it" {
   set_time_limit(180s)
   var page = Mirror(1)
   page.gallop(30)
-  page.tab.resize(2000, 1200)
+  zoom_in(page.tab)
   expect text_of(page.tab, ".date") == "Year 2, autumn, night 2 of 2"
   board = sign_of(page).0 - Point(0.0, 70.0)
   expect page.stage.poses.any(it => it.gait == :sleeping and it.middle().distance_to(board) < 40.0)
@@ -221,7 +140,7 @@ test "the ford's sign can be read while a goat sleeps by it" {
 test "whatever comes by the ford's sign, in any season, its words can be read" {
   set_time_limit(180s)
   var page = Mirror(each(1, 3, 5)), visits = 0
-  page.tab.resize(2000, 1200)
+  zoom_in(page.tab)
   for _ in 0..16 {
     page.gallop(5)
     (foot, scale) = sign_of(page)
@@ -259,37 +178,33 @@ test "the moon passes behind the toll" {
 
 test "nothing in the sky shows in front of a tall bridge's sign, by day or night" {
   set_time_limit(120s)
-  tab = open_valley(seed: 28)
-  var valley = known_valley(seed: 28), stage = Stage(valley)
-  tab.click("Gallop")
+  var page = Mirror(28)
   for _ in 0..24 {
-    wait(250ms)
-    for _ in 0..150 { valley.step() }
-    stage.follow(valley)
+    page.gallop(1)
 
     // The clouds bring it down in the end.
-    if valley.river.toll == 1 { break }
-    bridge = stage.structure
+    if page.valley.river.toll == 1 { break }
+    bridge = page.stage.structure
     across = [-45.0, -22.0, 0.0, 22.0, 45.0].map(x => {
       bridge.point(0.0, bridge.height()) + Point(x, -100.0).turned(bridge.tilt()) * bridge.scale()
     })
 
     // A cloud goes there too, unless the touch would pick a goat.
-    if stage.goat_near(across[2], 70.0) is none {
-      touch(tab, across[2])
-      valley.smudge_cloud(across[2].x / layout.width, across[2].y / layout.horizon)
+    if page.stage.goat_near(across[2], 70.0) is none {
+      touch(page.tab, across[2])
+      page.valley.smudge_cloud(across[2].x / layout.width, across[2].y / layout.horizon)
     }
 
     // The sign is yellow on dark slate, while the moon, the stars and the clouds are a pale blue.
     for point in across {
-      at = on_screen(tab, point)
-      color = tab.color_at(css("canvas"), at.x, at.y)
+      at = on_screen(page.tab, point)
+      color = page.tab.color_at(css("canvas"), at.x, at.y)
       expect color.b < color.r or color.b < 65
     }
   }
 
-  expect valley.river.ghosts.last()?.fell_to == :strain
-    and valley.river.ghosts.any(it => it.year == 2 and it.crossings >= 20)
+  expect page.valley.river.ghosts.last()?.fell_to == :strain
+    and page.valley.river.ghosts.any(it => it.year == 2 and it.crossings >= 20)
 }
 
 // Where a goat's bubble appears when it's first chosen.
@@ -297,7 +212,7 @@ fn bubble_of(stage: Stage, goat: Int) -> Point { Bubble(stage.poses[goat].middle
 
 test "a goat's thought bubble gives its hunger, price and depth" {
   tab = open_valley()
-  tab.resize(2000, 1200)
+  zoom_in(tab)
   first_row = bubble_of(Stage(known_valley()), biscuit) + Point(48.0, -20.0)
   expect not has_digits(tab, "26", first_row, 1.1)
   tab.click("Biscuit")
@@ -311,7 +226,7 @@ test "a goat's thought bubble doesn't call the flood 3 deep" {
   var page = Mirror(2)
   page.watch(duchess)
   page.gallop(49)
-  page.tab.resize(2000, 1200)
+  zoom_in(page.tab)
   first_row = page.bubble() + Point(48.0, -20.0)
   expect page.valley.goats[duchess].sum.water == :flood
     and has_digits(page.tab, "26", first_row, 1.1)
@@ -321,7 +236,7 @@ test "a goat's thought bubble doesn't call the flood 3 deep" {
 test "a bubble says pay the toll until its goat is off the bridge, and then paid the toll" {
   set_time_limit(120s)
   var page = Mirror(11)
-  page.tab.resize(2000, 1200)
+  zoom_in(page.tab)
   page.watch(gruff)
   for (frames, doing, said) in [
     (0, "Fetching stones from the ford: 0 of 13.", "pay the toll"),
@@ -346,7 +261,7 @@ test "Gruff's bubble holds steady below the west troll, even if he's chosen agai
   var page = Mirror(10)
   page.watch(gruff)
   page.amble(12)
-  page.tab.resize(2000, 1200)
+  zoom_in(page.tab)
   for tick in 181..=196 {
     page.tick()
     if tick >= 191 {
@@ -376,22 +291,13 @@ test "on the first night, Gruff's bubble covers neither the west troll nor its g
 
 test "a stone's tag can be read at the far end of a long queue" {
   set_time_limit(120s)
-  tab = open_valley(seed: 17)
-  tab.click("Gallop")
-  wait(13250ms)
-  tab.click("Pause")
-  tab.click("Stones")
-  tab.type("Stone number", "15")
-  tab.resize(2000, 1200)
-
-  var valley = known_valley(seed: 17), stage = Stage(valley)
-  for _ in 0..53 {
-    for _ in 0..150 { valley.step() }
-    stage.follow(valley)
-  }
-
-  stone = stage.stone(15).at
-  expect stone.x > 1290.0 and has_digits(tab, "No. 15", Point(1348.0, stone.y - 22.0), 1.1)
+  var page = Mirror(17)
+  page.gallop(53)
+  page.tab.click("Stones")
+  page.tab.type("Stone number", "15")
+  zoom_in(page.tab)
+  stone = page.stage.stone(15).at
+  expect stone.x > 1290.0 and has_digits(page.tab, "No. 15", Point(1348.0, stone.y - 22.0), 1.1)
 }
 
 test "at night the trolls chalk up their forecast" {
@@ -410,7 +316,7 @@ test "a goat that pays after dark isn't in the trolls' count, which says that it
   var page = Mirror(11)
   page.gallop(5)
   page.tab.click("Trolls")
-  page.tab.resize(2000, 1200)
+  zoom_in(page.tab)
   expect text_of(page.tab, ".census .in-piers") == "pier 136"
   for row, line in ["Counted at dusk:", "1 + 2 + … + 15 = 120 stones"] {
     expect page.tab.texts(css(".sums li"))[row] == line
@@ -426,10 +332,6 @@ test "goats are drawn in their own colors, and clover where it's sketched" {
   bare = color_near(tab, Point(150.0, 686.0))
   touch(tab, Point(150.0, 700.0))
   expect color_near(tab, Point(150.0, 686.0)).g > bare.g + 50
-}
-
-fn brightness(tab: BrowserTab, points: [Point]) -> Int {
-  points.sum(at => color_near(tab, at).r) / points.size
 }
 
 test "the piers are bright, and last year's bridge is faint" {
@@ -458,7 +360,7 @@ test "in year 4's autumn, the newest ghost's label is out of the way of the trol
   // Just before dusk the sums have faded, so any chalk here is a label's.
   page.gallop(163)
   page.amble(2)
-  page.tab.resize(2000, 1200)
+  zoom_in(page.tab)
   wait(250ms)
   expect text_of(page.tab, ".date") == "Year 4, autumn, day 1 of 2"
   ghost = Structure.of_ghost(page.valley.river.ghosts[3])
@@ -472,7 +374,7 @@ test "in year 4's autumn, the newest ghost's label is out of the way of the trol
 
 test "two ghosts of one year each have a label, even the one whose deck is in the river" {
   tab = open_valley(seed: 1)
-  tab.resize(2000, 1200)
+  zoom_in(tab)
   wait(250ms)
   river = known_valley(seed: 1).river
   labels = epitaphs.place(river.ghosts, river.ford)
