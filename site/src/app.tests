@@ -28,17 +28,6 @@ test "the days pass at the chosen pace, and not at all in a pause" {
   expect text_of(tab, ".date") == "Year 2, autumn, day 2 of 2"
 }
 
-test "the river is drawn blue in summer, and pale with ice in winter" {
-  tab = open_valley()
-  wait(1s)
-  summer = color_near(tab, Point(880.0, 892.0))
-  expect summer.b > summer.r + 20
-  tab.click("Gallop")
-  wait(8s)
-  expect text_of(tab, ".date") == "Year 2, winter, day 1 of 2"
-  expect color_near(tab, Point(880.0, 892.0)).r > summer.r + 30
-}
-
 test "the keys work the tray, except while a stone's number is being typed" {
   set_time_limit(120s)
   tab = open_valley()

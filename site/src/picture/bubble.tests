@@ -1,7 +1,10 @@
 import random
+import test_tabs
+import ../helpers { Mirror, color_near, open_valley, text_of, touch }
 import ../rules/calendar
-import ../rules/fixtures { gruff, known_valley }
+import ../rules/fixtures { biscuit, duchess, gruff, known_valley }
 import ../rules/valley { Valley }
+import ./pixels { has_digits, has_words, zoom_in }
 import ./stage { Stage }
 import ./target
 
@@ -150,4 +153,88 @@ test "a bubble keeps up with its goat at a trot or a gallop, and on a slow scree
       expect_fair_bubble(path[tick], bubble.center)
     }
   }
+}
+
+// Where a goat's bubble appears when it's first chosen.
+fn bubble_of(stage: Stage, goat: Int) -> Point { Bubble(stage.poses[goat].middle()).center }
+
+test "a goat's thought bubble gives its hunger, price and depth" with test_tabs {
+  tab = open_valley()
+  zoom_in(tab)
+  first_row = bubble_of(Stage(known_valley()), biscuit) + Point(48.0, -20.0)
+  expect not has_digits(tab, "26", first_row, 1.1)
+  tab.click("Biscuit")
+  for row, figure in ["26", "11", "5"] {
+    expect has_digits(tab, figure, first_row + Point(0.0, 24.0 * F64(row)), 1.1)
+  }
+}
+
+test "a goat's thought bubble doesn't call the flood 3 deep" with test_tabs {
+  set_time_limit(120s)
+  var page = Mirror(2)
+  page.watch(duchess)
+  page.gallop(49)
+  zoom_in(page.tab)
+  first_row = page.bubble() + Point(48.0, -20.0)
+  expect page.valley.goats[duchess].sum.water == :flood
+    and has_digits(page.tab, "26", first_row, 1.1)
+  expect not has_digits(page.tab, "3", first_row + Point(0.0, 48.0), 1.1)
+}
+
+test "a bubble says pay the toll until its goat is off the bridge, and then paid the toll"
+    with test_tabs {
+  set_time_limit(120s)
+  var page = Mirror(11)
+  zoom_in(page.tab)
+  page.watch(gruff)
+  for (frames, doing, said) in [
+    (0, "Fetching stones from the ford: 0 of 13.", "pay the toll"),
+    (24, "Paid 13, and isn't looking down.", "pay the toll"),
+    (27, "Paid 13, and reached the west bank.", "paid the toll"),
+  ] {
+    page.amble(frames)
+    expect text_of(page.tab, ".doing") == doing
+    center = page.bubble()
+    for words in ["pay the toll", "paid the toll"] {
+      expect has_words(page.tab, words, center + Point(0.0, 60.0), 1.25) == (words == said)
+    }
+
+    for row, figure in ["30", "13", "10"] {
+      expect has_digits(page.tab, figure, center + Point(48.0, 24.0 * F64(row) - 20.0), 1.1)
+    }
+  }
+}
+
+test "Gruff's bubble holds steady below the west troll, even if he's chosen again" with test_tabs {
+  set_time_limit(180s)
+  var page = Mirror(10)
+  page.watch(gruff)
+  page.amble(12)
+  zoom_in(page.tab)
+  for tick in 181..=196 {
+    page.tick()
+    if tick >= 191 {
+      expect has_words(page.tab, "Gruff", page.bubble() - Point(0.0, 48.0), 1.3)
+    }
+  }
+
+  page.tab.click("Trolls")
+  touch(page.tab, page.stage.poses[gruff].middle())
+  expect text_of(page.tab, ".working h2") == "Gruff is sensible"
+  expect bubble_of(page.stage, gruff).distance_to(page.bubble()) > 10.0
+  expect has_words(page.tab, "Gruff", page.bubble() - Point(0.0, 48.0), 1.3)
+}
+
+test "on the first night, Gruff's bubble covers neither the west troll nor its graph"
+    with test_tabs {
+  set_time_limit(120s)
+  var page = Mirror(11)
+  page.amble(51)
+  expect page.stage.poses[gruff].gait == :sleeping
+  face_and_graph = [
+    Point(178.0, 382.0), Point(205.0, 360.0), Point(250.0, 296.0), Point(370.0, 296.0),
+  ]
+  before = face_and_graph.map(at => color_near(page.tab, at))
+  page.tab.click("Gruff")
+  expect face_and_graph.map(at => color_near(page.tab, at)) == before
 }

@@ -1,6 +1,10 @@
+import test_tabs { BrowserTab, wait }
+import ../helpers { Mirror, open_valley, text_of }
+import ../rules/fixtures { known_valley }
 import ../rules/river { Reach }
 import ../rules/valley { Valley }
 import ./margins
+import ./pixels { letters_of, nearby, shows, zoom_in }
 
 // Points all over a label, from its tallest letters to its lowest tails.
 fn ink(label: Epitaph) -> List<Point> {
@@ -82,4 +86,48 @@ test "labels that have room are all kept" {
   })
 
   expect place(ghosts, 4).size == 5
+}
+
+// Whether a ghost's faint label is centered on a point, at the slant of its deck.
+fn has_label(tab: BrowserTab, text: Str, center: Point, ghost: Structure) -> Bool {
+  strokes = letters_of(text, Point(0.0, 5.0), 1.0)
+    .flat_map(it => it)
+    .map(at => center + at.turned(ghost.tilt()) * ghost.scale())
+  shows(tab, strokes, nearby, pixel => pixel.r > 75, pits: 1)
+}
+
+test "in year 4's autumn, the newest ghost's label is out of the way of the trolls' sums"
+    with test_tabs {
+  set_time_limit(180s)
+  var page = Mirror(12)
+
+  // Just before dusk the sums have faded, so any chalk here is a label's.
+  page.gallop(163)
+  page.amble(2)
+  zoom_in(page.tab)
+  wait(250ms)
+  expect text_of(page.tab, ".date") == "Year 4, autumn, day 1 of 2"
+  ghost = Structure.of_ghost(page.valley.river.ghosts[3])
+  over_deck =
+    ghost.point(0.0, ghost.height()) + Point(0.0, -53.0).turned(ghost.tilt()) * ghost.scale()
+  expect over_deck.x < 470.0 and not has_label(page.tab, "year 3: 24 goats", over_deck, ghost)
+  moved = place(page.valley.river.ghosts, page.valley.river.ford)[0].center
+  expect moved.distance_to(over_deck) < 60.0
+    and has_label(page.tab, "year 3: 24 goats", moved, ghost)
+}
+
+test "two ghosts of one year each have a label, even the one whose deck is in the river"
+    with test_tabs {
+  tab = open_valley(seed: 1)
+  zoom_in(tab)
+  wait(250ms)
+  river = known_valley(seed: 1).river
+  labels = place(river.ghosts, river.ford)
+  expect labels.map(label => label.text) == ["year 1: 0 goats", "year 1: 22 goats"]
+  expect labels[0].center.y - labels[1].center.y > 30.0
+  for i, label in labels {
+    ghost = Structure.of_ghost(river.ghosts[1 - i])
+    expect has_label(tab, label.text, label.center, ghost)
+    expect not has_label(tab, label.text, label.center - Point(0.0, 30.0), ghost)
+  }
 }
