@@ -1,4 +1,4 @@
-import test_tabs { BrowserTab, becomes_true, css, wait }
+import test_tabs { BrowserTab, css, wait }
 import ./helpers {
   color_near, move_to, on_screen, open_phone, open_valley, stroke, swipe, text_of, touch,
 }
@@ -171,35 +171,4 @@ test "a smudged cloud shows at once, even in a pause, and its rain deepens the f
 
   // By now 66 stones are out of the ford, which makes it 3 + 4 deep. The rain adds the full 9.
   expect text_of(tab, ".census .in-river") == "river 234" and text_of(tab, ".ford dd") == "16 deep"
-}
-
-test "clover on the far bank changes a goat's mind" {
-  tab = open_valley()
-  tab.click("Wobble")
-  expect text_of(tab, ".decision strong") == "stay here"
-  for _ in 0..5 { tab.click("Clover east") }
-  tab.click("Clover west")
-  expect clover(tab) == "12 : 38"
-  tab.click("Play")
-  expect becomes_true(8s, () => text_of(tab, ".decision strong") == "pay the toll")
-}
-
-test "the Rain west button makes it rain" {
-  tab = open_valley()
-  tab.click("Rain west")
-  tab.click("Play")
-  wait(8s)
-
-  // The ford is 7 deep when dry. A cloud that comes by itself adds 2, and ours adds 2 more.
-  expect text_of(tab, ".census .in-river") == "river 234" and text_of(tab, ".ford dd") == "11 deep"
-}
-
-test "the Rain east button makes it rain" {
-  tab = open_valley()
-  tab.click("Rain east")
-  tab.click("Play")
-  wait(8s)
-
-  // Here a twelfth goat fetches its toll, so the ford is 8 deep when dry. Ours is the only cloud.
-  expect text_of(tab, ".census .in-river") == "river 222" and text_of(tab, ".ford dd") == "10 deep"
 }

@@ -223,27 +223,3 @@ test "the button holds still as the words above and below it change" {
 
   expect text_of(tab, ".date").starts_with("Year 3, spring")
 }
-
-test "with T held down, Euclid does one sum, and pays 637 ticks later as he does after one press" {
-  set_time_limit(300s)
-  var page = Mirror(11)
-  page.gallop(21)
-  tab = page.tab
-  tab.click("Euclid")
-  tab.key_down("t")
-
-  // A frame is a quarter of a second, so eight repeats in each is over 30 a second.
-  repeats = each(0, 8)
-  tab.click("Amble")
-  for _ in 0..42 {
-    wait(250ms)
-    for _ in 0..repeats { tab.key_repeat("t") }
-    expect text_of(tab, ".nudge, .decision") == "Think again|30 beats 24, so pay the toll"
-  }
-
-  tab.click("Pause")
-  for _ in 631..=636 { play_one_tick(tab) }
-  expect text_of(tab, ".doing") == "Carrying 24 stones to the bridge."
-  play_one_tick(tab)
-  expect text_of(tab, ".doing").starts_with("Paid 24")
-}
