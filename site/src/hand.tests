@@ -1,6 +1,6 @@
 import test_tabs { BrowserTab, css, wait }
 import ./helpers {
-  color_near, move_to, on_screen, open_phone, open_valley, stroke, swipe, text_of, touch,
+  Mirror, color_near, move_to, on_screen, open_phone, open_valley, stroke, swipe, text_of, touch,
 }
 import ./picture/stage { Stage }
 import ./rules/fixtures { duchess, gruff, known_valley }
@@ -171,4 +171,24 @@ test "a smudged cloud shows at once, even in a pause, and its rain deepens the f
 
   // By now 66 stones are out of the ford, which makes it 3 + 4 deep. The rain adds the full 9.
   expect text_of(tab, ".census .in-river") == "river 234" and text_of(tab, ".ford dd") == "16 deep"
+}
+
+test "the 49th tap in the sky rubs out the first one's puff" {
+  set_time_limit(120s)
+  (tab, west, east) = (open_valley(), Point(140.0, 150.0), Point(1260.0, 150.0))
+  (clear_west, clear_east) = (color_near(tab, west), color_near(tab, east))
+  touch(tab, west)
+  for _ in 0..47 { touch(tab, east) }
+  expect color_near(tab, west).r > clear_west.r + 15 and color_near(tab, east).r > clear_east.r + 15
+  touch(tab, east)
+  expect color_near(tab, west) == clear_west
+}
+
+test "a tap on a thought bubble goes through it, and its goat is still watched" {
+  var page = Mirror(11)
+  page.watch(gruff)
+  on_bubble = Point(970.0, 585.0)
+  expect page.bubble().distance_to(on_bubble) < 60.0 and clover(page.tab) == "1 : 7"
+  touch(page.tab, on_bubble)
+  expect clover(page.tab) == "1 : 13" and text_of(page.tab, ".working h2") == "Gruff is sensible"
 }

@@ -40,6 +40,19 @@ test "the keys work the tray, except while a stone's number is being typed" {
   expect tab.is_visible("Play")
 }
 
+test "W sketches clover on the west bank, and 2 plays at a trot" {
+  tab = open_valley(seed: 11)
+  expect text_of(tab, ".clover dd") == "1 : 7"
+  tab.press("w")
+  expect text_of(tab, ".clover dd") == "7 : 7"
+  tab.press("2")
+  expect text_of(tab, ".pause, .tray [aria-pressed=true]") == "Pause|Trot"
+  wait(3s)
+  expect text_of(tab, ".date") == "Year 2, summer, day 2 of 3"
+  wait(1s)
+  expect text_of(tab, ".date") == "Year 2, summer, night 2 of 3"
+}
+
 test "the tray's buttons are whole and on the screen, on a phone and on a laptop" {
   set_time_limit(120s)
   tab = open_valley(seed: 11)

@@ -2,7 +2,7 @@ import test_tabs { BrowserTab, becomes_true, css, wait }
 import ../helpers { Mirror, open_valley, play_one_tick, text_of, touch }
 import ../picture/point { Point }
 import ../picture/stage { Stage }
-import ../rules/fixtures { farthing, known_valley }
+import ../rules/fixtures { euclid, farthing, known_valley, opening_tick }
 
 with test_tabs
 
@@ -170,6 +170,27 @@ test "the button reads Thinking until a wader has landed, and keeps the keyboard
   expect text_of(tab, ".nudge, .doing") == "Thinking…|Wading, with dignity."
   expect becomes_true(3s, () => text_of(tab, ".doing") != "Wading, with dignity.")
   expect tab.is_focused("Think again")
+}
+
+test "with a goat behind him in the queue, Euclid is Thinking for 1121 ticks, until he's over" {
+  set_time_limit(180s)
+  var page = Mirror(58)
+  page.run_to(opening_tick + 3465)
+  page.watch(euclid)
+  expect page.valley.goats[euclid].bank == :east
+  expect text_of(page.tab, ".doing").starts_with("Fetching stones")
+  expect text_of(page.tab, ".doing").ends_with("of 22.")
+  page.tab.click("Think again")
+  for ticks in [150, 300, 450, 600, 750, 900, 1050, 1110] {
+    page.run_to(opening_tick + 3465 + ticks)
+    expect text_of(page.tab, ".nudge") == "Thinking…"
+  }
+
+  for _ in 1111..=1120 { play_one_tick(page.tab) }
+  expect text_of(page.tab, ".nudge, .doing") == "Thinking…|Paid 22, and swam to the west bank."
+  play_one_tick(page.tab)
+  expect text_of(page.tab, ".nudge") == "Think again"
+  expect text_of(page.tab, ".worked-out") == "Worked out in year 2, winter, day 1 of 2."
 }
 
 test "T does nothing if no goat is being watched, or while a stone's number is being typed" {

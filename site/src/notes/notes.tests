@@ -135,6 +135,13 @@ test "a stone can be followed from a mouth to a pier, and back to the river" {
   )
 }
 
+test "spaces round a stone's number are ignored" {
+  tab = open_valley()
+  tab.click("Stones")
+  tab.type("Stone number", " 150 ")
+  expect text_of(tab, ".found") == "Stone 150 is in Duchess's mouth."
+}
+
 test "a number that no stone has gets an explanation" {
   tab = open_valley()
   tab.click("Stones")

@@ -1,7 +1,9 @@
 // Known valleys, in which a visitor nudges a goat to think again.
 import random
 import ../working
-import ./fixtures { biscuit, euclid, farthing, gruff, known_valley, opening_tick, wobble }
+import ./fixtures {
+  biscuit, euclid, farthing, gruff, known_valley, opening_tick, puddle, run_to, wobble,
+}
 import ./goat { Goat, Passage, per_chew }
 import ./land { Bank, Spot }
 import ./stones { GoatId }
@@ -199,6 +201,23 @@ test "the last in the queue can change its mind, and its stones go back to the f
   valley.step()
   expect valley.goats[biscuit].task == :grazing and valley.goats[biscuit].sum.price == 11
   expect mouthful.all(stone => valley.river.stones.find(stone) == :river)
+}
+
+test "Puddle drops his stone to wade, which changes the depth, so he thinks again at the edge" {
+  var valley = known_valley(seed: 122)
+  for _ in 0..4 { valley.aim_cloud(:west) }
+  run_to(edit valley, opening_tick + 1300)
+  expect held(valley, puddle) == 1
+  valley.nudge(puddle)
+  for depth in [13, 12] {
+    valley.step()
+    goat = valley.goats[puddle]
+    expect goat.sum.time == valley.time and goat.sum.depth == depth
+    expect goat.task == :approaching(:ford) and held(valley, puddle) == 0
+  }
+
+  valley.step()
+  expect valley.goats[puddle].task is :crossing(:ford, _)
 }
 
 test "a goat with others behind it pays and lands before it thinks, and they pay too" {

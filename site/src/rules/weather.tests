@@ -1,3 +1,5 @@
+import ./fixtures { known_valley }
+
 // With this seed, no cloud comes by itself during these tests.
 fn after(ticks: Int, puffs: Int, season: Season) -> Weather {
   var rng = random.new(2), weather = Weather()
@@ -18,6 +20,16 @@ test "a cloud swells the river, rains itself out, and the river goes down" {
 test "there are limits to the sky and to the swell" {
   storm = after(300, 500, :summer)
   expect storm.puffs.size == 48 and storm.swell() == 9
+}
+
+test "in a full sky, a new puff rubs out the oldest" {
+  var valley = known_valley()
+  expect valley.weather.puffs.is_empty()
+  valley.smudge_cloud(0.1, 0.3)
+  for _ in 0..47 { valley.smudge_cloud(0.9, 0.3) }
+  expect Bank.all.map(bank => valley.weather.puffs_over(bank)) == [1, 47]
+  valley.smudge_cloud(0.9, 0.3)
+  expect Bank.all.map(bank => valley.weather.puffs_over(bank)) == [0, 48]
 }
 
 test "snow doesn't swell the river" { expect after(300, 20, :winter).swell() == 0 }
