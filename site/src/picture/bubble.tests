@@ -59,8 +59,7 @@ fn trail_of(path: [Point]) -> List<Point> {
 fn meddle(edit valley: Valley, edit rng: random.Rng) {
   if valley.time.tick % 20 == 0 { valley.nudge(rng.below(8)) }
   if valley.time.tick % 300 != 0 { return }
-  touch = Point(1400.0 * rng.float(), 470.0 + 430.0 * rng.float())
-  if target.plot_near(touch) is some((bank, spot)) { valley.sketch_clover(bank, spot) }
+  target.sketch_at(edit valley, Point(1400.0 * rng.float(), 470.0 + 430.0 * rng.float()))
 }
 
 // The path of each goat. `visit` has the valley before each tick.

@@ -16,10 +16,7 @@ test "the words are never over a goat that has stopped, even with clover under t
     if tick % 30 != 0 { continue }
     stage.follow(valley)
     sign = stage.ford_sign
-    if tick % 1200 == 0 and target.plot_near(sign.middle()) is some((bank, spot)) {
-      valley.sketch_clover(bank, spot)
-    }
-
+    if tick % 1200 == 0 { target.sketch_at(edit valley, sign.middle()) }
     near = stage.poses.filter(
       pose => pose.gait != :walking and (pose.feet.x - sign.foot.x).abs() < 140.0
     )
@@ -112,9 +109,9 @@ test "whatever comes by the ford's sign, in any season, its words can be read" w
 
     // Clover that's sketched just there brings the goats.
     touched = target.target_at(page.stage, board)
-    if touched == :blank(:clover) and target.plot_near(board) is some((bank, spot)) {
+    if touched == :blank(:clover) {
       touch(page.tab, board)
-      page.valley.sketch_clover(bank, spot)
+      target.sketch_at(edit page.valley, board)
     }
 
     if touched is not some(:goat(_)) { continue }

@@ -68,8 +68,11 @@ pub fn pose_of(
   wreck: Wreck?,
   time: Time,
 ) -> Pose {
-  // Wherever a goat is on its bank, it's drawn with its feet at least 40 from either side.
-  claim if goat.task is not :crossing(_, _) { not (result.feet.x < 40.0 or result.feet.x > 1360.0) }
+  // Wherever a goat is on its bank, it's drawn with its feet at least 40 from either side. No
+  // claim says that its spot is a real number, so that's left to the tests.
+  claim if goat.task is not :crossing(_, _) and not result.feet.x.is_nan() {
+    40.0 <= result.feet.x <= 1360.0
+  }
 
   pose = Pose {
     feet: layout.point_of(goat.bank, goat.spot),

@@ -78,7 +78,10 @@ test "from anywhere on any bridge, a goat drops, swims in the river and climbs o
   }
 }
 
-test "the last goat in the longest queue is still on the slate" (bank: land.Bank, luck: u8) {
+test "the last goat in the longest queue has room, and isn't held at the verge" (
+  bank: land.Bank,
+  luck: u8,
+) {
   var river = River()
   river.topple(1, luck)
   sum = Sum { ..plain_sum, temperament: :dainty, hunger: 30, price: 8, spare_stones: 272 }
@@ -86,5 +89,5 @@ test "the last goat in the longest queue is still on the slate" (bank: land.Bank
   var goat = Goat(gruff, bank, Spot { out: 200.0, along: 500.0 }, sum)
   for _ in 0..1000 { errands.act(edit goat, edit river, sum, sum.time) }
   expect goat.task == :approaching(:bridge)
-  expect 20.0 < pose_of(goat, none, bridge, none, sum.time).feet.x < 1380.0
+  expect 40.0 < pose_of(goat, none, bridge, none, sum.time).feet.x < 1360.0
 }

@@ -1,6 +1,7 @@
 // What a touch at a point of the slate would land on.
 import ../rules/land { Bank, Spot }
 import ../rules/stones { GoatId, Stone }
+import ./area { Area }
 import ./layout { height, width }
 import ./point { Point }
 import ./stage { Stage }
@@ -27,18 +28,23 @@ pub fn medium_at(point: Point) -> Medium? {
   if plot_near(point) is none { none } else { :clover }
 }
 
-// Clover is nudged in from the water and from the slate's edges, so that goats have room round it.
+// Clover lands inside `plots` and `least_out` or more from the water, so that goats can get round.
+const plots = Area { left: 120.0, top: 540.0, right: width - 120.0, bottom: height - 40.0 }
+const least_out = 70.0
+
+// The river bulges toward the slate's east edge, and a walk bends with it. So clover on that bank
+// is at most `most_out_east` from the water at the horizon, less `narrowing` for each unit
+// downstream. That keeps a walk between two sketches on the slate. layout.stet's verge does
+// another job: it moves no clover, and holds in a goat that's drawn, wherever its walk began.
+const most_out_east = 870.0
+const narrowing = 0.8
+
 pub fn plot_near(point: Point) -> (Bank, Spot)? {
   // The hills above the horizon belong to the bank below them.
   (bank, _) = try layout.spot_at(Point(point.x, max(point.y, layout.horizon)))
-  inside = Point(point.x.clamp(120.0, width - 120.0), point.y.clamp(540.0, height - 40.0))
+  inside = Point(point.x.clamp(plots.left, plots.right), point.y.clamp(plots.top, plots.bottom))
   along = layout.along_at(inside.y)
-  out = (inside.x - layout.edge(bank, along).x) * layout.side(bank) / layout.scale_at(along)
-  (bank, Spot { out: out.clamp(70.0, furthest_out(bank, along)), along })
-}
-
-// A walk bends with the river, which bulges toward the slate's east edge. This limit bends the same
-// way, so that a walk between two plots seldom meets the verge.
-fn furthest_out(bank: Bank, along: F64) -> F64 {
-  if bank == :east { 870.0 - 0.8 * along } else { width }
+  var out = (inside.x - layout.edge(bank, along).x) * layout.side(bank) / layout.scale_at(along)
+  if bank == :east { out = min(out, most_out_east - narrowing * along) }
+  (bank, Spot { out: max(out, least_out), along })
 }
