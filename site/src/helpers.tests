@@ -1,8 +1,8 @@
 // What the page tests share.
 import test_tabs { BrowserTab, TestColor, css, open_blank_tab, wait }
-import ./picture/bubble { Bubble }
 import ./picture/point { Point }
 import ./picture/stage { Stage }
+import ./picture/watched { Watched }
 import ./rules/fixtures { known_valley }
 import ./rules/stones { GoatId }
 import ./rules/valley { Valley }
@@ -30,7 +30,7 @@ pub fn open_phone(seed: Int = 2) -> BrowserTab {
 }
 
 // A paused tab, with a valley, a stage and a bubble of our own that keep pace with it.
-pub data Mirror { tab: BrowserTab, valley: Valley, stage: Stage, watched: (GoatId, Bubble)? = none }
+pub data Mirror { tab: BrowserTab, valley: Valley, stage: Stage, watched: Watched? = none }
 
 pub fn Mirror.new(seed: Int) -> Mirror {
   valley = known_valley(seed: seed)
@@ -39,10 +39,12 @@ pub fn Mirror.new(seed: Int) -> Mirror {
 
 pub fn Mirror.watch(edit self, goat: GoatId) {
   @tab.click(@valley.goats[goat].name())
-  @watched = (goat, Bubble(@stage.poses[goat].middle()))
+  @watched = Watched(goat, @stage)
 }
 
-pub fn Mirror.bubble(self) -> Point { @watched?.1.center else panic("no goat is being watched") }
+pub fn Mirror.bubble(self) -> Point {
+  @watched?.bubble.center else panic("no goat is being watched")
+}
 
 // A frame is 15 ticks at an amble, and 150 at a gallop.
 pub fn Mirror.amble(edit self, frames: Int) { @run("1", frames, 15) }
@@ -79,7 +81,7 @@ fn Mirror.run(edit self, key: Str, frames: Int, ticks: Int) {
 fn Mirror.keep_pace(edit self, ticks: Int) {
   for _ in 0..ticks { @valley.step() }
   @stage.follow(@valley)
-  if edit @watched is some((goat, bubble)) { bubble.follow(@stage.poses[goat].middle(), ticks) }
+  if edit @watched is some(shown) { shown.follow(@stage, ticks) }
 }
 
 pub fn text_of(tab: BrowserTab, selector: Str) -> Text { tab.texts(css(selector)).join("|") }

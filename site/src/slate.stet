@@ -15,7 +15,7 @@ fn animate(canvas: HTMLCanvasElement) {
   var painter = Painter(canvas), last_frame = await Window.next_frame()
   loop {
     if replace(edit @is_wiped, false) { painter.recover(visit.valley) }
-    painter.paint(visit.valley, visit.stage, visit.watched, visit.bubble, visit.followed)
+    painter.paint(visit.valley, visit.stage, visit.watched, visit.followed)
     now = await Window.next_frame()
 
     // A hidden tab gets no frames, so a long gap counts as a short one.
@@ -39,9 +39,9 @@ task show_the_middle {
 }
 
 task show_the_goat {
-  restart on visit.watched
+  restart on visit.watched_goat
 
-  if visit.watched is some(goat) { bring_into_view(visit.stage.poses[goat].feet.x) }
+  if visit.watched_goat is some(goat) { bring_into_view(visit.stage.poses[goat].feet.x) }
 }
 
 // The sides on which some of the slate is out of sight.

@@ -2,7 +2,7 @@ import test_tabs { BrowserTab, css, wait }
 import ./helpers { color_near, on_screen, open_phone, open_valley, text_of }
 import ./picture/point { Point }
 import ./picture/stage { Stage }
-import ./rules/fixtures { gruff, known_valley }
+import ./rules/fixtures { biscuit, gruff, known_valley }
 
 with test_tabs
 
@@ -15,6 +15,17 @@ test "on a phone the page fits, and the slate scrolls to its middle and then to 
   expect canvas.x + feet.x < 60.0
   tab.click("Gruff")
   expect (tab.bounding_box(css("canvas")).x + feet.x).is_near(195.0, 2.0)
+}
+
+test "it scrolls to that goat only once, and stays where it's put as the goat walks on" {
+  tab = open_phone()
+  tab.click("Biscuit")
+  tab.scroll_by(css(".slate"), 1000.0, 0.0)
+  left = tab.bounding_box(css("canvas")).x
+  expect left + on_screen(tab, Stage(known_valley()).poses[biscuit].feet).x < 0.0
+  tab.press("1")
+  wait(1s)
+  expect tab.bounding_box(css("canvas")).x == left
 }
 
 // How many pixels of the slate are out of sight on one side.

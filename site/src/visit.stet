@@ -1,7 +1,7 @@
 // The state of the page: the valley that's being watched, and how fast its days go by.
 import router
-import ./picture/bubble { Bubble }
 import ./picture/stage { Stage }
+import ./picture/watched { Watched }
 import ./rules/calendar { day_length, ticks_per_second, year_length }
 import ./rules/land { Bank, Spot }
 import ./rules/stones { GoatId, Stone }
@@ -28,9 +28,10 @@ pub var stage = Stage(@valley)
 pub var pace = Pace.amble
 pub var is_paused = Window.matches_media("(prefers-reduced-motion: reduce)")
 
-// The goat whose working is shown, and its thought bubble.
-pub var watched: GoatId? = none
-pub var bubble: Bubble? = none
+pub var watched: Watched? = none
+
+// This changes only when a goat is chosen or put away, and not each time that its bubble moves.
+pub live watched_goat: GoatId? = @watched?.goat
 
 // The stone to follow, as it was typed.
 pub var stone_number = ""
@@ -62,19 +63,17 @@ pub fn pass_time(seconds: F64) {
   }
 
   @stage.follow(@valley)
-  if @watched is some(goat) and edit @bubble is some(shown) {
-    shown.follow(@stage.poses[goat].middle(), ticks)
-  }
+  if edit @watched is some(shown) { shown.follow(@stage, ticks) }
 }
 
 pub fn turn_to(chosen: Topic) { @topic = chosen }
 pub fn ask_for_stone(number: Str) { @stone_number = number }
 
 pub fn toggle_watching(goat: GoatId) {
-  if @watched != goat {
-    (@watched, @bubble) = (goat, Bubble(@stage.poses[goat].middle()))
+  if @watched_goat != goat {
+    @watched = Watched(goat, @stage)
   } else if @topic == :goats {
-    (@watched, @bubble) = (none, none)
+    @watched = none
   }
 
   @topic = :goats
@@ -94,7 +93,7 @@ pub fn aim_cloud(bank: Bank) { @valley.aim_cloud(bank) }
 pub fn sketch_clover(bank: Bank, spot: Spot) { @valley.sketch_clover(bank, spot) }
 
 pub fn nudge_watched() {
-  if @watched is some(goat) { @valley.nudge(goat) }
+  if @watched_goat is some(goat) { @valley.nudge(goat) }
 }
 
 pub fn scatter_clover(bank: Bank) {

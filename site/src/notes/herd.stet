@@ -11,14 +11,14 @@ pub view Herd() {
     for goat in visit.valley.goats key goat.id {
       <button
         style.color={coats[goat.id].css}
-        aria-pressed={visit.watched == goat.id}
+        aria-pressed={visit.watched_goat == goat.id}
         on.click={visit.toggle_watching(goat.id)}
       >
         {goat.name()}
       </button>
     }
   </div>
-  if visit.watched is some(id) {
+  if visit.watched_goat is some(id) {
     <Working goat={visit.valley.goats[id]}/>
   } else {
     <Welcome/>

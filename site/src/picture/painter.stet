@@ -3,11 +3,10 @@ import browser
 import ../rules/calendar { Season, Time }
 import ../rules/meadow { Meadow }
 import ../rules/river { Ghost }
-import ../rules/stones { GoatId, Stone }
+import ../rules/stones { Stone }
 import ../rules/valley { Valley }
 import ../rules/weather { Weather }
 import ./bridge
-import ./bubble { Bubble }
 import ./callouts
 import ./cast
 import ./chalk { Chalk, chalk_for, grain, spare_canvas }
@@ -20,6 +19,7 @@ import ./scenery
 import ./sky
 import ./stage { Stage }
 import ./trolls
+import ./watched { Watched }
 import ./water
 
 // The parts that seldom change are drawn once and kept.
@@ -36,8 +36,7 @@ data Frame {
   time: Time,
   meadow: Meadow,
   weather: Weather,
-  watched: GoatId?,
-  bubble: Bubble?,
+  watched: Watched?,
   followed: Stone?,
   pixels: Int,
 }
@@ -63,21 +62,13 @@ pub fn Painter.recover(edit self, valley: Valley) {
 
 const whole_slate = [Point(0.0, 0.0), Point(width, 0.0), Point(width, height), Point(0.0, height)]
 
-pub fn Painter.paint(
-  edit self,
-  valley: Valley,
-  stage: Stage,
-  watched: GoatId?,
-  bubble: Bubble?,
-  followed: Stone?,
-) {
+pub fn Painter.paint(edit self, valley: Valley, stage: Stage, watched: Watched?, followed: Stone?) {
   @fit_to_screen()
   frame = Frame {
     time: valley.time,
     meadow: valley.meadow,
     weather: valley.weather,
     watched,
-    bubble,
     followed,
     pixels: @canvas.width,
   }
@@ -99,8 +90,8 @@ pub fn Painter.paint(
   if valley.is_creaking() { bridge.draw_creak(chalk, stage.structure) }
   paint_reckoning(chalk, valley, stage)
   if followed is some(stone) { callouts.draw_tag(chalk, stone, stage.stone(stone).at) }
-  if watched is some(id) and bubble?.center is some(center) {
-    callouts.draw_thought(chalk, valley.goats[id], stage.poses[id], center)
+  if watched is some(Watched { goat, bubble }) {
+    callouts.draw_thought(chalk, valley.goats[goat], stage.poses[goat], bubble.center)
   }
 
   @paint_grain(chalk)
