@@ -34,17 +34,17 @@ pub const anywhere = 1700
 
 // Gives `usual` if that's free. Otherwise it tries ever wider circles round `anchor`, and takes the
 // place that's most like `usual` on the first circle that has room.
-pub fn find_room(
+pub fn room_by_circling(
   usual: Area,
   taken: [Area],
   anchor: Point,
-  nearest: Int = 0,
-  furthest: Int = anywhere,
+  first_radius: Int = 0,
+  last_radius: Int = anywhere,
 ) -> Area? {
   claim if result is some(found) { is_room(found, taken) }
 
   if usual.is_free(taken) { return usual }
-  for radius in nearest..=furthest by 5 {
+  for radius in first_radius..=last_radius by 5 {
     circle = List.filled_by(360, degrees => {
       usual.moved_to(anchor + Point(F64(radius), 0.0).turned(F64(degrees).to_radians()))
     })
@@ -58,9 +58,9 @@ pub fn find_room(
   none
 }
 
-// Gives the free place that's nearest to `wanted`. Unlike `find_room` it doesn't go by steps, so
-// something that's pushed against what's taken slides smoothly along it.
-pub fn nearest_room(wanted: Area, taken: [Area]) -> Area? {
+// Gives the free place that's nearest to `wanted`. Unlike `room_by_circling` it doesn't go by
+// steps, so something that's pushed against what's taken slides smoothly along it.
+pub fn room_by_sliding(wanted: Area, taken: [Area]) -> Area? {
   claim if result is some(found) { is_room(found, taken) }
 
   if wanted.is_free(taken) { return wanted }

@@ -1,12 +1,15 @@
 // Where a thought bubble is. A goat may have room for it on either side, so a bubble remembers
 // where it has been, or it would flicker between the two.
 import math { pi, tau }
-import ./area { Area, find_room, nearest_room }
+import ./area { Area, room_by_circling, room_by_sliding }
 import ./layout
 import ./margins
 import ./point { Point }
 import ./trolls
 
+// Its shape, which callouts.stet draws round its center, and half the width and height of the room
+// that this takes. A test checks that the one fits the other.
+pub const outline = "M-84 -58Q-88 -84 -52 -78Q-26 -94 4 -80Q34 -94 56 -78Q92 -82 87 -50Q102 -26 89 -2Q102 26 88 48Q94 82 54 76Q26 90 0 77Q-30 90 -54 76Q-92 82 -87 48Q-102 24 -89 -4Q-102 -34 -84 -58Z"
 const reach = Point(100.0, 90.0)
 
 // How far a bubble can glide in a tick, both round its goat and toward it.
@@ -31,7 +34,7 @@ pub fn Bubble.follow(edit self, thinker: Point, ticks: Int) {
   if ticks == 0 { return }
   (@goal, @thinker) = (goal_for(thinker, @goal + (thinker - @thinker)), thinker)
   swung = @swung(speed * F64(ticks))
-  slid = center_of(nearest_room(Area.around(swung, reach), taken_around(thinker, berth)))
+  slid = center_of(room_by_sliding(Area.around(swung, reach), taken_around(thinker, berth)))
   @center = if slid.distance_to(swung) <= slack { slid } else { @goal }
 }
 
@@ -54,7 +57,7 @@ fn usual_center(thinker: Point) -> Point {
 fn goal_for(thinker: Point, last: Point) -> Point {
   (usual, taken) = (usual_center(thinker), taken_around(thinker, berth + slack))
   if Area.around(usual, reach).is_free(taken) { return usual }
-  center_of(find_room(Area.around(last, reach), taken, thinker, nearest: 190))
+  center_of(room_by_circling(Area.around(last, reach), taken, thinker, first_radius: 190))
 }
 
 // It keeps out of the trolls' corners even by day, so that it needn't move at dusk.

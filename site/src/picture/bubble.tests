@@ -4,13 +4,23 @@ import ../helpers { Mirror, color_near, open_valley, text_of, touch }
 import ../rules/calendar
 import ../rules/fixtures { biscuit, duchess, gruff, known_valley }
 import ../rules/valley { Valley }
-import ./pixels { has_digits, has_words, zoom_in }
+import ./pixels { has_digits, has_words, points_on, zoom_in }
 import ./stage { Stage }
 import ./target
 
-// A bubble's outline reaches 97 to either side of its center, and 88 up and down.
+// How far the chalk goes to either side of a bubble's center, and up and down.
+const drawn_reach = Point(97.0, 88.0)
+
+test "a bubble's outline fits the room that's kept for it, and nearly fills that" {
+  chalked = points_on(outline.replace("Z", ""))
+  (wide, high) =
+    (chalked.map(at => at.x.abs()).max() else 0.0, chalked.map(at => at.y.abs()).max() else 0.0)
+  expect reach.x - 10.0 < wide <= drawn_reach.x <= reach.x
+  expect reach.y - 10.0 < high <= drawn_reach.y <= reach.y
+}
+
 fn expect_fair_bubble(thinker: Point, center: Point) {
-  drawn = Area.around(center, Point(97.0, 88.0))
+  drawn = Area.around(center, drawn_reach)
   expect not (margins.areas + trolls.areas).any(theirs => drawn.overlaps(theirs))
   expect drawn.left >= 0.0 and drawn.top >= 0.0 and drawn.right <= 1400.0 and drawn.bottom <= 900.0
 

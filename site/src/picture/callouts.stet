@@ -2,6 +2,7 @@
 import ../rules/goat { Goat }
 import ../rules/stones { Stone }
 import ../working
+import ./bubble
 import ./chalk { Chalk }
 import ./goats { coats }
 import ./layout
@@ -9,14 +10,12 @@ import ./lettering
 import ./point { Point }
 import ./pose { Pose }
 
-const bubble = "M-84 -58Q-88 -84 -52 -78Q-26 -94 4 -80Q34 -94 56 -78Q92 -82 87 -50Q102 -26 89 -2Q102 26 88 48Q94 82 54 76Q26 90 0 77Q-30 90 -54 76Q-92 82 -87 48Q-102 24 -89 -4Q-102 -34 -84 -58Z"
-
 pub fn draw_thought(chalk: Chalk, goat: Goat, pose: Pose, center: Point) {
   (color, thinker) = (coats[goat.id], pose.middle())
   chalk.ring(thinker, 46.0 * pose.scale, color, strength: 0.6)
   chalk.ring(thinker.toward(center, 0.38), 6.0, color)
   chalk.at(center, () => {
-    chalk.solid(bubble, color, tint: 0.04, strength: 0.9)
+    chalk.solid(bubble.outline, color, tint: 0.04, strength: 0.9)
     lettering.write_centered(chalk, goat.name(), Point(0.0, -48.0), color, size: 1.3)
     for row, line in working.thought_lines(goat.sum) {
       y = -20.0 + 24.0 * F64(row)

@@ -1,7 +1,7 @@
 // The ghosts' labels.
 import ../rules/land
 import ../rules/river { Ghost, Reach }
-import ./area { Area, find_room }
+import ./area { Area, room_by_circling }
 import ./bridge
 import ./chalk { Chalk }
 import ./layout
@@ -45,7 +45,7 @@ pub fn place(ghosts: [Ghost], ford: Reach) -> List<Epitaph> {
   for (ghost, strength) in bridge.lingerers(ghosts).reversed() {
     usual = over_deck(ghost, strength)
     furthest = if placed.is_empty() { area.anywhere } else { furthest_move }
-    room = find_room(usual.area(), taken, usual.center, furthest: furthest) else continue
+    room = room_by_circling(usual.area(), taken, usual.center, last_radius: furthest) else continue
     placed.push(Epitaph { ..usual, center: room.center() })
     taken.push(room)
   }
