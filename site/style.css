@@ -44,7 +44,7 @@ h1 { align-self: end; margin: 0; font-size: 1.9rem; line-height: 1; }
 
 .frame { align-self: start; padding: 0.7rem 0.7rem 0; background: var(--wood); border-radius: 0.7rem; box-shadow: 0 0.4rem 1.5rem #0009, inset 0 1px #fff3; }
 .slate { overflow: hidden; border-radius: 0.25rem; box-shadow: 0 0 0 2px #0006; }
-canvas { display: block; width: 100%; aspect-ratio: 14 / 9; background: var(--slate); touch-action: none; user-select: none; }
+canvas { display: block; width: 100%; aspect-ratio: 14 / 9; background: var(--slate); user-select: none; }
 .can-draw { cursor: crosshair; }
 .can-touch { cursor: pointer; }
 
@@ -151,10 +151,4 @@ aside:has(.losses) h2:first-child { margin-top: 0.2rem; }
   .tray .group, .tray button { flex-grow: 1; }
   .tray .meddle { display: grid; grid-template-columns: 1fr 1fr; width: 100%; }
   .working header { grid-template-columns: minmax(0, 1fr); margin-block: 0.9rem 0; }
-}
-
-/* Where the slate or its buttons run off the screen, a swipe has to scroll. A tap still draws. */
-canvas.cut-off { touch-action: manipulation; }
-@media (max-width: 40rem) {
-  canvas { touch-action: manipulation; }
 }

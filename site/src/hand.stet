@@ -1,9 +1,9 @@
 // What a finger or a mouse does on the slate. There are no tools to choose: a stroke that starts in
 // the sky smudges clouds, and one that starts on a bank sketches clover.
-import browser
 import ./picture/layout
 import ./picture/point { Point }
 import ./picture/target { Medium, Target, medium_at, plot_near, target_at }
+import ./swipes
 import ./visit
 
 // How far apart a stroke leaves its marks.
@@ -27,12 +27,6 @@ pub live hovered = if @hovering is some(at) { target_at(visit.stage, at) } else 
 
 fn point_of(event: PointerEvent) -> Point { Point(event.x, event.y) * (layout.width / event.width) }
 
-// The style sheet decides on which screens a swipe scrolls.
-fn can_scroll(event: PointerEvent) -> Bool {
-  (event.touch or event.pen)
-    and window.get_computed_style(document.element("canvas")).touch_action != "none"
-}
-
 pub fn press(event: PointerEvent) {
   if event.button != 0 { return }
   at = point_of(event)
@@ -41,7 +35,7 @@ pub fn press(event: PointerEvent) {
     target: touched,
     medium: medium_at(at),
     last: at,
-    can_scroll: can_scroll(event),
+    can_scroll: swipes.can_scroll(event),
   }
 }
 

@@ -86,6 +86,9 @@ fn Mirror.keep_pace(edit self, ticks: Int) {
 
 pub fn text_of(tab: BrowserTab, selector: Str) -> Text { tab.texts(css(selector)).join("|") }
 
+// The tufts of clover on the west bank and the east, as the notes give them.
+pub fn clover(tab: BrowserTab) -> Text { text_of(tab, ".clover dd") }
+
 pub fn on_screen(tab: BrowserTab, point: Point) -> Point {
   point * (tab.bounding_box(css("canvas")).width / 1400.0)
 }

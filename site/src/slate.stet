@@ -5,6 +5,7 @@ import ./hand
 import ./picture/layout
 import ./picture/painter { Painter }
 import ./rules/land { Bank }
+import ./swipes
 import ./visit
 
 // A browser whose graphics have restarted gives the canvas back blank.
@@ -60,22 +61,9 @@ fn scroll_toward(side: Bank) {
   frame.scroll_left += layout.side(side) * 0.5 * F64(frame.client_width)
 }
 
-// Whether the slate or its buttons run off the bottom of the screen, until the page is scrolled.
-var is_cut_off = false
-
-fn find_cut_off() {
-  buttons = document.element("div.meddle").get_bounding_client_rect()
-  @is_cut_off = buttons.bottom + window.scroll_y > F64(document.element("html").client_height)
-}
-
-fn watch_fit() {
-  ResizeObserver(_ => find_cut_off()).observe(document.element("main"))
-  window.on_resize(_ => find_cut_off())
-}
-
 pub view Slate() {
   // This takes the focus from a mark that goes, so that Tab finds the other.
-  <div class="marked" tabindex="-1" on.mount={watch_fit()}>
+  <div class="marked" tabindex="-1" on.mount={swipes.watch_fit()}>
     for side in @hidden_sides {
       <button
         class="mark mark-{side.name}"
@@ -98,7 +86,7 @@ view Canvas() {
     <canvas
       role="img"
       aria-label="The valley, drawn in chalk"
-      class.cut-off={@is_cut_off}
+      style.touch-action={swipes.touch_action}
       class.can-draw={hand.hovered is some(:blank(_))}
       class.can-touch={hand.hovered is some(:goat(_) | :stone(_))}
       on.pointerdown={hand.press(event)}

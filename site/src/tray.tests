@@ -1,5 +1,5 @@
 import test_tabs { BrowserTab, becomes_true, wait }
-import ./helpers { Mirror, color_near, open_valley, play_one_tick, text_of }
+import ./helpers { Mirror, clover, color_near, open_valley, play_one_tick, text_of }
 import ./picture/point { Point }
 import ./rules/fixtures { known_valley }
 
@@ -30,7 +30,7 @@ test "the keys work the tray, except while a stone's number is being typed" {
   set_time_limit(120s)
   tab = open_valley()
   tab.press("e")
-  expect text_of(tab, ".clover dd") == "6 : 14"
+  expect clover(tab) == "6 : 14"
   tab.press("3")
   wait(18s)
   tab.press("p")
@@ -42,9 +42,9 @@ test "the keys work the tray, except while a stone's number is being typed" {
 
 test "W sketches clover on the west bank, and 2 plays at a trot" {
   tab = open_valley(seed: 11)
-  expect text_of(tab, ".clover dd") == "1 : 7"
+  expect clover(tab) == "1 : 7"
   tab.press("w")
-  expect text_of(tab, ".clover dd") == "7 : 7"
+  expect clover(tab) == "7 : 7"
   tab.press("2")
   expect text_of(tab, ".pause, .tray [aria-pressed=true]") == "Pause|Trot"
   wait(3s)
@@ -102,7 +102,7 @@ test "clover on the far bank changes a goat's mind" {
   expect text_of(tab, ".decision strong") == "stay here"
   for _ in 0..5 { tab.click("Clover east") }
   tab.click("Clover west")
-  expect text_of(tab, ".clover dd") == "12 : 38"
+  expect clover(tab) == "12 : 38"
   tab.click("Play")
   expect becomes_true(8s, () => text_of(tab, ".decision strong") == "pay the toll")
 }
@@ -155,7 +155,7 @@ test "holding E through two repeats sketches three patches" {
   tab = open_valley(seed: 11)
   tab.key_down("e")
   for _ in 0..2 { tab.key_repeat("e") }
-  expect text_of(tab, ".clover dd") == "1 : 25"
+  expect clover(tab) == "1 : 25"
 }
 
 test "with T held down, Euclid does one sum, and pays 637 ticks later as he does after one press" {
