@@ -102,14 +102,7 @@ fn Valley.advance(edit self) {
   @weather.step(@time.season(), edit @rng)
   grow_clover(edit @meadow, :west, @weather, @time.season(), edit @rng)
   grow_clover(edit @meadow, :east, @weather, @time.season(), edit @rng)
-  spec grown = Scene {
-    time: @time,
-    river: @river,
-    goats: @goats,
-    meadow: @meadow,
-    weather: @weather,
-  }
-
+  spec grown = Scene { ..before, time: @time, meadow: @meadow, weather: @weather }
   tend_herd(edit @goats, edit @river, edit @meadow, @weather, @time, edit @rng)
   spec tended = Scene { ..grown, river: @river, goats: @goats, meadow: @meadow }
   proof tick_proof.end_turns(before, grown, tended)

@@ -5,7 +5,7 @@ import ../stones { GoatId, stone_count }
 import ../sum { Sum }
 import ./turn { Scene, Turns }
 
-// Every claim that a sum is true comes down to this, so a new figure needs a line only here.
+// Every claim that a sum is true comes down to this, so this is the one list of its figures.
 // `goat` is as it was when it did the sum.
 spec fn has_figures(sum: Sum, goat: Goat, scene: Scene, met: Met) -> Bool {
   sum.time == scene.time
