@@ -50,3 +50,17 @@ test "the valley's story is the same whichever goats are watched" {
     expect text_of(watched, ".date, aside") == text_of(alone, ".date, aside")
   }
 }
+
+test "the README's example runs as shown" {
+  set_time_limit(120s)
+  tab = open_valley()
+  tab.set_reduced_motion(false)
+  tab.visit("/?valley=11")
+  wait(3s)
+  tab.click("Gruff")
+  expect text_of(tab, ".working h2, .decision") == "Gruff is sensible|22 beats 13, so pay the toll"
+  wait(6s)
+  expect text_of(tab, ".doing") == "Paid 13, and isn't looking down."
+  wait(2s)
+  expect text_of(tab, ".doing") == "Paid 13, and reached the west bank."
+}
